@@ -36,6 +36,13 @@ pub fn Ramp.slope(self) -> i32 { i32(@gap().sign() * @speed) }
 // The number of frames that are played before the first one at the target.
 pub fn Ramp.frames_left(self) -> Size { @gap().abs().ceil_div(@speed) }
 
+// How many of the next `frames` frames are on one straight line, which ends at the target.
+pub fn Ramp.straight_frames(self, frames: Size) -> Size {
+  claim min(frames, 1) <= result <= frames
+
+  if @is_resting() { frames } else { min(frames, @frames_left()) }
+}
+
 fn Ramp.gap(self) -> Int { Int(@target) * fine_per_level - @current }
 
 // Heads for a new target from the current level, whether or not the last target was reached.
