@@ -1,0 +1,78 @@
+// A plain mixer that works one sample at a time, in ordinary integers. It's what the package's
+// output has to equal, so it mustn't call any of the package's code.
+
+// A level is from 0 to 32,766, and a glide counts in 65,536ths of one.
+type Glide { now: Int, goal: Int, speed: Int }
+
+fn fine(fraction: F64) -> Int {
+  65_536 * ((fraction * 32_766.0).round().to_int() else panic("a fraction is finite"))
+}
+
+fn Glide.aim(edit self, fraction: F64, frames: Int) {
+  @goal = fine(fraction)
+  @speed = (@goal - @now).abs().ceil_div(max(frames, 256))
+}
+
+fn Glide.step(edit self) {
+  @now = if @now < @goal { min(@now + @speed, @goal) } else { max(@now - @speed, @goal) }
+}
+
+fn times(value: Int, gain: Int) -> Int { (value * gain + 16_384).floor_div(32_768) }
+
+fn limited(sum: Int) -> Int { sum.clamp(-32_768, 32_767) }
+
+type PlainVoice { samples: List<i16>, played: Int, looping: Bool, volume: Glide, pan: Glide }
+
+fn PlainVoice.is_playing(self) -> Bool {
+  if @looping { @samples.size > 0 } else { @played < @samples.size }
+}
+
+// Voices are never removed.
+pub type PlainMixer { voices: List<PlainVoice> }
+
+pub fn PlainMixer.new() -> PlainMixer { PlainMixer { voices: [] } }
+
+pub fn PlainMixer.play(
+  edit self,
+  samples: [i16],
+  volume: F64,
+  pan: F64,
+  looping: Bool,
+  frames: Int,
+) {
+  var fade_in = Glide { now: 0, goal: 0, speed: 0 }
+  fade_in.aim(volume, frames)
+  place = fine((pan + 1.0) / 2.0)
+  @voices.push(PlainVoice {
+    samples,
+    played: 0,
+    looping,
+    volume: fade_in,
+    pan: Glide { now: place, goal: place, speed: 0 },
+  })
+}
+
+pub fn PlainMixer.voice_count(self) -> Int { @voices.count(voice => voice.is_playing()) }
+
+pub fn PlainMixer.mix(edit self, frames: Int) -> List<i16> {
+  var out = List<i16>()
+  for _ in 0..frames {
+    var left = 0, right = 0
+    for edit voice in @voices {
+      if not voice.is_playing() { continue }
+      sample = Int(voice.samples[voice.played % voice.samples.size])
+      volume = voice.volume.now / 65_536
+      p = voice.pan.now / 65_536
+      q = 32_766 - p
+      left = limited(left + times(sample, times(volume, q + times(p, q))))
+      right = limited(right + times(sample, times(volume, p + times(p, q))))
+      voice.played += 1
+      voice.volume.step()
+      voice.pan.step()
+    }
+
+    out.extend([i16(left), i16(right)])
+  }
+
+  out
+}

@@ -1,0 +1,69 @@
+// What a game can hear, with no help from the plain mixer.
+
+import mixer { Mixer, Sound }
+
+// The output of a constant sound shows its gain.
+fn constant(sample: i16, frames: Size = 100) -> Sound { Sound(List.filled(frames, sample)) }
+
+fn next_frames(edit speakers: Mixer, frames: Size) -> List<(i16, i16)> {
+  var out = List.filled(2 * frames, i16(-1))
+  speakers.mix(edit out)
+  List.filled_by(frames, i => (out[2 * i], out[2 * i + 1]))
+}
+
+fn settled_frame(edit speakers: Mixer) -> (i16, i16) { next_frames(edit speakers, 257)[256] }
+
+test "with nothing playing, the output is silence" {
+  var speakers = Mixer()
+  expect next_frames(edit speakers, 3) == [(0, 0), (0, 0), (0, 0)]
+}
+
+test "a sound glides in, plays once and ends" {
+  var speakers = Mixer()
+  speakers.play(constant(1024, 300), pan: -1.0)
+  out = next_frames(edit speakers, 301)
+  expect [out[0].0, out[1].0, out[128].0, out[256].0, out[299].0] == [0, 4, 512, 1024, 1024]
+  expect out.all(frame => frame.1 == 0)
+  expect out[300] == (0, 0) and speakers.voice_count() == 0
+}
+
+test "a loop repeats with no gap" {
+  var speakers = Mixer()
+  speakers.play(Sound([10, 20, 30]), pan: 1.0, looping: true)
+  _ = next_frames(edit speakers, 3000)
+  expect next_frames(edit speakers, 7).map(frame => frame.1) == [10, 20, 30, 10, 20, 30, 10]
+}
+
+test "an empty sound ends at once, even as a loop" {
+  var speakers = Mixer()
+  speakers.play(Sound([]), looping: each(false, true))
+  expect speakers.voice_count() == 0 and next_frames(edit speakers, 1) == [(0, 0)]
+}
+
+test "a mix that's too loud rises to the limit and holds there" {
+  limit = each(i16.max_value(), i16.min_value())
+  var speakers = Mixer()
+  for _ in 0..100 { speakers.play(constant(limit), looping: true) }
+  out = next_frames(edit speakers, 400)
+  expect out.map(frame => Int(frame.0) * limit.sign()).is_sorted()
+  expect out[4..].all(frame => frame == (limit, limit))
+}
+
+test "sounds are added in the order that they started, even after an older one ends" {
+  var speakers = Mixer()
+  speakers.play(constant(1))
+  for sample in [i16(30_000), 30_000, -30_000] {
+    speakers.play(constant(sample), pan: -1.0, looping: true)
+  }
+
+  _ = next_frames(edit speakers, 200)
+  expect settled_frame(edit speakers) == (32_767 - 29_996, 0)
+}
+
+test "a fade's time is counted at the mixer's sample rate" {
+  rate = each(8000, 44_100)
+  var speakers = Mixer(u32(rate))
+  speakers.play(constant(1000), pan: -1.0, looping: true, fade_in: 200ms)
+  out = next_frames(edit speakers, rate / 5 + 1)
+  expect out[rate / 10].0 == 500 and out[rate / 5].0 == 1000
+}

@@ -1,0 +1,63 @@
+// A recorded sound, and one playing of it.
+
+must only panic explicitly
+
+import ./bus { Bus, capacity, lanes }
+import ./ramp { Level, Ramp }
+
+// A mono recording, at the mixer's sample rate. Copies share their samples, so they're cheap.
+pub type Sound { padded: Frozen<List<i16>>, pub readonly frames: Size }
+  claim @padded.size == @frames + lanes
+
+pub fn Sound.new(samples: [i16]) -> Sound {
+  var padded = List.filled(samples.size + lanes, i16(0))  // The bus reads whole rows.
+  padded[..samples.size].copy_from(samples)
+  Sound { padded: Frozen.of(padded), frames: samples.size }
+}
+
+pub type Voice {
+  sound: Sound,
+  cursor: Size,  // The next sample to play.
+  looping: Bool,
+  pub readonly volume: Ramp,
+  pub readonly pan: Ramp,
+}
+  claim @cursor <= @sound.frames
+
+pub fn Voice.new(
+  take sound: Sound,
+  volume: Level,
+  pan: Level,
+  looping: Bool,
+  fade_frames: Int,
+) -> Voice {
+  claim result.volume.level() == 0 and result.volume.target == volume
+
+  var fade_in = Ramp.resting_at(0)
+  fade_in.glide_to(volume, fade_frames)
+  Voice { sound, cursor: 0, looping, volume: fade_in, pan: Ramp.resting_at(pan) }
+}
+
+// A loop goes back to its start as soon as it gets to its end, so it only ends here if it's empty.
+pub fn Voice.has_ended(self) -> Bool { @cursor == @sound.frames }
+
+// Adds the voice's next frames to the start of the bus. It does that in runs, each of which ends
+// where the recording or a glide does.
+pub fn Voice.add_to(edit self, edit out: Bus, frames: Size) {
+  require frames <= capacity
+
+  var done: Size = 0
+  while done < frames and not @has_ended() {
+    decreases frames - done
+
+    available = min(frames - done, @sound.frames - @cursor)
+    count = @pan.straight_frames(@volume.straight_frames(available))
+    out.add(done, @sound.padded.value[@cursor..], count, @volume, @pan)
+
+    @volume.advance(count)
+    @pan.advance(count)
+    @cursor += count
+    if @looping and @cursor == @sound.frames { @cursor = 0 }
+    done += count
+  }
+}
