@@ -21,9 +21,22 @@ pub type Pan = F64 where -1.0 <= it <= 1.0
 // Frames in a second. A frame is one sample for each speaker.
 pub type SampleRate = u32 where it > 0
 
-pub type Mixer { pub readonly sample_rate: SampleRate, voices: List<Voice> }
+// Names one playing of a sound, in the mixer that started it. It's never reused, so it's safe to
+// keep after the voice has ended, when calls that are given it do nothing.
+pub type VoiceId { serial: Int }
 
-pub fn Mixer.new(sample_rate: SampleRate = 48_000) -> Mixer { Mixer { sample_rate, voices: [] } }
+VoiceId is Equal
+
+pub type Mixer { pub readonly sample_rate: SampleRate, voices: List<Voice>, next_serial: Int }
+  // The voices are in the order that they started, and no two have the same id.
+  claim every j in 0..@voices.size {
+    every i in 0..j { @voices[i].serial < @voices[j].serial }
+  }
+  claim every playing in @voices { playing.serial < @next_serial }
+
+pub fn Mixer.new(sample_rate: SampleRate = 48_000) -> Mixer {
+  Mixer { sample_rate, voices: [], next_serial: 0 }
+}
 
 // Starts a sound at the next frame, gliding up from silence.
 pub fn Mixer.play(
@@ -33,13 +46,43 @@ pub fn Mixer.play(
   pan: Pan = 0.0,
   looping: Bool = false,
   fade_in: Duration = 0s,
-) {
-  started = Voice(sound, volume_level(volume), pan_level(pan), looping, @frames_in(fade_in))
-  if not started.has_ended() { @voices.push(started) }
+) -> VoiceId {
+  claim result.serial == old @next_serial and @next_serial == result.serial + 1
+  claim @voices.size == old @voices.size + 1 and identical(@voices[..@voices.size - 1], old @voices)
+  claim @voices.last() is some(started) and started.volume.level() == 0
+
+  serial = @next_serial
+  @next_serial += 1
+  @voices.push(
+    Voice(serial, sound, volume_level(volume), pan_level(pan), looping, @frames_in(fade_in))
+  )
+  VoiceId { serial }
+}
+
+// Glides from the voice's current volume to a new one, replacing any fade that's under way.
+pub fn Mixer.set_volume(edit self, id: VoiceId, volume: Volume, over: Duration = 0s) {
+  claim levels_are_kept(old @voices, @voices) and others_are_kept(old @voices, @voices, id)
+
+  at = @find(id) else return
+  @voices[at].set_volume(volume_level(volume), @frames_in(over))
+}
+
+// Glides from the voice's current position to a new one. That doesn't disturb a fade.
+pub fn Mixer.set_pan(edit self, id: VoiceId, pan: Pan, over: Duration = 0s) {
+  claim levels_are_kept(old @voices, @voices) and others_are_kept(old @voices, @voices, id)
+
+  at = @find(id) else return
+  @voices[at].set_pan(pan_level(pan), @frames_in(over))
+}
+
+pub fn Mixer.is_playing(self, id: VoiceId) -> Bool {
+  claim result == @voices.any(playing => playing.serial == id.serial and not playing.has_ended())
+
+  @find(id) is some(at) and not @voices[at].has_ended()
 }
 
 // The number of voices that are playing.
-pub fn Mixer.voice_count(self) -> Size { @voices.size }
+pub fn Mixer.voice_count(self) -> Size { @voices.count(playing => not playing.has_ended()) }
 
 // Overwrites `out` with the next frames, each as a left sample and then a right one. It can be any
 // even size, and the audio is the same however it's cut into blocks.
@@ -58,6 +101,16 @@ pub fn Mixer.mix(edit self, edit out: [i16]) {
   @voices.retain(playing => not playing.has_ended())
 }
 
+fn Mixer.find(self, id: VoiceId) -> Size? {
+  claim if result is some(at) { at < @voices.size and @voices[at].serial == id.serial }
+  claim if result is none {
+    every playing in @voices { playing.serial != id.serial }
+  }
+
+  at = @voices.partition_point(playing => playing.serial < id.serial)
+  if @voices.get(at) is some(found) and found.serial == id.serial { at } else { none }
+}
+
 // A time with more frames than an Int can count is as good as forever.
 fn Mixer.frames_in(self, time: Duration) -> Int {
   max(time.micros(), 0).mul_div(@sample_rate, 1_000_000, :floor) else Int.max_value()
@@ -69,4 +122,17 @@ fn pan_level(pan: Pan) -> Level { nearest_level((pan + 1.0) / 2.0) }
 
 fn nearest_level(fraction: F64) -> Level {
   i16((fraction * F64(full)).round().to_int(0, full) else panic("the fraction is from 0 to 1"))
+}
+
+// Every voice's next frame has the volume and position that it was going to have.
+spec fn levels_are_kept(before: [Voice], after: [Voice]) -> Bool {
+  after.size == before.size and every i, was in before {
+    after[i].volume.current == was.volume.current and after[i].pan.current == was.pan.current
+  }
+}
+
+// No voice has changed at all, apart from the one with this id.
+spec fn others_are_kept(before: [Voice], after: [Voice], id: VoiceId) -> Bool {
+  after.size == before.size
+    and every i, was in before { was.serial == id.serial or identical(after[i], was) }
 }

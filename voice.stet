@@ -16,6 +16,7 @@ pub fn Sound.new(samples: [i16]) -> Sound {
 }
 
 pub type Voice {
+  pub readonly serial: Int,
   sound: Sound,
   cursor: Size,  // The next sample to play.
   looping: Bool,
@@ -25,6 +26,7 @@ pub type Voice {
   claim @cursor <= @sound.frames
 
 pub fn Voice.new(
+  serial: Int,
   take sound: Sound,
   volume: Level,
   pan: Level,
@@ -35,11 +37,15 @@ pub fn Voice.new(
 
   var fade_in = Ramp.resting_at(0)
   fade_in.glide_to(volume, fade_frames)
-  Voice { sound, cursor: 0, looping, volume: fade_in, pan: Ramp.resting_at(pan) }
+  Voice { serial, sound, cursor: 0, looping, volume: fade_in, pan: Ramp.resting_at(pan) }
 }
 
 // A loop goes back to its start as soon as it gets to its end, so it only ends here if it's empty.
 pub fn Voice.has_ended(self) -> Bool { @cursor == @sound.frames }
+
+pub fn Voice.set_volume(edit self, volume: Level, frames: Int) { @volume.glide_to(volume, frames) }
+
+pub fn Voice.set_pan(edit self, pan: Level, frames: Int) { @pan.glide_to(pan, frames) }
 
 // Adds the voice's next frames to the start of the bus. It does that in runs, each of which ends
 // where the recording or a glide does.

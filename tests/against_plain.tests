@@ -1,30 +1,50 @@
 // Makes the same calls on the package and on the plain mixer, and compares every sample.
 
-import mixer { Mixer, Sound }
+import mixer { Mixer, Sound, VoiceId }
 import random
 import ./plain { PlainMixer }
 
 type Percent = Int where 0 <= it <= 100
 type Frames = Int where 0 <= it <= 1100
 
+// A step's `pick` chooses among all the voices so far, including those that have ended.
 type Step =
   | play(length: Frames, volume: Percent, pan: Percent, looping: Bool, fade: Frames)
+  | set_volume(pick: u8, volume: Percent, over: Frames)
+  | set_pan(pick: u8, pan: Percent, over: Frames)
   | mix(Frames)
 
 // At this rate, a millisecond is one frame.
-type Pair { real: Mixer = Mixer(1000), plain: PlainMixer = PlainMixer(), rng: random.Rng }
+type Pair {
+  real: Mixer = Mixer(1000),
+  plain: PlainMixer = PlainMixer(),
+  ids: List<VoiceId> = [],
+  rng: random.Rng,
+}
 
 fn volume_of(percent: Percent) -> F64 { F64(percent) / 100.0 }
 
 fn pan_of(percent: Percent) -> F64 { F64(percent) / 50.0 - 1.0 }
+
+fn Pair.picked(self, pick: u8) -> Size? {
+  if @ids.is_empty() { none } else { @ids.size - 1 - Int(pick) % @ids.size }
+}
 
 fn Pair.run(edit self, step: Step) {
   match step {
     :play(length, volume, pan, looping, fade) => {
       var samples = List<i16>()
       for _ in 0..length { samples.push(i16.wrap(@rng.next())) }
-      @real.play(Sound(samples), volume_of(volume), pan_of(pan), looping, fade * 1ms)
+      @ids.push(@real.play(Sound(samples), volume_of(volume), pan_of(pan), looping, fade * 1ms))
       @plain.play(samples, volume_of(volume), pan_of(pan), looping, fade)
+    }
+    :set_volume(pick, volume, over) => if @picked(pick) is some(at) {
+      @real.set_volume(@ids[at], volume_of(volume), over * 1ms)
+      @plain.set_volume(at, volume_of(volume), over)
+    }
+    :set_pan(pick, pan, over) => if @picked(pick) is some(at) {
+      @real.set_pan(@ids[at], pan_of(pan), over * 1ms)
+      @plain.set_pan(at, pan_of(pan), over)
     }
     :mix(frames) => {
       var out = List.filled(2 * frames, i16(-1))
@@ -34,6 +54,7 @@ fn Pair.run(edit self, step: Step) {
   }
 
   expect @real.voice_count() == @plain.voice_count()
+  for at, id in @ids { expect @real.is_playing(id) == @plain.is_playing(at) }
 }
 
 test "any calls give the plain mixer's output" (steps: List<Step>) {

@@ -27,7 +27,7 @@ fn PlainVoice.is_playing(self) -> Bool {
   if @looping { @samples.size > 0 } else { @played < @samples.size }
 }
 
-// Voices are never removed.
+// Voices are never removed, and each is named by its place in the list.
 pub type PlainMixer { voices: List<PlainVoice> }
 
 pub fn PlainMixer.new() -> PlainMixer { PlainMixer { voices: [] } }
@@ -51,6 +51,16 @@ pub fn PlainMixer.play(
     pan: Glide { now: place, goal: place, speed: 0 },
   })
 }
+
+pub fn PlainMixer.set_volume(edit self, voice: Size, volume: F64, frames: Int) {
+  @voices[voice].volume.aim(volume, frames)
+}
+
+pub fn PlainMixer.set_pan(edit self, voice: Size, pan: F64, frames: Int) {
+  @voices[voice].pan.aim((pan + 1.0) / 2.0, frames)
+}
+
+pub fn PlainMixer.is_playing(self, voice: Size) -> Bool { @voices[voice].is_playing() }
 
 pub fn PlainMixer.voice_count(self) -> Int { @voices.count(voice => voice.is_playing()) }
 

@@ -20,7 +20,7 @@ test "with nothing playing, the output is silence" {
 
 test "a sound glides in, plays once and ends" {
   var speakers = Mixer()
-  speakers.play(constant(1024, 300), pan: -1.0)
+  _ = speakers.play(constant(1024, 300), pan: -1.0)
   out = next_frames(edit speakers, 301)
   expect [out[0].0, out[1].0, out[128].0, out[256].0, out[299].0] == [0, 4, 512, 1024, 1024]
   expect out.all(frame => frame.1 == 0)
@@ -29,21 +29,21 @@ test "a sound glides in, plays once and ends" {
 
 test "a loop repeats with no gap" {
   var speakers = Mixer()
-  speakers.play(Sound([10, 20, 30]), pan: 1.0, looping: true)
+  _ = speakers.play(Sound([10, 20, 30]), pan: 1.0, looping: true)
   _ = next_frames(edit speakers, 3000)
   expect next_frames(edit speakers, 7).map(frame => frame.1) == [10, 20, 30, 10, 20, 30, 10]
 }
 
 test "an empty sound ends at once, even as a loop" {
   var speakers = Mixer()
-  speakers.play(Sound([]), looping: each(false, true))
+  _ = speakers.play(Sound([]), looping: each(false, true))
   expect speakers.voice_count() == 0 and next_frames(edit speakers, 1) == [(0, 0)]
 }
 
 test "a mix that's too loud rises to the limit and holds there" {
   limit = each(i16.max_value(), i16.min_value())
   var speakers = Mixer()
-  for _ in 0..100 { speakers.play(constant(limit), looping: true) }
+  for _ in 0..100 { _ = speakers.play(constant(limit), looping: true) }
   out = next_frames(edit speakers, 400)
   expect out.map(frame => Int(frame.0) * limit.sign()).is_sorted()
   expect out[4..].all(frame => frame == (limit, limit))
@@ -51,9 +51,9 @@ test "a mix that's too loud rises to the limit and holds there" {
 
 test "sounds are added in the order that they started, even after an older one ends" {
   var speakers = Mixer()
-  speakers.play(constant(1))
+  _ = speakers.play(constant(1))
   for sample in [i16(30_000), 30_000, -30_000] {
-    speakers.play(constant(sample), pan: -1.0, looping: true)
+    _ = speakers.play(constant(sample), pan: -1.0, looping: true)
   }
 
   _ = next_frames(edit speakers, 200)
@@ -63,7 +63,45 @@ test "sounds are added in the order that they started, even after an older one e
 test "a fade's time is counted at the mixer's sample rate" {
   rate = each(8000, 44_100)
   var speakers = Mixer(u32(rate))
-  speakers.play(constant(1000), pan: -1.0, looping: true, fade_in: 200ms)
+  _ = speakers.play(constant(1000), pan: -1.0, looping: true, fade_in: 200ms)
   out = next_frames(edit speakers, rate / 5 + 1)
   expect out[rate / 10].0 == 500 and out[rate / 5].0 == 1000
+}
+
+test "an interrupted fade turns around at the level that it had reached" {
+  var speakers = Mixer(1000)
+  voice = speakers.play(constant(1000), pan: -1.0, looping: true, fade_in: 1s)
+  expect next_frames(edit speakers, 400)[399].0 == 399
+  speakers.set_volume(voice, 0.0, over: 400ms)
+  out = next_frames(edit speakers, 401)
+  expect [out[0].0, out[1].0, out[200].0, out[400].0] == [400, 399, 200, 0]
+  expect speakers.is_playing(voice)
+}
+
+test "a pan crosses the middle halfway through, and doesn't disturb a fade" {
+  var speakers = Mixer(1000)
+  voice = speakers.play(constant(1000), pan: -1.0, looping: true, fade_in: 2s)
+  _ = next_frames(edit speakers, 600)
+  speakers.set_pan(voice, 1.0, over: 800ms)
+  out = next_frames(edit speakers, 1401)
+  expect [out[0], out[400], out[800], out[1400]] == [(300, 0), (375, 375), (0, 700), (0, 1000)]
+}
+
+test "a silent voice keeps its place in the sound" {
+  var speakers = Mixer()
+  voice = speakers.play(Sound(List.filled_by(2000, i => i16(i))), volume: 0.0, pan: -1.0)
+  _ = next_frames(edit speakers, 1000)
+  speakers.set_volume(voice, 1.0)
+  expect settled_frame(edit speakers) == (1256, 0)
+}
+
+test "the id of a voice that has ended doesn't reach a later one" {
+  var speakers = Mixer()
+  first = speakers.play(constant(1000))
+  _ = next_frames(edit speakers, 100)
+  second = speakers.play(constant(1000), looping: true)
+  speakers.set_volume(first, 0.0)
+  speakers.set_pan(first, 1.0)
+  expect first != second and not speakers.is_playing(first) and speakers.is_playing(second)
+  expect settled_frame(edit speakers) == (750, 750)
 }
