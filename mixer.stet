@@ -59,7 +59,8 @@ pub fn Mixer.play(
   VoiceId { serial }
 }
 
-// Glides from the voice's current volume to a new one, replacing any fade that's under way.
+// Glides from the voice's current volume to a new one, replacing any fade that's under way. It
+// does nothing to a voice that has been stopped.
 pub fn Mixer.set_volume(edit self, id: VoiceId, volume: Volume, over: Duration = 0s) {
   claim levels_are_kept(old @voices, @voices) and others_are_kept(old @voices, @voices, id)
 
@@ -75,6 +76,28 @@ pub fn Mixer.set_pan(edit self, id: VoiceId, pan: Pan, over: Duration = 0s) {
   @voices[at].set_pan(pan_level(pan), @frames_in(over))
 }
 
+// Fades the voice out from its current volume, and then ends it. Stopping it again can bring the
+// end forward, but can't put it off.
+pub fn Mixer.stop(edit self, id: VoiceId, over: Duration = 0s) {
+  claim levels_are_kept(old @voices, @voices) and others_are_kept(old @voices, @voices, id)
+  claim every playing in @voices {
+    if playing.serial == id.serial { playing.stopped }
+  }
+
+  at = @find(id) else return
+  @voices[at].stop(@frames_in(over))
+}
+
+// Stops every voice, as `stop` does.
+pub fn Mixer.stop_all(edit self, over: Duration = 0s) {
+  claim levels_are_kept(old @voices, @voices)
+  claim every playing in @voices { playing.stopped }
+
+  frames = @frames_in(over)
+  for edit playing in @voices { playing.stop(frames) }
+}
+
+// A voice that has been stopped is still playing until it has faded out.
 pub fn Mixer.is_playing(self, id: VoiceId) -> Bool {
   claim result == @voices.any(playing => playing.serial == id.serial and not playing.has_ended())
 

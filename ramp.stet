@@ -58,6 +58,7 @@ pub fn Ramp.glide_to(edit self, target: Level, frames: Int) {
 
 pub fn Ramp.advance(edit self, frames: Size) {
   claim @target == old @target and @speed == old @speed
+  claim @frames_left() == max((old self).frames_left() - frames, 0)
 
   claim if frames < (old self).frames_left() {
     @current == old @current + frames * (old self).slope()

@@ -20,10 +20,19 @@ pub type Voice {
   sound: Sound,
   cursor: Size,  // The next sample to play.
   looping: Bool,
+  pub readonly stopped: Bool = false,  // A stopped voice plays on until it has faded out.
   pub readonly volume: Ramp,
   pub readonly pan: Ramp,
 }
   claim @cursor <= @sound.frames
+  claim if @stopped { @volume.target == 0 }
+
+  // Nothing takes back a stop, or puts off the end of its fade.
+  claim every method {
+    if old @stopped {
+      @stopped and @volume.frames_left() <= (old self).volume.frames_left()
+    }
+  }
 
 pub fn Voice.new(
   serial: Int,
@@ -41,19 +50,35 @@ pub fn Voice.new(
 }
 
 // A loop goes back to its start as soon as it gets to its end, so it only ends here if it's empty.
-pub fn Voice.has_ended(self) -> Bool { @cursor == @sound.frames }
+pub fn Voice.has_ended(self) -> Bool {
+  @cursor == @sound.frames or (@stopped and @volume.is_resting())
+}
 
-pub fn Voice.set_volume(edit self, volume: Level, frames: Int) { @volume.glide_to(volume, frames) }
+pub fn Voice.set_volume(edit self, volume: Level, frames: Int) {
+  if not @stopped { @volume.glide_to(volume, frames) }
+}
 
 pub fn Voice.set_pan(edit self, pan: Level, frames: Int) { @pan.glide_to(pan, frames) }
+
+pub fn Voice.stop(edit self, frames: Int) {
+  claim @stopped and @volume.frames_left() <= max(frames, 256)
+
+  var fade_out = @volume
+  fade_out.glide_to(0, frames)
+  if not @stopped or fade_out.frames_left() < @volume.frames_left() { @volume = fade_out }
+  @stopped = true
+}
 
 // Adds the voice's next frames to the start of the bus. It does that in runs, each of which ends
 // where the recording or a glide does.
 pub fn Voice.add_to(edit self, edit out: Bus, frames: Size) {
   require frames <= capacity
+  claim @has_ended() or @volume.frames_left() == max((old self).volume.frames_left() - frames, 0)
+  claim if @stopped and frames >= (old self).volume.frames_left() { @has_ended() }
 
   var done: Size = 0
   while done < frames and not @has_ended() {
+    invariant @volume.frames_left() == max((old self).volume.frames_left() - done, 0)
     decreases frames - done
 
     available = min(frames - done, @sound.frames - @cursor)

@@ -12,6 +12,8 @@ type Step =
   | play(length: Frames, volume: Percent, pan: Percent, looping: Bool, fade: Frames)
   | set_volume(pick: u8, volume: Percent, over: Frames)
   | set_pan(pick: u8, pan: Percent, over: Frames)
+  | stop(pick: u8, over: Frames)
+  | stop_all(over: Frames)
   | mix(Frames)
 
 // At this rate, a millisecond is one frame.
@@ -45,6 +47,14 @@ fn Pair.run(edit self, step: Step) {
     :set_pan(pick, pan, over) => if @picked(pick) is some(at) {
       @real.set_pan(@ids[at], pan_of(pan), over * 1ms)
       @plain.set_pan(at, pan_of(pan), over)
+    }
+    :stop(pick, over) => if @picked(pick) is some(at) {
+      @real.stop(@ids[at], over * 1ms)
+      @plain.stop(at, over)
+    }
+    :stop_all(over) => {
+      @real.stop_all(over * 1ms)
+      for at in 0..@ids.size { @plain.stop(at, over) }
     }
     :mix(frames) => {
       var out = List.filled(2 * frames, i16(-1))

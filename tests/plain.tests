@@ -17,13 +17,25 @@ fn Glide.step(edit self) {
   @now = if @now < @goal { min(@now + @speed, @goal) } else { max(@now - @speed, @goal) }
 }
 
+fn Glide.frames_to_silence(self) -> Int {
+  if @now == 0 { 0 } else { @now.ceil_div(@speed) }
+}
+
 fn times(value: Int, gain: Int) -> Int { (value * gain + 16_384).floor_div(32_768) }
 
 fn limited(sum: Int) -> Int { sum.clamp(-32_768, 32_767) }
 
-type PlainVoice { samples: List<i16>, played: Int, looping: Bool, volume: Glide, pan: Glide }
+type PlainVoice {
+  samples: List<i16>,
+  played: Int,
+  looping: Bool,
+  stopped: Bool = false,
+  volume: Glide,
+  pan: Glide,
+}
 
 fn PlainVoice.is_playing(self) -> Bool {
+  if @stopped and @volume.now == 0 { return false }
   if @looping { @samples.size > 0 } else { @played < @samples.size }
 }
 
@@ -53,11 +65,22 @@ pub fn PlainMixer.play(
 }
 
 pub fn PlainMixer.set_volume(edit self, voice: Size, volume: F64, frames: Int) {
-  @voices[voice].volume.aim(volume, frames)
+  if not @voices[voice].stopped { @voices[voice].volume.aim(volume, frames) }
 }
 
 pub fn PlainMixer.set_pan(edit self, voice: Size, pan: F64, frames: Int) {
   @voices[voice].pan.aim((pan + 1.0) / 2.0, frames)
+}
+
+pub fn PlainMixer.stop(edit self, voice: Size, frames: Int) {
+  edit chosen = @voices[voice]
+  before = chosen.volume
+  chosen.volume.aim(0.0, frames)
+  if chosen.stopped and before.frames_to_silence() <= chosen.volume.frames_to_silence() {
+    chosen.volume = before
+  }
+
+  chosen.stopped = true
 }
 
 pub fn PlainMixer.is_playing(self, voice: Size) -> Bool { @voices[voice].is_playing() }

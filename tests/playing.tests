@@ -102,6 +102,47 @@ test "the id of a voice that has ended doesn't reach a later one" {
   second = speakers.play(constant(1000), looping: true)
   speakers.set_volume(first, 0.0)
   speakers.set_pan(first, 1.0)
+  speakers.stop(first)
   expect first != second and not speakers.is_playing(first) and speakers.is_playing(second)
   expect settled_frame(edit speakers) == (750, 750)
+}
+
+test "a sound that's stopped as it fades in glides down from there, and ends" {
+  var speakers = Mixer()
+  voice = speakers.play(constant(1024), pan: -1.0, looping: true)
+  _ = next_frames(edit speakers, 128)
+  speakers.stop(voice, over: each(-1s, 0s, 1ms))
+  out = next_frames(edit speakers, 255)
+  expect [out[0].0, out[1].0, out[128].0, out[254].0] == [512, 510, 256, 4]
+  expect speakers.is_playing(voice)
+  expect next_frames(edit speakers, 2) == [(2, 0), (0, 0)] and not speakers.is_playing(voice)
+}
+
+test "a sound that's stopped before it's mixed is never heard" {
+  var speakers = Mixer()
+  voice = speakers.play(constant(30_000))
+  speakers.stop(voice, over: 1s)
+  speakers.set_volume(voice, 1.0)
+  expect not speakers.is_playing(voice)
+  expect next_frames(edit speakers, 50).all(frame => frame == (0, 0))
+}
+
+test "a stopped voice can be hurried, but not revived or delayed" {
+  var speakers = Mixer(1000)
+  voice = speakers.play(constant(1000), pan: -1.0, looping: true)
+  _ = settled_frame(edit speakers)
+  speakers.stop(voice, over: 1s)
+  speakers.set_volume(voice, 1.0)
+  speakers.stop(voice, over: 1h)
+  expect next_frames(edit speakers, 501)[500].0 == 500
+  speakers.stop_all()
+  expect settled_frame(edit speakers) == (0, 0) and speakers.voice_count() == 0
+}
+
+test "the longest fade at the highest rate doesn't overflow" {
+  var speakers = Mixer(u32.max_value())
+  voice = speakers.play(constant(1000), pan: -1.0, looping: true)
+  _ = settled_frame(edit speakers)
+  speakers.stop(voice, over: Duration.from_seconds(Int.max_value()))
+  expect settled_frame(edit speakers) == (1000, 0) and speakers.is_playing(voice)
 }
