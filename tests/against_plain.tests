@@ -72,3 +72,37 @@ test "any calls give the plain mixer's output" (steps: List<Step>) {
   for step in steps { pair.run(step) }
   pair.run(:mix(300))
 }
+
+fn Pair.random_change(edit self) -> Step {
+  pick = u8(@rng.below(50))
+  percent = @rng.below(101)
+  over = @rng.below(1101)
+  match @rng.below(5) {
+    0 => :stop(pick, over)
+    1 | 2 => :set_volume(pick, percent, over)
+    else => :set_pan(pick, percent, over)
+  }
+}
+
+// Generated lists of steps seldom have many voices at once, and these are loud enough to saturate.
+test "fifty busy voices give the plain mixer's output" {
+  var pair = Pair { rng: random.new(each(1, 2, 3)) }
+  for _ in 0..30 {
+    while pair.real.voice_count() < 50 {
+      pair.run(
+        :play(
+          pair.rng.below(1101),
+          pair.rng.below(101),
+          pair.rng.below(101),
+          pair.rng.chance(0.5),
+          0,
+        )
+      )
+    }
+
+    for _ in 0..10 { pair.run(pair.random_change()) }
+    pair.run(:mix(pair.rng.below(200)))
+  }
+
+  pair.run(:mix(1100))
+}

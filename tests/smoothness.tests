@@ -1,0 +1,54 @@
+// Listens for clicks, both at changes and where one block meets the next.
+
+import mixer { Mixer, Sound, VoiceId }
+
+type Change = silence | full_volume | far_left | far_right | stop
+
+// `over` is in tenths of a millisecond.
+data Move { change: Change, over: u8, frames_before: u8 }
+
+fn make(edit speakers: Mixer, voice: VoiceId, move: Move) {
+  over = Int(move.over) * 100us
+  match move.change {
+    :silence => speakers.set_volume(voice, 0.0, over)
+    :full_volume => speakers.set_volume(voice, 1.0, over)
+    :far_left => speakers.set_pan(voice, -1.0, over)
+    :far_right => speakers.set_pan(voice, 1.0, over)
+    :stop => speakers.stop(voice, over)
+  }
+}
+
+// Plays a loop through the moves and then to its stop, asking for at most `block` frames at a time.
+fn record(samples: [i16], moves: [Move], block: Size) -> List<i16> {
+  var speakers = Mixer(), out = List<i16>()
+  voice = speakers.play(Sound(samples), looping: true)
+  for move in moves {
+    mix_onto(edit speakers, edit out, move.frames_before, block)
+    make(edit speakers, voice, move)
+  }
+
+  speakers.stop(voice, over: 20ms)
+  mix_onto(edit speakers, edit out, 1100, block)
+  out
+}
+
+fn mix_onto(edit speakers: Mixer, edit out: List<i16>, frames: Size, block: Size) {
+  for done in 0..frames by block {
+    start = out.size
+    out.grow_by(2 * min(block, frames - done), -1)
+    speakers.mix(edit out[start..])
+  }
+}
+
+// The sound is constant and as loud as can be, so all that changes is its gain. In a frame, a fade
+// can move that by 128 and a pan by 256, and rounding adds a few more.
+test "no change moves a speaker by more than 1.2% in one frame" (moves: List<Move>) {
+  out = record([i16.min_value(); 100], moves, 4096)
+  expect out[..2] == [0, 0] and out[out.size - 2..] == [0, 0]
+  for i in 2..out.size { expect (Int(out[i]) - out[i - 2]).abs() <= 390 }
+}
+
+test "the size of the blocks doesn't change the audio" (moves: List<Move>, block: u8) {
+  samples = List.filled_by(777, i => i16.wrap(i * 7919))
+  expect record(samples, moves, Int(block) + 1) == record(samples, moves, 4096)
+}
