@@ -88,10 +88,15 @@ pub fn PlainMixer.is_playing(self, voice: Size) -> Bool { @voices[voice].is_play
 pub fn PlainMixer.voice_count(self) -> Int { @voices.count(voice => voice.is_playing()) }
 
 pub fn PlainMixer.mix(edit self, frames: Int) -> List<i16> {
-  var out = List<i16>()
+  var out = List<i16>(), playing = List<Size>()
+  for at, voice in @voices {
+    if voice.is_playing() { playing.push(at) }
+  }
+
   for _ in 0..frames {
     var left = 0, right = 0
-    for edit voice in @voices {
+    for at in playing {
+      edit voice = @voices[at]
       if not voice.is_playing() { continue }
       sample = Int(voice.samples[voice.played % voice.samples.size])
       volume = voice.volume.now / 65_536
