@@ -33,6 +33,7 @@ pub type Mixer { pub readonly sample_rate: SampleRate, voices: List<Voice>, next
     every i in 0..j { @voices[i].serial < @voices[j].serial }
   }
   claim every playing in @voices { playing.serial < @next_serial }
+  claim every method { @next_serial >= old @next_serial }
 
 pub fn Mixer.new(sample_rate: SampleRate = 48_000) -> Mixer {
   Mixer { sample_rate, voices: [], next_serial: 0 }
@@ -49,7 +50,9 @@ pub fn Mixer.play(
 ) -> VoiceId {
   claim result.serial == old @next_serial and @next_serial == result.serial + 1
   claim @voices.size == old @voices.size + 1 and identical(@voices[..@voices.size - 1], old @voices)
-  claim @voices.last() is some(started) and started.volume.level() == 0
+  claim @voices.last() is some(started)
+    and started.serial == result.serial
+    and started.volume.level() == 0
 
   serial = @next_serial
   @next_serial += 1

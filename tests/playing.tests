@@ -146,3 +146,9 @@ test "the longest fade at the highest rate doesn't overflow" {
   speakers.stop(voice, over: Duration.from_seconds(Int.max_value()))
   expect settled_frame(edit speakers) == (1000, 0) and speakers.is_playing(voice)
 }
+
+test "a volume or a position that's out of range is refused" {
+  bad = each(1.001, -1.001, F64.infinity(), 0.0 / 0.0)
+  expect mixer.Volume.of(bad) is none and mixer.Pan.of(bad) is none
+  expect mixer.Volume.of(-0.001) is none
+}
