@@ -9,7 +9,7 @@ import ./ramp { full }
 // Multiplies a value by gain / 32,768, and rounds to the nearest. x86-64 does this in one
 // instruction, pmulhrsw, which the compiler finds from the shape of the expression.
 pub inline fn scale(value: i16, gain: i16) -> i16 {
-  claim if gain >= 0 { result == (Int(value) * gain + 16_384).floor_div(32_768) }
+  claim if gain >= 0 { result == times(value, gain) }
   claim if gain >= 0 { 0 <= result <= value or value <= result <= 0 }
 
   i16.wrap((i32(value) * i32(gain) + 0x4000) >> 15)
@@ -31,7 +31,10 @@ pub inline fn add_scaled(sum: i16, sample: i16, gain: i16) -> i16 {
 // sound is, and unlike a sine it takes only one multiplication for both speakers.
 pub inline fn speaker_gains(volume: i16, pan: i16) -> (i16, i16) {
   claim if 0 <= volume <= full and 0 <= pan <= full {
-    0 <= result.0 <= volume and 0 <= result.1 <= volume
+    0 <= result.0 <= volume
+      and 0 <= result.1 <= volume
+      and result.0 == times(volume, full - pan + times(pan, full - pan))
+      and result.1 == times(volume, pan + times(pan, full - pan))
   }
 
   claim if pan == 0 { result.1 == 0 }
@@ -43,3 +46,6 @@ pub inline fn speaker_gains(volume: i16, pan: i16) -> (i16, i16) {
   bulge = scale(pan, from_right)
   (scale(volume, from_right +% bulge), scale(volume, pan +% bulge))
 }
+
+// What `scale` has to return, in numbers that can't wrap.
+spec fn times(value: Int, gain: Int) -> Int { (value * gain + 16_384).floor_div(32_768) }

@@ -66,6 +66,11 @@ pub fn Mixer.play(
 // does nothing to a voice that has been stopped.
 pub fn Mixer.set_volume(edit self, id: VoiceId, volume: Volume, over: Duration = 0s) {
   claim levels_are_kept(old @voices, @voices) and others_are_kept(old @voices, @voices, id)
+  claim every playing in @voices {
+    if playing.serial == id.serial and not playing.stopped {
+      playing.volume.target == volume_level(volume)
+    }
+  }
 
   at = @find(id) else return
   @voices[at].set_volume(volume_level(volume), @frames_in(over))
@@ -74,6 +79,9 @@ pub fn Mixer.set_volume(edit self, id: VoiceId, volume: Volume, over: Duration =
 // Glides from the voice's current position to a new one. That doesn't disturb a fade.
 pub fn Mixer.set_pan(edit self, id: VoiceId, pan: Pan, over: Duration = 0s) {
   claim levels_are_kept(old @voices, @voices) and others_are_kept(old @voices, @voices, id)
+  claim every playing in @voices {
+    if playing.serial == id.serial { playing.pan.target == pan_level(pan) }
+  }
 
   at = @find(id) else return
   @voices[at].set_pan(pan_level(pan), @frames_in(over))
@@ -115,6 +123,7 @@ pub fn Mixer.voice_count(self) -> Size { @voices.count(playing => not playing.ha
 pub fn Mixer.mix(edit self, edit out: [i16]) {
   require out.size % 2 == 0
   claim never allocates
+  claim never panics
 
   for start in 0..out.size by 2 * capacity {
     end = min(start + 2 * capacity, out.size)
