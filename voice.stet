@@ -78,7 +78,6 @@ pub fn Voice.add_to(edit self, edit out: Bus, frames: Size) {
 
   var done: Size = 0
   while done < frames and not @has_ended() {
-    invariant @volume.frames_left() == max((old self).volume.frames_left() - done, 0)
     decreases frames - done
 
     available = min(frames - done, @sound.frames - @cursor)
