@@ -1,0 +1,11 @@
+#!/bin/sh
+# Runs the benchmark's twenty minutes of audio. The checksum is from before the mixer was tuned.
+set -e
+
+folder=$(mktemp -d)
+trap 'rm -r "$folder"' EXIT
+
+stet build bench/main.stet -o "$folder/bench"
+"$folder/bench" --rounds 1 >"$folder/report"
+cat "$folder/report"
+grep -qx '50.1 voices on average, 100 at most, checksum 58882079' "$folder/report"
