@@ -1,164 +1,162 @@
-// The running sum of the voices, and the vector loops that add to it.
+// The running sum of the voices for a few rows of frames, and the vector code that adds to it. A
+// bus is small enough to stay in registers while every voice is added, so all of this is inlined.
 
 must only panic explicitly
 
 import ./gain { add_scaled, speaker_gains }
-import ./ramp { Ramp }
+import ./ramp { Frame, Level, Ramp }
 
-// The frames in a row, which is one AVX-512 vector, two of AVX2's or four of arm64's. The loops
-// only work on whole rows. They silence the lanes that are past the end of a run, and adding
-// silence changes nothing, so all that they need is a spare row at the end of the bus and of the
-// samples.
+// The frames in a row, which is one AVX-512 vector, two of AVX2's or four of arm64's.
 pub const lanes = 32
 
-// The most frames that are mixed in one pass. Both channels stay in the first-level cache.
-pub const capacity = 1024
-
 type Row = [i16; lanes]
-type Channel = [i16; capacity + lanes]
+type WideRow = [i32; lanes / 2]
 
-pub type Bus { left: Channel, right: Channel }
+pub type Bus<rows> { left: [Row; rows], right: [Row; rows] }
 
-pub fn Bus.silent() -> Bus {
-  Bus { left: [0; capacity + lanes], right: [0; capacity + lanes] }
+pub inline fn Bus.silent() -> Bus<rows> {
+  Bus { left: [[0; lanes]; rows], right: [[0; lanes]; rows] }
 }
 
-// Adds the first `count` samples to the frames from `at` on. The ramps are as they stand at the
-// first of those frames, and neither may reach its target before the last.
-pub fn Bus.add(edit self, at: Size, samples: [i16], count: Size, volume: Ramp, pan: Ramp) {
-  require at + count <= capacity, count + lanes <= samples.size
-  proved require volume.straight_frames(count) == count and pan.straight_frames(count) == count
+// Adds a voice whose volume and position are both at rest.
+pub inline fn Bus.add_steady(edit self, samples: [i16], left_gain: i16, right_gain: i16) {
+  require rows * lanes <= samples.size
 
-  if not volume.is_resting() or not pan.is_resting() {
-    @add_gliding(at, samples, count, volume, pan)
-  } else if volume.level() > 0 {
-    (left_gain, right_gain) = speaker_gains(volume.level(), pan.level())
-    @add_steady(at, samples, count, left_gain, right_gain)
+  for r in 0..rows {
+    @add_row(r, samples, [left_gain; lanes], [right_gain; lanes])
   }
 }
 
-simd fn Bus.add_steady(
-  edit self,
-  at: Size,
-  samples: [i16],
-  count: Size,
-  left_gain: i16,
-  right_gain: i16,
-) {
-  require at + count <= capacity, count + lanes <= samples.size
+// Adds a voice whose position is at rest, and whose volume stays on its line.
+pub inline fn Bus.add_fading(edit self, samples: [i16], now: Frame, volume: Ramp, pan: Level) {
+  require rows * lanes <= samples.size
 
-  left_gains = [left_gain; lanes]
-  right_gains = [right_gain; lanes]
-  var done: Size = 0
-  while done + lanes <= count {
-    @add_row(at + done, load_row(samples, done), left_gains, right_gains)
-    done += lanes
-  }
-
-  if done < count {
-    @add_row(at + done, load_part_row(samples, done, count - done), left_gains, right_gains)
+  var volumes = Line.of(volume, now)
+  for r in 0..rows {
+    @add_panned_row(r, samples, volumes.next_row(), [pan; lanes])
   }
 }
 
-simd fn Bus.add_gliding(edit self, at: Size, samples: [i16], count: Size, volume: Ramp, pan: Ramp) {
-  require at + count <= capacity, count + lanes <= samples.size
+// Adds a voice whose volume and position both stay on their lines.
+pub inline fn Bus.add_moving(edit self, samples: [i16], now: Frame, volume: Ramp, pan: Ramp) {
+  require rows * lanes <= samples.size
 
-  var volumes = RampRow.of(volume), pans = RampRow.of(pan), done: Size = 0
-  while done + lanes <= count {
-    @add_panned_row(at + done, load_row(samples, done), volumes.levels, pans.levels)
-    volumes.advance()
-    pans.advance()
-    done += lanes
-  }
-
-  if done < count {
-    row = load_part_row(samples, done, count - done)
-    @add_panned_row(at + done, row, volumes.levels, pans.levels)
+  var volumes = Line.of(volume, now), pans = Line.of(pan, now)
+  for r in 0..rows {
+    @add_panned_row(r, samples, volumes.next_row(), pans.next_row())
   }
 }
 
-inline fn Bus.add_panned_row(edit self, at: Size, row: Row, volumes: Row, pans: Row) {
-  require at <= capacity
+// Adds any voice, even one whose ramps arrive partway through.
+pub inline fn Bus.add_arriving(edit self, samples: [i16], now: Frame, volume: Ramp, pan: Ramp) {
+  require rows * lanes <= samples.size
+
+  var volumes = Line.of(volume, now), pans = Line.of(pan, now)
+  volume_frames = i16(min(volume.frames_left(now), rows * lanes))
+  pan_frames = i16(min(pan.frames_left(now), rows * lanes))
+  for r in 0..rows {
+    @add_panned_row(
+      r,
+      samples,
+      held_after(volumes.next_row(), r, volume_frames, volume.target),
+      held_after(pans.next_row(), r, pan_frames, pan.target),
+    )
+  }
+}
+
+// Replaces the levels in row `r` with the target, apart from those in the bus's first frames.
+inline fn held_after(levels: Row, r: Size, frames: i16, target: Level) -> Row {
+  require r < 256
+
+  var held: Row = [0; lanes]
+  for k in 0..lanes {
+    held[k] = if i16(r * lanes + k) < frames { levels[k] } else { target }
+  }
+
+  held
+}
+
+inline fn Bus.add_panned_row(edit self, r: Size, samples: [i16], volumes: Row, pans: Row) {
+  require r < rows, rows * lanes <= samples.size
 
   var left_gains: Row = [0; lanes], right_gains: Row = [0; lanes]
   for k in 0..lanes {
     (left_gains[k], right_gains[k]) = speaker_gains(volumes[k], pans[k])
   }
 
-  @add_row(at, row, left_gains, right_gains)
+  @add_row(r, samples, left_gains, right_gains)
 }
 
-inline fn Bus.add_row(edit self, at: Size, row: Row, left_gains: Row, right_gains: Row) {
-  require at <= capacity
+inline fn Bus.add_row(edit self, r: Size, samples: [i16], left_gains: Row, right_gains: Row) {
+  require r < rows, rows * lanes <= samples.size
 
-  for k in 0..lanes {
-    @left[at + k] = add_scaled(@left[at + k], row[k], left_gains[k])
-  }
-
-  for k in 0..lanes {
-    @right[at + k] = add_scaled(@right[at + k], row[k], right_gains[k])
-  }
-}
-
-inline fn load_row(samples: [i16], at: Size) -> Row {
-  require at + lanes <= samples.size
+  // The recordings don't fit in the cache, and there are too many for the processor to follow.
+  samples.prefetch((r + rows) * lanes)
 
   var row: Row = [0; lanes]
-  for k in 0..lanes { row[k] = samples[at + k] }
-  row
-}
-
-// Loads `count` samples, and leaves the other lanes silent.
-inline fn load_part_row(samples: [i16], at: Size, count: Size) -> Row {
-  require at + lanes <= samples.size, count < lanes
-
-  var row = load_row(samples, at)
+  for k in 0..lanes { row[k] = samples[r * lanes + k] }
+  for k in 0..lanes { @left[r][k] = add_scaled(@left[r][k], row[k], left_gains[k]) }
   for k in 0..lanes {
-    row[k] = if i16(k) < i16(count) { row[k] } else { 0 }
+    @right[r][k] = add_scaled(@right[r][k], row[k], right_gains[k])
+  }
+}
+
+// Writes every frame, as a left sample and then a right one.
+pub inline fn Bus.write_to(self, edit out: [i16]) {
+  require 2 * rows * lanes <= out.size
+
+  for r in 0..rows {
+    var pairs = [i16(0); 2 * lanes]
+    for k in 0..lanes {
+      pairs[2 * k] = @left[r][k]
+      pairs[2 * k + 1] = @right[r][k]
+    }
+
+    for k in 0..2 * lanes { out[2 * r * lanes + k] = pairs[k] }
+  }
+}
+
+// A ramp's line at each frame of a row. A lane that's past the ramp's target may wrap.
+type Line {
+  evens: WideRow,  // Each two of these are swapped, for the sake of `next_row`.
+  odds: WideRow,
+  step: i32,
+}
+
+inline fn Line.of(ramp: Ramp, now: Frame) -> Line {
+  var evens: WideRow = [0; lanes / 2], odds: WideRow = [0; lanes / 2]
+  for k in 0..lanes / 2 {
+    evens[k] = ramp.origin +% ramp.slope *% (i32(now) + i32(2 * (k ^ 1)))
   }
 
-  row
+  for k in 0..lanes / 2 {
+    odds[k] = ramp.origin +% ramp.slope *% (i32(now) + i32(2 * k + 1))
+  }
+
+  Line { evens, odds, step: ramp.slope * lanes }
 }
 
-// A ramp's 32-bit value at each frame of a row, split into its high and low halves so that all the
-// work is in 16-bit lanes. A lane that's past the ramp's target may wrap, but its sample is silent.
-type RampRow {
-  levels: Row,
-  fractions: Row,  // These are offset by 32,768, since x86-64 compares signed lanes fastest.
-  level_step: i16,
-  fraction_step: i16,
-}
+// Returns this row's levels, which are the high halves of its values, and moves on to the next row.
+inline fn Line.next_row(edit self) -> Row {
+  // The odd frames' levels are in place already, and one masked shuffle of bytes brings in the
+  // others. If the evens were in order, the compiler would use a shift and a blend instead.
+  (evens, odds) = (bytes_of(@evens), bytes_of(@odds))
+  var bytes = [u8(0); 2 * lanes], levels: Row = [0; lanes]
+  for k in 0..2 * lanes {
+    bytes[k] = if k % 4 < 2 { evens[k ^ 6] } else { odds[k] }
+  }
 
-inline fn RampRow.of(ramp: Ramp) -> RampRow {
-  start = i32(ramp.current)
-  slope = ramp.slope()
-  var levels: Row = [0; lanes], fractions: Row = [0; lanes]
   for k in 0..lanes {
-    value = start +% slope *% i32(k)
-    levels[k] = i16(value >> 16)
-    fractions[k] = i16.wrap(value ^ 0x8000)
+    levels[k] = i16.wrap(u16(bytes[2 * k]) | (u16(bytes[2 * k + 1]) << 8))
   }
 
-  step = slope *% lanes
-  RampRow { levels, fractions, level_step: i16(step >> 16), fraction_step: i16.wrap(step) }
+  for k in 0..lanes / 2 { @evens[k] = @evens[k] +% @step }
+  for k in 0..lanes / 2 { @odds[k] = @odds[k] +% @step }
+  levels
 }
 
-// Moves on to the next row's frames.
-inline fn RampRow.advance(edit self) {
-  for k in 0..lanes {
-    fraction = @fractions[k] +% @fraction_step
-    carry: i16 = if fraction < @fractions[k] { -1 } else { 0 }
-    @levels[k] = @levels[k] +% @level_step -% carry
-    @fractions[k] = fraction
-  }
-}
-
-// Fills `out` with the first frames, each as a left sample and then a right one.
-pub simd fn Bus.write_to(self, edit out: [i16]) {
-  require out.size <= 2 * capacity
-
-  for frame in 0..out.size / 2 {
-    out[2 * frame] = @left[frame]
-    out[2 * frame + 1] = @right[frame]
-  }
+inline fn bytes_of(values: WideRow) -> [u8; 2 * lanes] {
+  var bytes = [u8(0); 2 * lanes]
+  for k in 0..2 * lanes { bytes[k] = u8.wrap(values[k / 4] >> (8 * (k % 4))) }
+  bytes
 }

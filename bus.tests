@@ -1,57 +1,98 @@
 import random
 
-fn noise(edit rng: random.Rng) -> i16 { i16.wrap(rng.next()) }
+const row_count = 4
+const frames = row_count * lanes
 
-fn noisy_bus(edit rng: random.Rng) -> Bus {
-  var bus = Bus.silent()
-  for edit sum in bus.left { sum = noise(edit rng) }
-  for edit sum in bus.right { sum = noise(edit rng) }
-  bus
-}
+type Start = Int where 0 <= it <= ramp.last_frame - 256 - frames
 
-// Compares the whole bus, so a lane that spills past the end of the run is caught too.
-fn expect_plain_sum(seed: u8, at: Size, frames: Size, take volume: Ramp, take pan: Ramp) {
-  count = pan.straight_frames(volume.straight_frames(frames))
-  var rng = random.new(seed), samples = List<i16>()
-  for _ in 0..count + lanes { samples.push(noise(edit rng)) }
+data Glide { from: Level, to: Level, frames: u16 }
 
-  var fast = noisy_bus(edit rng), plain = copy fast
-  fast.add(at, samples, count, volume, pan)
-  for i in 0..count {
-    (left_gain, right_gain) = speaker_gains(volume.level(), pan.level())
-    plain.left[at + i] = add_scaled(plain.left[at + i], samples[i], left_gain)
-    plain.right[at + i] = add_scaled(plain.right[at + i], samples[i], right_gain)
-    volume.advance(1)
-    pan.advance(1)
-  }
-
-  expect fast == plain
-}
-
-fn gliding(from: ramp.Level, to: ramp.Level, frames: Int) -> Ramp {
-  var glide = Ramp.resting_at(from)
-  glide.glide_to(to, frames)
+fn Glide.started_at(self, start: Frame) -> Ramp {
+  var glide = Ramp.resting_at(@from)
+  glide.glide_to(@to, start, @frames)
   glide
 }
 
-test "any two ramps give the plain sum" (seed: u8, at: u8, frames: u8, volume: Ramp, pan: Ramp) {
-  expect_plain_sum(seed, at, 3 * Int(frames), volume, pan)
+fn noise(edit rng: random.Rng) -> i16 { i16.wrap(rng.next()) }
+
+fn noisy_bus(edit rng: random.Rng) -> Bus<row_count> {
+  var bus = Bus<row_count>.silent()
+  for frame in 0..frames {
+    bus.left[frame / lanes][frame % lanes] = noise(edit rng)
+    bus.right[frame / lanes][frame % lanes] = noise(edit rng)
+  }
+
+  bus
 }
 
-test "runs of each length give the plain sum, up to the end of the bus" {
-  frames = each(0, 1, lanes - 1, lanes, lanes + 1, 256, capacity - 1, capacity)
-  volume = each(Ramp.resting_at(20_000), gliding(0, ramp.full, 250), gliding(ramp.full, 0, 5003))
-  pan = each(Ramp.resting_at(9000), gliding(ramp.full, 0, 300), gliding(7, 20_001, 1777))
-  expect_plain_sum(1, capacity - frames, frames, volume, pan)
+fn level_at(glide: Ramp, now: Frame) -> i16 { i16(glide.value_at(now) / ramp.fine_per_level) }
+
+// Tries each way of adding a voice that suits these ramps.
+fn expect_plain_sum(seed: u8, now: Frame, volume: Ramp, pan: Ramp) {
+  var rng = random.new(seed), samples = List<i16>()
+  for _ in 0..frames { samples.push(noise(edit rng)) }
+
+  before = noisy_bus(edit rng)
+  var plain = copy before
+  for i, sample in samples {
+    (left_gain, right_gain) = speaker_gains(level_at(volume, now + i), level_at(pan, now + i))
+    (r, k) = (i / lanes, i % lanes)
+    plain.left[r][k] = add_scaled(plain.left[r][k], sample, left_gain)
+    plain.right[r][k] = add_scaled(plain.right[r][k], sample, right_gain)
+  }
+
+  var fast = copy before
+  fast.add_arriving(samples, now, volume, pan)
+  expect fast == plain
+
+  if now + frames > min(volume.straight_until(), pan.straight_until()) { return }
+  fast = copy before
+  fast.add_moving(samples, now, volume, pan)
+  expect fast == plain
+
+  if pan.slope != 0 { return }
+  fast = copy before
+  fast.add_fading(samples, now, volume, pan.target)
+  expect fast == plain
+
+  if volume.slope != 0 { return }
+  fast = copy before
+  (left_gain, right_gain) = speaker_gains(volume.target, pan.target)
+  fast.add_steady(samples, left_gain, right_gain)
+  expect fast == plain
+}
+
+test "any two ramps give the plain sum" (
+  seed: u8,
+  start: Start,
+  age: u8,
+  volume: Glide,
+  pan: Glide,
+) {
+  expect_plain_sum(seed, start + age, volume.started_at(start), pan.started_at(start))
+}
+
+test "ramps give the plain sum wherever they arrive" {
+  left = each(-300, 0, 1, lanes - 1, lanes, lanes + 1, frames - 1, frames, frames + 1, 256)
+  volume = each(
+    Glide { from: 20_000, to: 20_000, frames: 0 },
+    Glide { from: 0, to: ramp.full, frames: 256 },
+    Glide { from: ramp.full, to: 0, frames: 5003 },
+  )
+  pan = each(
+    Glide { from: 9000, to: 9000, frames: 0 },
+    Glide { from: ramp.full, to: 0, frames: 300 },
+    Glide { from: 7, to: 20_001, frames: 1777 },
+  )
+  expect_plain_sum(1, 20_256 - left, volume.started_at(20_000), pan.started_at(19_956))
 }
 
 test "the channels are interleaved" {
-  var rng = random.new(2)
+  var rng = random.new(2), out = List.filled(2 * frames, i16(0))
   bus = noisy_bus(edit rng)
-  frames = each(0, 1, 77, capacity)
-  var out = List.filled(2 * frames, i16(0))
   bus.write_to(edit out)
   for i in 0..frames {
-    expect (out[2 * i], out[2 * i + 1]) == (bus.left[i], bus.right[i])
+    (r, k) = (i / lanes, i % lanes)
+    expect (out[2 * i], out[2 * i + 1]) == (bus.left[r][k], bus.right[r][k])
   }
 }

@@ -5,8 +5,8 @@ pub module
 
 must only panic explicitly
 
-import ./bus { Bus, capacity }
-import ./ramp { Level, full }
+import ./bus { Bus, lanes }
+import ./ramp { Frame, Level, full, last_frame }
 import ./voice { Voice }
 
 // A mono recording, made by `Sound(samples)`. Any number of voices can play it at once.
@@ -27,7 +27,13 @@ pub type VoiceId { serial: Int }
 
 VoiceId is Equal
 
-pub type Mixer { pub readonly sample_rate: SampleRate, voices: List<Voice>, next_serial: Int }
+pub type Mixer {
+  pub readonly sample_rate: SampleRate,
+  voices: List<Voice>,
+  next_serial: Int,
+  now: Frame = 0,             // The next frame to be mixed.
+  needs_sweep: Bool = false,  // Whether a voice may have ended since the last were removed.
+}
   // The voices are in the order that they started, and no two have the same id.
   claim every j in 0..@voices.size {
     every i in 0..j { @voices[i].serial < @voices[j].serial }
@@ -50,14 +56,14 @@ pub fn Mixer.play(
 ) -> VoiceId {
   claim result.serial == old @next_serial and @next_serial == result.serial + 1
   claim @voices.size == old @voices.size + 1 and identical(@voices[..@voices.size - 1], old @voices)
-  claim @voices.last() is some(started)
+  tested claim @voices.last() is some(started)
     and started.serial == result.serial
-    and started.volume.level() == 0
+    and started.volume.value_at(@now) == 0
 
   serial = @next_serial
   @next_serial += 1
   @voices.push(
-    Voice(serial, sound, volume_level(volume), pan_level(pan), looping, @frames_in(fade_in))
+    Voice(serial, sound, volume_level(volume), pan_level(pan), looping, @now, @frames_in(fade_in))
   )
   VoiceId { serial }
 }
@@ -65,7 +71,8 @@ pub fn Mixer.play(
 // Glides from the voice's current volume to a new one, replacing any fade that's under way. It
 // does nothing to a voice that has been stopped.
 pub fn Mixer.set_volume(edit self, id: VoiceId, volume: Volume, over: Duration = 0s) {
-  claim levels_are_kept(old @voices, @voices) and others_are_kept(old @voices, @voices, id)
+  tested claim levels_are_kept(old @voices, @voices, @now)
+    and others_are_kept(old @voices, @voices, id)
   claim every playing in @voices {
     if playing.serial == id.serial and not playing.stopped {
       playing.volume.target == volume_level(volume)
@@ -73,50 +80,55 @@ pub fn Mixer.set_volume(edit self, id: VoiceId, volume: Volume, over: Duration =
   }
 
   at = @find(id) else return
-  @voices[at].set_volume(volume_level(volume), @frames_in(over))
+  @voices[at].set_volume(volume_level(volume), @now, @frames_in(over))
 }
 
 // Glides from the voice's current position to a new one. That doesn't disturb a fade.
 pub fn Mixer.set_pan(edit self, id: VoiceId, pan: Pan, over: Duration = 0s) {
-  claim levels_are_kept(old @voices, @voices) and others_are_kept(old @voices, @voices, id)
+  tested claim levels_are_kept(old @voices, @voices, @now)
+    and others_are_kept(old @voices, @voices, id)
   claim every playing in @voices {
     if playing.serial == id.serial { playing.pan.target == pan_level(pan) }
   }
 
   at = @find(id) else return
-  @voices[at].set_pan(pan_level(pan), @frames_in(over))
+  @voices[at].set_pan(pan_level(pan), @now, @frames_in(over))
 }
 
 // Fades the voice out from its current volume, and then ends it. Stopping it again can bring the
 // end forward, but can't put it off.
 pub fn Mixer.stop(edit self, id: VoiceId, over: Duration = 0s) {
-  claim levels_are_kept(old @voices, @voices) and others_are_kept(old @voices, @voices, id)
+  tested claim levels_are_kept(old @voices, @voices, @now)
+    and others_are_kept(old @voices, @voices, id)
   claim every playing in @voices {
     if playing.serial == id.serial { playing.stopped }
   }
 
   at = @find(id) else return
-  @voices[at].stop(@frames_in(over))
+  @voices[at].stop(@now, @frames_in(over))
+  @needs_sweep = true
 }
 
 // Stops every voice, as `stop` does.
 pub fn Mixer.stop_all(edit self, over: Duration = 0s) {
-  claim levels_are_kept(old @voices, @voices)
+  tested claim levels_are_kept(old @voices, @voices, @now)
   claim every playing in @voices { playing.stopped }
 
   frames = @frames_in(over)
-  for edit playing in @voices { playing.stop(frames) }
+  for edit playing in @voices { playing.stop(@now, frames) }
+  @needs_sweep = true
 }
 
 // A voice that has been stopped is still playing until it has faded out.
 pub fn Mixer.is_playing(self, id: VoiceId) -> Bool {
-  claim result == @voices.any(playing => playing.serial == id.serial and not playing.has_ended())
+  claim result
+    == @voices.any(playing => playing.serial == id.serial and not playing.has_ended(@now))
 
-  @find(id) is some(at) and not @voices[at].has_ended()
+  @find(id) is some(at) and not @voices[at].has_ended(@now)
 }
 
 // The number of voices that are playing.
-pub fn Mixer.voice_count(self) -> Size { @voices.count(playing => not playing.has_ended()) }
+pub fn Mixer.voice_count(self) -> Size { @voices.count(playing => not playing.has_ended(@now)) }
 
 // Overwrites `out` with the next frames, each as a left sample and then a right one. It can be any
 // even size, and the audio is the same however it's cut into blocks.
@@ -125,15 +137,50 @@ pub fn Mixer.mix(edit self, edit out: [i16]) {
   claim never allocates
   claim never panics
 
-  for start in 0..out.size by 2 * capacity {
-    end = min(start + 2 * capacity, out.size)
-    var sum = Bus.silent()
-    for edit playing in @voices { playing.add_to(edit sum, (end - start) / 2) }
-    sum.write_to(edit out[start..end])
+  var done: Size = 0
+  while done < out.size {
+    decreases out.size - done
+
+    edit rest = out[done..]
+    done += if rest.size > 2 * lanes { @mix_rows<4>(edit rest) } else { @mix_rows<1>(edit rest) }
   }
 
   // This keeps the others in order, which decides the result when the sum saturates.
-  @voices.retain(playing => not playing.has_ended())
+  if @needs_sweep {
+    now = @now
+    @voices.retain(playing => not playing.has_ended(now))
+    @needs_sweep = false
+  }
+}
+
+// Fills the start of `out` with at most one bus of frames, and returns the number of samples. Four
+// rows timed best, since eight leave too few registers for the ramps.
+simd fn Mixer.mix_rows<rows>(edit self, edit out: [i16]) -> Size {
+  tested claim result == 2 * min(out.size / 2, rows * lanes)
+
+  frames = min(out.size / 2, rows * lanes)
+  if @now + frames > last_frame {
+    for edit playing in @voices { playing.restart_clock(@now) }
+    @now = 0
+  }
+
+  now = @now
+  end = now + frames
+  var sum = Bus<rows>.silent()
+  for edit playing in @voices {
+    if playing.add_to(edit sum, now, end) { @needs_sweep = true }
+  }
+
+  if frames == rows * lanes {
+    sum.write_to(edit out)
+  } else {
+    var whole = [i16(0); 2 * rows * lanes]
+    sum.write_to(edit whole)
+    out[..2 * frames].copy_from(whole[..2 * frames])
+  }
+
+  @now = end
+  2 * frames
 }
 
 fn Mixer.find(self, id: VoiceId) -> Size? {
@@ -160,9 +207,10 @@ fn nearest_level(fraction: F64) -> Level {
 }
 
 // Every voice's next frame has the volume and position that it was going to have.
-spec fn levels_are_kept(before: [Voice], after: [Voice]) -> Bool {
+spec fn levels_are_kept(before: [Voice], after: [Voice], now: Frame) -> Bool {
   after.size == before.size and every i, was in before {
-    after[i].volume.current == was.volume.current and after[i].pan.current == was.pan.current
+    after[i].volume.value_at(now) == was.volume.value_at(now)
+      and after[i].pan.value_at(now) == was.pan.value_at(now)
   }
 }
 

@@ -1,4 +1,5 @@
-// A level that glides to its target in a straight line, one step for each frame.
+// A level that glides to its target in a straight line, one step for each frame. A ramp is a
+// function of the mixer's clock, so it doesn't have to be updated as the frames go by.
 
 must only panic explicitly
 
@@ -14,61 +15,77 @@ pub const fine_per_level = 65_536
 // No glide is planned over fewer frames than this, which is 5.3 ms at 48 kHz.
 const shortest_glide = 256
 
-type Fine = Int where 0 <= it <= full * fine_per_level
-type Speed = Int where 1 <= it <= full * fine_per_level / shortest_glide
+// The mixer puts its clock back to 0 before it passes this, so it can run forever.
+pub const last_frame = 32_768
 
-pub type Ramp { pub readonly current: Fine, pub readonly target: Level, speed: Speed }
+pub type Frame = Int where 0 <= it <= last_frame
+
+const widest_gap = full * fine_per_level
+const top_speed = widest_gap / shortest_glide
+
+type Fine = Int where 0 <= it <= widest_gap
+type Slope = i32 where -top_speed <= it <= top_speed
+
+// From the start of its glide until it arrives, a ramp's value is origin + slope * frame. That fits
+// in 32 bits, so the origin only needs its low 32 bits, though it may be far out of range.
+pub type Ramp {
+  pub readonly origin: i32,
+  pub readonly slope: Slope,
+  pub readonly arrives_at: u32,  // The first frame that's played at the target.
+  pub readonly target: Level,
+}
 
 pub fn Ramp.resting_at(level: Level) -> Ramp {
-  claim result.level() == level and result.is_resting()
+  tested claim result.value_at(0) == fine(level) and result.arrives_at == 0
 
-  Ramp { current: Int(level) * fine_per_level, target: level, speed: 1 }
+  Ramp { origin: fine(level), slope: 0, arrives_at: 0, target: level }
 }
 
-// The level at which the next frame is played.
-pub fn Ramp.level(self) -> Level { i16(@current / fine_per_level) }
+fn fine(level: Level) -> i32 { i32(level) * fine_per_level }
 
-pub fn Ramp.is_resting(self) -> Bool { @gap() == 0 }
-
-// What each frame adds to `current`, until the ramp reaches its target.
-pub fn Ramp.slope(self) -> i32 { i32(@gap().sign() * @speed) }
+pub fn Ramp.value_at(self, now: Frame) -> i32 {
+  if now < @arrives_at { @origin +% @slope *% i32(now) } else { fine(@target) }
+}
 
 // The number of frames that are played before the first one at the target.
-pub fn Ramp.frames_left(self) -> Size { @gap().abs().ceil_div(@speed) }
+pub fn Ramp.frames_left(self, now: Frame) -> Size { max(Int(@arrives_at) - now, 0) }
 
-// How many of the next `frames` frames are on one straight line, which ends at the target.
-pub fn Ramp.straight_frames(self, frames: Size) -> Size {
-  claim min(frames, 1) <= result <= frames
-
-  if @is_resting() { frames } else { min(frames, @frames_left()) }
+// The frames before this one are on the ramp's line.
+pub fn Ramp.straight_until(self) -> u32 {
+  if @slope == 0 { u32.max_value() } else { @arrives_at }
 }
-
-fn Ramp.gap(self) -> Int { Int(@target) * fine_per_level - @current }
 
 // Heads for a new target from the current level, whether or not the last target was reached.
-pub fn Ramp.glide_to(edit self, target: Level, frames: Int) {
-  claim @current == old @current and @target == target
-  claim @frames_left() <= max(frames, 256)
+pub fn Ramp.glide_to(edit self, target: Level, now: Frame, frames: Int) {
+  tested claim @value_at(now) == (old self).value_at(now) and @target == target
+  tested claim @frames_left(now) <= max(frames, 256)
 
-  @target = target
+  current = Fine.of(@value_at(now)) else panic("a ramp isn't read from before its glide began")
+  gap = fine(target) - current
+  distance = u32(gap.abs())
 
-  // Rounding the speed up means that a glide may be a little early, but is never late.
-  @speed = max(@gap().abs().ceil_div(max(frames, shortest_glide)), 1)
+  // Rounding the speed up means that a glide may be a little early, but is never late. A glide with
+  // more frames than the widest gap has the lowest speed, however many more.
+  speed = max(distance.ceil_div(u32(frames.clamp(shortest_glide, widest_gap))), 1)
+  slope = i32(gap.sign() * speed)
+  arrives_at = u32(now) + distance.ceil_div(speed)
+  self = Ramp { origin: i32(current) -% slope *% i32(now), slope, arrives_at, target }
 }
 
-pub fn Ramp.advance(edit self, frames: Size) {
-  claim @target == old @target and @speed == old @speed
-  claim @frames_left() == max((old self).frames_left() - frames, 0)
+// Makes the line level if the ramp has arrived, which changes no value from `now` on.
+pub fn Ramp.settle(edit self, now: Frame) {
+  tested claim @value_at(now) == (old self).value_at(now) and @target == old @target
+  tested claim @frames_left(now) == (old self).frames_left(now)
 
-  claim if frames < (old self).frames_left() {
-    @current == old @current + frames * (old self).slope()
-  } else {
-    @is_resting() and @level() == @target
-  }
+  if now >= @arrives_at { self = Ramp.resting_at(@target) }
+}
 
-  // It neither turns back nor overshoots, and never moves by more than 128 levels in a frame.
-  claim (old self).level() <= @level() <= @target or @target <= @level() <= (old self).level()
-  claim (Int(@level()) - (old self).level()).abs() <= 128 * frames
+// Renumbers the frames, so that `now` becomes frame 0.
+pub fn Ramp.restart_clock(edit self, now: Frame) {
+  tested claim @value_at(0) == (old self).value_at(now) and @target == old @target
+  tested claim @frames_left(0) == (old self).frames_left(now)
 
-  @current += if frames < @frames_left() { frames * @slope() } else { @gap() }
+  @settle(now)
+  @origin = @value_at(now)
+  @arrives_at = u32(@frames_left(now))
 }

@@ -2,37 +2,40 @@
 
 must only panic explicitly
 
-import ./bus { Bus, capacity, lanes }
-import ./ramp { Level, Ramp }
+import ./bus { Bus, lanes }
+import ./gain { speaker_gains }
+import ./ramp { Frame, Level, Ramp, last_frame }
 
 // A mono recording, at the mixer's sample rate. Copies share their samples, so they're cheap.
-pub type Sound { padded: Frozen<List<i16>>, pub readonly frames: Size }
-  claim @padded.size == @frames + lanes
+pub type Sound { samples: Frozen<List<i16>>, pub readonly frames: Size }
+  claim @samples.size == @frames
 
 pub fn Sound.new(samples: [i16]) -> Sound {
-  var padded = List.filled(samples.size + lanes, i16(0))  // The bus reads whole rows.
-  padded[..samples.size].copy_from(samples)
-  Sound { padded: Frozen.of(padded), frames: samples.size }
+  Sound { samples: Frozen.of(copy samples), frames: samples.size }
 }
 
 pub type Voice {
   pub readonly serial: Int,
-  sound: Sound,
-  cursor: Size,  // The next sample to play.
+  samples: Frozen<List<i16>>,
+  offset: Offset,  // Frame f plays sample f + offset.
   looping: Bool,
   pub readonly stopped: Bool = false,  // A stopped voice plays on until it has faded out.
   pub readonly volume: Ramp,
   pub readonly pan: Ramp,
+
+  // `plan` works these out from the ramps. The gains are only kept while both are at rest.
+  straight_until: u32 = 0,
+  left_gain: i16 = 0,
+  right_gain: i16 = 0,
 }
-  claim @cursor <= @sound.frames
-  claim if @stopped { @volume.target == 0 }
+  tested claim if @stopped { @volume.target == 0 }
 
   // Nothing takes back a stop, or puts off the end of its fade.
   claim every method {
-    if old @stopped {
-      @stopped and @volume.frames_left() <= (old self).volume.frames_left()
-    }
+    if old @stopped { @stopped and @volume.arrives_at <= old @volume.arrives_at }
   }
+
+type Offset = Int where -last_frame <= it <= 1 << 56
 
 pub fn Voice.new(
   serial: Int,
@@ -40,54 +43,120 @@ pub fn Voice.new(
   volume: Level,
   pan: Level,
   looping: Bool,
+  now: Frame,
   fade_frames: Int,
 ) -> Voice {
-  claim result.volume.level() == 0 and result.volume.target == volume
+  tested claim result.volume.value_at(now) == 0 and result.volume.target == volume
 
-  var fade_in = Ramp.resting_at(0)
-  fade_in.glide_to(volume, fade_frames)
-  Voice { serial, sound, cursor: 0, looping, volume: fade_in, pan: Ramp.resting_at(pan) }
+  var voice = Voice {
+    serial,
+    samples: take sound.samples,
+    offset: -now,
+    looping,
+    volume: Ramp.resting_at(0),
+    pan: Ramp.resting_at(pan),
+  }
+
+  voice.set_volume(volume, now, fade_frames)
+  voice
 }
 
 // A loop goes back to its start as soon as it gets to its end, so it only ends here if it's empty.
-pub fn Voice.has_ended(self) -> Bool {
-  @cursor == @sound.frames or (@stopped and @volume.is_resting())
+pub fn Voice.has_ended(self, now: Frame) -> Bool {
+  now + @offset >= @samples.size or (@stopped and now >= @volume.arrives_at)
 }
 
-pub fn Voice.set_volume(edit self, volume: Level, frames: Int) {
-  if not @stopped { @volume.glide_to(volume, frames) }
+pub fn Voice.set_volume(edit self, volume: Level, now: Frame, frames: Int) {
+  if @stopped { return }
+  @volume.glide_to(volume, now, frames)
+  @plan()
 }
 
-pub fn Voice.set_pan(edit self, pan: Level, frames: Int) { @pan.glide_to(pan, frames) }
+pub fn Voice.set_pan(edit self, pan: Level, now: Frame, frames: Int) {
+  @pan.glide_to(pan, now, frames)
+  @plan()
+}
 
-pub fn Voice.stop(edit self, frames: Int) {
-  claim @stopped and @volume.frames_left() <= max(frames, 256)
+pub fn Voice.stop(edit self, now: Frame, frames: Int) {
+  tested claim @stopped and @volume.frames_left(now) <= max(frames, 256)
 
   var fade_out = @volume
-  fade_out.glide_to(0, frames)
-  if not @stopped or fade_out.frames_left() < @volume.frames_left() { @volume = fade_out }
+  fade_out.glide_to(0, now, frames)
+  if not @stopped or fade_out.arrives_at < @volume.arrives_at { @volume = fade_out }
   @stopped = true
+  @plan()
 }
 
-// Adds the voice's next frames to the start of the bus. It does that in runs, each of which ends
-// where the recording or a glide does.
-pub fn Voice.add_to(edit self, edit out: Bus, frames: Size) {
-  require frames <= capacity
-  claim @has_ended() or @volume.frames_left() == max((old self).volume.frames_left() - frames, 0)
-  claim if @stopped and frames >= (old self).volume.frames_left() { @has_ended() }
+// Renumbers the frames, so that `now` becomes frame 0.
+pub fn Voice.restart_clock(edit self, now: Frame) {
+  tested claim @has_ended(0) == (old self).has_ended(now)
+
+  @offset = min(@offset + now, @samples.size)  // A voice that has ended stays at its end.
+  @volume.restart_clock(now)
+  @pan.restart_clock(now)
+  @plan()
+}
+
+inline fn Voice.plan(edit self) {
+  @straight_until = min(@volume.straight_until(), @pan.straight_until())
+  if @straight_until == u32.max_value() {
+    (@left_gain, @right_gain) = speaker_gains(@volume.target, @pan.target)
+  }
+}
+
+// Adds the frames from `now` to `end` to the start of the bus, and may add anything to the rest of
+// it. Returns true if the voice ends in those frames.
+pub inline fn Voice.add_to<rows>(edit self, edit out: Bus<rows>, now: Frame, end: Frame) -> Bool {
+  require now <= end <= now + rows * lanes
+  tested claim @volume.frames_left(end) == (old self).volume.frames_left(end)
+  tested claim if @stopped and end >= (old self).volume.arrives_at { @has_ended(end) }
+
+  cursor = now + @offset
+  if 0 <= cursor < @samples.size - rows * lanes {
+    samples = @samples.value[cursor..]
+    if end < @straight_until {
+      @add_straight(edit out, samples, now)
+      return false
+    }
+
+    out.add_arriving(samples, now, @volume, @pan)
+  } else {
+    var samples = [i16(0); rows * lanes]
+    @read_past_end(edit samples[..end - now], now)
+    out.add_arriving(samples, now, @volume, @pan)
+  }
+
+  @volume.settle(end)
+  @pan.settle(end)
+  @plan()
+  @has_ended(end)
+}
+
+inline fn Voice.add_straight<rows>(self, edit out: Bus<rows>, samples: [i16], now: Frame) {
+  require rows * lanes <= samples.size
+
+  if @pan.slope != 0 {
+    out.add_moving(samples, now, @volume, @pan)
+  } else if @volume.slope != 0 {
+    out.add_fading(samples, now, @volume, @pan.target)
+  } else if @volume.target != 0 {
+    out.add_steady(samples, @left_gain, @right_gain)
+  }
+}
+
+// Copies the next samples to `out`. Where the recording ends, a loop goes back to its start, and
+// anything else leaves the rest of `out` as it is.
+fn Voice.read_past_end(edit self, edit out: [i16], now: Frame) {
+  require now + out.size <= last_frame
 
   var done: Size = 0
-  while done < frames and not @has_ended() {
-    decreases frames - done
+  while done < out.size and 0 <= now + done + @offset < @samples.size {
+    decreases out.size - done
 
-    available = min(frames - done, @sound.frames - @cursor)
-    count = @pan.straight_frames(@volume.straight_frames(available))
-    out.add(done, @sound.padded.value[@cursor..], count, @volume, @pan)
-
-    @volume.advance(count)
-    @pan.advance(count)
-    @cursor += count
-    if @looping and @cursor == @sound.frames { @cursor = 0 }
+    cursor = now + done + @offset
+    count = min(out.size - done, @samples.size - cursor)
+    out[done..done + count].copy_from(@samples.value[cursor..cursor + count])
     done += count
+    if @looping and cursor + count == @samples.size { @offset = -(now + done) }
   }
 }

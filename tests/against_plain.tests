@@ -106,3 +106,27 @@ test "fifty busy voices give the plain mixer's output" {
 
   pair.run(:mix(1100))
 }
+
+// The mixer restarts its clock every 32,768 frames or so.
+test "glides, loops and stops carry on while the mixer's clock restarts" {
+  var pair = Pair { rng: random.new(1) }
+  pair.run(:play(777, 50, 20, true, 0))
+  for _ in 0..29 { pair.run(:mix(1100)) }
+  pair.run(:play(1100, 30, 90, false, 1100))
+  pair.run(:play(each(0, 5, 800), 60, 50, false, 0))
+  pair.run(:play(3, 20, 50, true, 0))
+  pair.run(:set_pan(3, 100, 1050))
+  pair.run(:mix(each(300, 740)))
+  pair.run(:stop(0, 900))
+  for _ in 0..3 { pair.run(:mix(500)) }
+}
+
+test "sounds that end at or near the edge of a block give the plain mixer's output" {
+  var pair = Pair { rng: random.new(1) }
+  block = each(31, 32, 33, 128, 129)
+  for length in [1, 31, 32, 33, 127, 128, 129, 256, 257] {
+    for looping in [false, true] { pair.run(:play(length, 20, 30, looping, 0)) }
+  }
+
+  for _ in 0..400 by block { pair.run(:mix(block)) }
+}
