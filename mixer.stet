@@ -27,12 +27,19 @@ pub type VoiceId { serial: Int }
 
 VoiceId is Equal
 
+const guess_count = 512
+
 pub type Mixer {
   pub readonly sample_rate: SampleRate,
   voices: List<Voice>,
   next_serial: Int,
-  now: Frame = 0,             // The next frame to be mixed.
-  needs_sweep: Bool = false,  // Whether a voice may have ended since the last were removed.
+  now: Frame = 0,  // The next frame to be mixed.
+
+  // No voice before this place has ended. It's none if no voice has.
+  sweep_from: Size? = none,
+
+  // Guesses at where voices are, by their serials' low bits. A wrong one only costs a search.
+  guesses: [u16; guess_count] = [0; guess_count],
 }
   // The voices are in the order that they started, and no two have the same id.
   claim every j in 0..@voices.size {
@@ -62,9 +69,12 @@ pub fn Mixer.play(
 
   serial = @next_serial
   @next_serial += 1
+  at = @voices.size
   @voices.push(
     Voice(serial, sound, volume_level(volume), pan_level(pan), looping, @now, @frames_in(fade_in))
   )
+  @remember_place(at)
+  if sound.frames == 0 { @note_end(at) }
   VoiceId { serial }
 }
 
@@ -79,7 +89,7 @@ pub fn Mixer.set_volume(edit self, id: VoiceId, volume: Volume, over: Duration =
     }
   }
 
-  at = @find(id) else return
+  at = @find_and_remember(id) else return
   @voices[at].set_volume(volume_level(volume), @now, @frames_in(over))
 }
 
@@ -91,7 +101,7 @@ pub fn Mixer.set_pan(edit self, id: VoiceId, pan: Pan, over: Duration = 0s) {
     if playing.serial == id.serial { playing.pan.target == pan_level(pan) }
   }
 
-  at = @find(id) else return
+  at = @find_and_remember(id) else return
   @voices[at].set_pan(pan_level(pan), @now, @frames_in(over))
 }
 
@@ -104,9 +114,9 @@ pub fn Mixer.stop(edit self, id: VoiceId, over: Duration = 0s) {
     if playing.serial == id.serial { playing.stopped }
   }
 
-  at = @find(id) else return
+  at = @find_and_remember(id) else return
   @voices[at].stop(@now, @frames_in(over))
-  @needs_sweep = true
+  @note_end(at)
 }
 
 // Stops every voice, as `stop` does.
@@ -116,7 +126,7 @@ pub fn Mixer.stop_all(edit self, over: Duration = 0s) {
 
   frames = @frames_in(over)
   for edit playing in @voices { playing.stop(@now, frames) }
-  @needs_sweep = true
+  @note_end(0)
 }
 
 // A voice that has been stopped is still playing until it has faded out.
@@ -124,7 +134,7 @@ pub fn Mixer.is_playing(self, id: VoiceId) -> Bool {
   claim result
     == @voices.any(playing => playing.serial == id.serial and not playing.has_ended(@now))
 
-  @find(id) is some(at) and not @voices[at].has_ended(@now)
+  (@guess(id) else @search(id)) is some(at) and not @voices[at].has_ended(@now)
 }
 
 // The number of voices that are playing.
@@ -145,12 +155,7 @@ pub fn Mixer.mix(edit self, edit out: [i16]) {
     done += if rest.size > 2 * lanes { @mix_rows<4>(edit rest) } else { @mix_rows<1>(edit rest) }
   }
 
-  // This keeps the others in order, which decides the result when the sum saturates.
-  if @needs_sweep {
-    now = @now
-    @voices.retain(playing => not playing.has_ended(now))
-    @needs_sweep = false
-  }
+  if @sweep_from.take() is some(first) { @sweep(first) }
 }
 
 // Fills the start of `out` with at most one bus of frames, and returns the number of samples. Four
@@ -167,8 +172,8 @@ simd fn Mixer.mix_rows<rows>(edit self, edit out: [i16]) -> Size {
   now = @now
   end = now + frames
   var sum = Bus<rows>.silent()
-  for edit playing in @voices {
-    if playing.add_to(edit sum, now, end) { @needs_sweep = true }
+  for at in 0..@voices.size {
+    if @voices[at].add_to(edit sum, now, end) { @note_end(at) }
   }
 
   if frames == rows * lanes {
@@ -183,7 +188,42 @@ simd fn Mixer.mix_rows<rows>(edit self, edit out: [i16]) -> Size {
   2 * frames
 }
 
-fn Mixer.find(self, id: VoiceId) -> Size? {
+// Has the next sweep look at this voice, which may have ended.
+inline fn Mixer.note_end(edit self, at: Size) { @sweep_from = min(at, @sweep_from else at) }
+
+// Removes the voices that have ended. It keeps the others in order, which decides the result when
+// the sum saturates.
+fn Mixer.sweep(edit self, first: Size) {
+  var kept = first
+  for at in first..@voices.size {
+    if @voices[at].has_ended(@now) { continue }
+    @voices.swap(kept, at)
+    @remember_place(kept)
+    kept += 1
+  }
+
+  @voices.truncate(kept)
+}
+
+fn Mixer.remember_place(edit self, at: Size) {
+  require at < @voices.size
+
+  @guesses[@voices[at].serial & (guess_count - 1)] = u16.wrap(at)
+}
+
+inline fn Mixer.find_and_remember(edit self, id: VoiceId) -> Size? {
+  if @guess(id) is some(at) { return at }
+  at = try @search(id)
+  @remember_place(at)
+  at
+}
+
+inline fn Mixer.guess(self, id: VoiceId) -> Size? {
+  at = Int(@guesses[id.serial & (guess_count - 1)])
+  if @voices.get(at) is some(found) and found.serial == id.serial { at } else { none }
+}
+
+fn Mixer.search(self, id: VoiceId) -> Size? {
   claim if result is some(at) { at < @voices.size and @voices[at].serial == id.serial }
   claim if result is none {
     every playing in @voices { playing.serial != id.serial }

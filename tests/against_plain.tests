@@ -130,3 +130,24 @@ test "sounds that end at or near the edge of a block give the plain mixer's outp
 
   for _ in 0..400 by block { pair.run(:mix(block)) }
 }
+
+// The mixer guesses where a voice is from its id, and voices that are 512 apart share a guess.
+test "an id reaches its own voice among more than a thousand" {
+  var speakers = Mixer(1000), plain = PlainMixer(), ids = List<VoiceId>(), out = [i16(0); 64]
+  for at in 0..1100 {
+    samples = [i16(at); 20]
+    ids.push(speakers.play(Sound(samples), looping: at % 3 == 0))
+    plain.play(samples, 1.0, 0.0, at % 3 == 0, 0)
+  }
+
+  for first in [0, 1, 3] {
+    for at in first..1100 by 32 {
+      speakers.set_pan(ids[at], 1.0)
+      plain.set_pan(at, 1.0, 0)
+    }
+
+    speakers.mix(edit out)
+    expect out[..] == plain.mix(32)
+    for at, id in ids { expect speakers.is_playing(id) == plain.is_playing(at) }
+  }
+}
