@@ -233,8 +233,16 @@ fn Mixer.search(self, id: VoiceId) -> Size? {
   if @voices.get(at) is some(found) and found.serial == id.serial { at } else { none }
 }
 
+inline fn Mixer.frames_in(self, time: Duration) -> Int {
+  tested claim same as Mixer.frames_in_any
+
+  // Up to half an hour, the product fits in 64 bits.
+  micros = time.micros()
+  if 0 <= micros < 1 << 31 { micros * @sample_rate / 1_000_000 } else { @frames_in_any(time) }
+}
+
 // A time with more frames than an Int can count is as good as forever.
-fn Mixer.frames_in(self, time: Duration) -> Int {
+fn Mixer.frames_in_any(self, time: Duration) -> Int {
   max(time.micros(), 0).mul_div(@sample_rate, 1_000_000, :floor) else Int.max_value()
 }
 
@@ -242,8 +250,10 @@ fn volume_level(volume: Volume) -> Level { nearest_level(volume) }
 
 fn pan_level(pan: Pan) -> Level { nearest_level((pan + 1.0) / 2.0) }
 
+// Doubling a float is exact, so this rounds just as `round` does, and is quicker.
 fn nearest_level(fraction: F64) -> Level {
-  i16((fraction * F64(full)).round().to_int(0, full) else panic("the fraction is from 0 to 1"))
+  halves = (fraction * F64(2 * full)).to_int(0, 2 * full) else panic("the fraction is from 0 to 1")
+  i16((halves + 1) / 2)
 }
 
 // Every voice's next frame has the volume and position that it was going to have.

@@ -56,19 +56,24 @@ pub fn Ramp.straight_until(self) -> u32 {
 }
 
 // Heads for a new target from the current level, whether or not the last target was reached.
-pub fn Ramp.glide_to(edit self, target: Level, now: Frame, frames: Int) {
+pub inline fn Ramp.glide_to(edit self, target: Level, now: Frame, frames: Int) {
   tested claim @value_at(now) == (old self).value_at(now) and @target == target
   tested claim @frames_left(now) <= max(frames, 256)
 
   current = Fine.of(@value_at(now)) else panic("a ramp isn't read from before its glide began")
   gap = fine(target) - current
+  if gap == 0 {
+    self = Ramp.resting_at(target)
+    return
+  }
+
   distance = u32(gap.abs())
 
   // Rounding the speed up means that a glide may be a little early, but is never late. A glide with
   // more frames than the widest gap has the lowest speed, however many more.
-  speed = max(distance.ceil_div(u32(frames.clamp(shortest_glide, widest_gap))), 1)
-  slope = i32(gap.sign() * speed)
-  arrives_at = u32(now) + distance.ceil_div(speed)
+  speed = (distance - 1) / u32(frames.clamp(shortest_glide, widest_gap)) + 1
+  slope = if gap < 0 { -i32(speed) } else { i32(speed) }
+  arrives_at = u32(now) + (distance - 1) / speed + 1
   self = Ramp { origin: i32(current) -% slope *% i32(now), slope, arrives_at, target }
 }
 
