@@ -91,7 +91,8 @@ inline fn Bus.add_row(edit self, r: Size, samples: [i16], left_gains: Row, right
   require r < rows, rows * lanes <= samples.size
 
   // The recordings don't fit in the cache, and there are too many for the processor to follow.
-  samples.prefetch((r + rows) * lanes)
+  // So this asks for the end of the same row of the next bus.
+  samples.prefetch((rows + r + 1) * lanes - 1)
 
   var row: Row = [0; lanes]
   for k in 0..lanes { row[k] = samples[r * lanes + k] }
@@ -126,13 +127,10 @@ type Line {
 inline fn Line.of(ramp: Ramp, now: Frame) -> Line {
   var evens: WideRow = [0; lanes / 2], odds: WideRow = [0; lanes / 2]
   for k in 0..lanes / 2 {
-    evens[k] = ramp.origin +% ramp.slope *% (i32(now) + i32(2 * (k ^ 1)))
-  }
-
-  for k in 0..lanes / 2 {
     odds[k] = ramp.origin +% ramp.slope *% (i32(now) + i32(2 * k + 1))
   }
 
+  for k in 0..lanes / 2 { evens[k] = odds[k ^ 1] -% ramp.slope }
   Line { evens, odds, step: ramp.slope * lanes }
 }
 

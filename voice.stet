@@ -112,19 +112,16 @@ pub inline fn Voice.add_to<rows>(edit self, edit out: Bus<rows>, now: Frame, end
   tested claim if @stopped and end >= (old self).volume.arrives_at { @has_ended(end) }
 
   cursor = now + @offset
-  if 0 <= cursor < @samples.size - rows * lanes {
-    samples = @samples.value[cursor..]
-    if end < @straight_until {
-      @add_straight(edit out, samples, now)
-      return false
-    }
-
-    out.add_arriving(samples, now, @volume, @pan)
-  } else {
-    var samples = [i16(0); rows * lanes]
-    @read_past_end(edit samples[..end - now], now)
-    out.add_arriving(samples, now, @volume, @pan)
+  is_inside = 0 <= cursor < @samples.size - rows * lanes
+  if is_inside and end < @straight_until {
+    @add_straight(edit out, @samples.value[cursor..], now)
+    return false
   }
+
+  var copied = [i16(0); rows * lanes]
+  if not is_inside { @read_past_end(edit copied[..end - now], now) }
+  samples = if is_inside { @samples.value[cursor..] } else { copied[..] }
+  out.add_arriving(samples, now, @volume, @pan)
 
   @volume.settle(end)
   @pan.settle(end)
