@@ -47,20 +47,24 @@ pub inline fn Bus.add_moving(edit self, samples: [i16], now: Frame, volume: Ramp
   }
 }
 
-// Adds any voice, even one whose ramps arrive partway through.
-pub inline fn Bus.add_arriving(edit self, samples: [i16], now: Frame, volume: Ramp, pan: Ramp) {
-  require rows * lanes <= samples.size
+// Adds the first `count` samples of any voice, even one whose ramps arrive partway through.
+pub inline fn Bus.add_any(
+  edit self,
+  samples: [i16],
+  count: Size,
+  now: Frame,
+  volume: Ramp,
+  pan: Ramp,
+) {
+  require count <= rows * lanes <= samples.size
 
   var volumes = Line.of(volume, now), pans = Line.of(pan, now)
   volume_frames = i16(min(volume.frames_left(now), rows * lanes))
   pan_frames = i16(min(pan.frames_left(now), rows * lanes))
   for r in 0..rows {
-    @add_panned_row(
-      r,
-      samples,
-      held_after(volumes.next_row(), r, volume_frames, volume.target),
-      held_after(pans.next_row(), r, pan_frames, pan.target),
-    )
+    levels = held_after(volumes.next_row(), r, volume_frames, volume.target)
+    positions = held_after(pans.next_row(), r, pan_frames, pan.target)
+    @add_panned_row(r, samples, held_after(levels, r, i16(count), 0), positions)
   }
 }
 

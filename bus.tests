@@ -42,7 +42,7 @@ fn expect_plain_sum(seed: u8, now: Frame, volume: Ramp, pan: Ramp) {
   }
 
   var fast = copy before
-  fast.add_arriving(samples, now, volume, pan)
+  fast.add_any(samples, frames, now, volume, pan)
   expect fast == plain
 
   if now + frames > min(volume.straight_until(), pan.straight_until()) { return }
@@ -95,4 +95,16 @@ test "the channels are interleaved" {
     (r, k) = (i / lanes, i % lanes)
     expect (out[2 * i], out[2 * i + 1]) == (bus.left[r][k], bus.right[r][k])
   }
+}
+
+test "samples past the count aren't heard" (count: u8, volume: Glide, pan: Glide) {
+  var rng = random.new(3), samples = List<i16>()
+  for _ in 0..frames { samples.push(noise(edit rng)) }
+
+  heard = Int(count) % (frames + 1)
+  var cut = noisy_bus(edit rng), silenced = copy cut
+  cut.add_any(samples, heard, 0, volume.started_at(0), pan.started_at(0))
+  samples[heard..].fill(0)
+  silenced.add_any(samples, frames, 0, volume.started_at(0), pan.started_at(0))
+  expect cut == silenced
 }

@@ -7,7 +7,7 @@ must only panic explicitly
 
 import ./bus { Bus, lanes }
 import ./ramp { Frame, Level, full, last_frame }
-import ./voice { Voice }
+import ./voice { Voice, most_rows }
 
 // A mono recording, made by `Sound(samples)`. Any number of voices can play it at once.
 pub type Sound = voice.Sound
@@ -152,14 +152,17 @@ pub fn Mixer.mix(edit self, edit out: [i16]) {
     decreases out.size - done
 
     edit rest = out[done..]
-    done += if rest.size > 2 * lanes { @mix_rows<4>(edit rest) } else { @mix_rows<1>(edit rest) }
+    done += if rest.size > 2 * lanes {
+      @mix_rows<most_rows>(edit rest)
+    } else {
+      @mix_rows<1>(edit rest)
+    }
   }
 
   if @sweep_from.take() is some(first) { @sweep(first) }
 }
 
-// Fills the start of `out` with at most one bus of frames, and returns the number of samples. Four
-// rows timed best, since eight leave too few registers for the ramps.
+// Fills the start of `out` with at most one bus of frames, and returns the number of samples.
 simd fn Mixer.mix_rows<rows>(edit self, edit out: [i16]) -> Size {
   tested claim result == 2 * min(out.size / 2, rows * lanes)
 

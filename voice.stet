@@ -6,17 +6,26 @@ import ./bus { Bus, lanes }
 import ./gain { speaker_gains }
 import ./ramp { Frame, Level, Ramp, last_frame }
 
+// The most rows that a bus may have. Four timed best, as eight leave few registers for the ramps.
+pub const most_rows = 4
+
+// A recording is followed by this much of its own start, so a bus can be filled from any sample on.
+const padding = most_rows * lanes
+
 // A mono recording, at the mixer's sample rate. Copies share their samples, so they're cheap.
-pub type Sound { samples: Frozen<List<i16>>, pub readonly frames: Size }
-  claim @samples.size == @frames
+pub type Sound { padded: Frozen<List<i16>>, pub readonly frames: Size }
+  claim @padded.size == @frames + padding
 
 pub fn Sound.new(samples: [i16]) -> Sound {
-  Sound { samples: Frozen.of(copy samples), frames: samples.size }
+  var padded = List.filled(samples.size + padding, i16(0))
+  padded[..samples.size].copy_from(samples)
+  for i in 0..padding { padded[samples.size + i] = padded[i] }
+  Sound { padded: Frozen.of(padded), frames: samples.size }
 }
 
 pub type Voice {
   pub readonly serial: Int,
-  samples: Frozen<List<i16>>,
+  sound: Sound,
   offset: Offset,  // Frame f plays sample f + offset.
   looping: Bool,
   pub readonly stopped: Bool = false,  // A stopped voice plays on until it has faded out.
@@ -50,7 +59,7 @@ pub fn Voice.new(
 
   var voice = Voice {
     serial,
-    samples: take sound.samples,
+    sound,
     offset: -now,
     looping,
     volume: Ramp.resting_at(0),
@@ -63,7 +72,7 @@ pub fn Voice.new(
 
 // A loop goes back to its start as soon as it gets to its end, so it only ends here if it's empty.
 pub fn Voice.has_ended(self, now: Frame) -> Bool {
-  now + @offset >= @samples.size or (@stopped and now >= @volume.arrives_at)
+  now + @offset >= @sound.frames or (@stopped and now >= @volume.arrives_at)
 }
 
 pub fn Voice.set_volume(edit self, volume: Level, now: Frame, frames: Int) {
@@ -91,7 +100,7 @@ pub fn Voice.stop(edit self, now: Frame, frames: Int) {
 pub fn Voice.restart_clock(edit self, now: Frame) {
   tested claim @has_ended(0) == (old self).has_ended(now)
 
-  @offset = min(@offset + now, @samples.size)  // A voice that has ended stays at its end.
+  @offset = min(@offset + now, @sound.frames)  // A voice that has ended stays at its end.
   @volume.restart_clock(now)
   @pan.restart_clock(now)
   @plan()
@@ -107,22 +116,22 @@ inline fn Voice.plan(edit self) {
 // Adds the frames from `now` to `end` to the start of the bus, and may add anything to the rest of
 // it. Returns true if the voice ends in those frames.
 pub inline fn Voice.add_to<rows>(edit self, edit out: Bus<rows>, now: Frame, end: Frame) -> Bool {
-  require now <= end <= now + rows * lanes
+  require rows <= most_rows, now <= end <= now + rows * lanes
   tested claim @volume.frames_left(end) == (old self).volume.frames_left(end)
   tested claim if @stopped and end >= (old self).volume.arrives_at { @has_ended(end) }
 
   cursor = now + @offset
-  is_inside = 0 <= cursor < @samples.size - rows * lanes
-  if is_inside and end < @straight_until {
-    @add_straight(edit out, @samples.value[cursor..], now)
+  left = @sound.frames - cursor
+  if left > rows * lanes and end < @straight_until {
+    @add_straight(edit out, @sound.padded.value[cursor..], now)
     return false
   }
 
-  var copied = [i16(0); rows * lanes]
-  if not is_inside { @read_past_end(edit copied[..end - now], now) }
-  samples = if is_inside { @samples.value[cursor..] } else { copied[..] }
-  out.add_arriving(samples, now, @volume, @pan)
+  if left <= 0 { return true }
+  heard = if @looping { rows * lanes } else { min(left, rows * lanes) }
+  out.add_any(@sound.padded.value[cursor..], heard, now, @volume, @pan)
 
+  if @looping and end - now >= left { @offset = (end + @offset) % @sound.frames - end }
   @volume.settle(end)
   @pan.settle(end)
   @plan()
@@ -138,22 +147,5 @@ inline fn Voice.add_straight<rows>(self, edit out: Bus<rows>, samples: [i16], no
     out.add_fading(samples, now, @volume, @pan.target)
   } else if @volume.target != 0 {
     out.add_steady(samples, @left_gain, @right_gain)
-  }
-}
-
-// Copies the next samples to `out`. Where the recording ends, a loop goes back to its start, and
-// anything else leaves the rest of `out` as it is.
-fn Voice.read_past_end(edit self, edit out: [i16], now: Frame) {
-  require now + out.size <= last_frame
-
-  var done: Size = 0
-  while done < out.size and 0 <= now + done + @offset < @samples.size {
-    decreases out.size - done
-
-    cursor = now + done + @offset
-    count = min(out.size - done, @samples.size - cursor)
-    out[done..done + count].copy_from(@samples.value[cursor..cursor + count])
-    done += count
-    if @looping and cursor + count == @samples.size { @offset = -(now + done) }
   }
 }
