@@ -94,7 +94,7 @@ inline fn Bus.add_panned_row(edit self, r: Size, samples: [i16], volumes: Row, p
 inline fn Bus.add_row(edit self, r: Size, samples: [i16], left_gains: Row, right_gains: Row) {
   require r < rows, rows * lanes <= samples.size
 
-  // The recordings don't fit in the cache, and there are too many for the processor to follow.
+  // The recordings don't fit in the cache, and the processor's own reading ahead comes too late.
   // So this asks for the end of the same row of the next bus.
   samples.prefetch((rows + r + 1) * lanes - 1)
 
@@ -106,9 +106,35 @@ inline fn Bus.add_row(edit self, r: Size, samples: [i16], left_gains: Row, right
   }
 }
 
-// Writes every frame, as a left sample and then a right one.
+// Starts from frames that `write_to` wrote.
+pub inline fn Bus.read_from(pairs: [i16]) -> Bus<rows> {
+  require pairs.size <= 2 * rows * lanes
+
+  var whole = [i16(0); 2 * rows * lanes], bus = Bus<rows>.silent()
+  whole[..pairs.size].copy_from(pairs)
+  for r in 0..rows {
+    for k in 0..lanes { bus.left[r][k] = whole[2 * (r * lanes + k)] }
+    for k in 0..lanes { bus.right[r][k] = whole[2 * (r * lanes + k) + 1] }
+  }
+
+  bus
+}
+
+// Fills `out` with the first frames, each as a left sample and then a right one.
 pub inline fn Bus.write_to(self, edit out: [i16]) {
-  require 2 * rows * lanes <= out.size
+  require out.size <= 2 * rows * lanes
+
+  if out.size == 2 * rows * lanes {
+    @write_whole(edit out)
+  } else {
+    var whole = [i16(0); 2 * rows * lanes]
+    @write_whole(edit whole)
+    out.copy_from(whole[..out.size])
+  }
+}
+
+inline fn Bus.write_whole(self, edit out: [i16]) {
+  require out.size == 2 * rows * lanes
 
   for r in 0..rows {
     var pairs = [i16(0); 2 * lanes]

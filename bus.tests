@@ -88,10 +88,11 @@ test "ramps give the plain sum wherever they arrive" {
 }
 
 test "the channels are interleaved" {
-  var rng = random.new(2), out = List.filled(2 * frames, i16(0))
+  count = each(0, 1, 77, frames)
+  var rng = random.new(2), out = List.filled(2 * count, i16(0))
   bus = noisy_bus(edit rng)
   bus.write_to(edit out)
-  for i in 0..frames {
+  for i in 0..count {
     (r, k) = (i / lanes, i % lanes)
     expect (out[2 * i], out[2 * i + 1]) == (bus.left[r][k], bus.right[r][k])
   }
@@ -107,4 +108,13 @@ test "samples past the count aren't heard" (count: u8, volume: Glide, pan: Glide
   samples[heard..].fill(0)
   silenced.add_any(samples, frames, 0, volume.started_at(0), pan.started_at(0))
   expect cut == silenced
+}
+
+test "a bus reads back the frames that it wrote" {
+  var rng = random.new(4), pairs = List<i16>()
+  for _ in 0..2 * each(0, 1, 77, frames) { pairs.push(noise(edit rng)) }
+
+  var out = List.filled(pairs.size, i16(0))
+  Bus<row_count>.read_from(pairs).write_to(edit out)
+  expect out == pairs
 }

@@ -27,6 +27,13 @@ pub type VoiceId { serial: Int }
 
 VoiceId is Equal
 
+const bus_frames = most_rows * lanes
+
+// A processor can only read ahead in so many recordings at once: 100 took twice as long for each
+// voice as 64. So more voices are mixed in groups, and each group goes on for several buses.
+const group_size = 64
+const longest_pass = 8 * bus_frames
+
 const guess_count = 512
 
 pub type Mixer {
@@ -147,48 +154,48 @@ pub fn Mixer.mix(edit self, edit out: [i16]) {
   claim never allocates
   claim never panics
 
-  var done: Size = 0
-  while done < out.size {
-    decreases out.size - done
-
-    edit rest = out[done..]
-    done += if rest.size > 2 * lanes {
-      @mix_rows<most_rows>(edit rest)
-    } else {
-      @mix_rows<1>(edit rest)
-    }
+  for start in 0..out.size by 2 * longest_pass {
+    @mix_pass(edit out[start..min(start + 2 * longest_pass, out.size)])
   }
 
   if @sweep_from.take() is some(first) { @sweep(first) }
 }
 
-// Fills the start of `out` with at most one bus of frames, and returns the number of samples.
-simd fn Mixer.mix_rows<rows>(edit self, edit out: [i16]) -> Size {
-  tested claim result == 2 * min(out.size / 2, rows * lanes)
+// Takes one group of voices after another through all of `out`. There's usually only one.
+fn Mixer.mix_pass(edit self, edit out: [i16]) {
+  require out.size <= 2 * longest_pass
 
-  frames = min(out.size / 2, rows * lanes)
+  frames = out.size / 2
   if @now + frames > last_frame {
     for edit playing in @voices { playing.restart_clock(@now) }
     @now = 0
   }
 
-  now = @now
-  end = now + frames
-  var sum = Bus<rows>.silent()
-  for at in 0..@voices.size {
+  for first in 0..max(@voices.size, 1) by group_size {
+    for done in 0..frames by bus_frames {
+      edit part = out[2 * done..2 * min(done + bus_frames, frames)]
+      if part.size > 2 * lanes {
+        @mix_group<most_rows>(first, @now + done, edit part)
+      } else {
+        @mix_group<1>(first, @now + done, edit part)
+      }
+    }
+  }
+
+  @now += frames
+}
+
+// Adds a group of voices to what the earlier groups left in `out`, which begins at frame `now`.
+simd fn Mixer.mix_group<rows>(edit self, first: Size, now: Frame, edit out: [i16]) {
+  require rows <= most_rows, out.size <= 2 * rows * lanes, now + out.size / 2 <= last_frame
+
+  end = now + out.size / 2
+  var sum = if first == 0 { Bus<rows>.silent() } else { Bus<rows>.read_from(out) }
+  for at in first..min(first + group_size, @voices.size) {
     if @voices[at].add_to(edit sum, now, end) { @note_end(at) }
   }
 
-  if frames == rows * lanes {
-    sum.write_to(edit out)
-  } else {
-    var whole = [i16(0); 2 * rows * lanes]
-    sum.write_to(edit whole)
-    out[..2 * frames].copy_from(whole[..2 * frames])
-  }
-
-  @now = end
-  2 * frames
+  sum.write_to(edit out)
 }
 
 // Has the next sweep look at this voice, which may have ended.

@@ -151,3 +151,15 @@ test "an id reaches its own voice among more than a thousand" {
     for at, id in ids { expect speakers.is_playing(id) == plain.is_playing(at) }
   }
 }
+
+// The mixer adds voices in groups of 64, for at most 1,024 frames at a time.
+test "more voices than a group give the plain mixer's output" {
+  var pair = Pair { rng: random.new(1) }
+  for _ in 0..each(64, 65, 130) {
+    pair.run(
+      :play(pair.rng.below(1101), pair.rng.below(40), pair.rng.below(101), pair.rng.chance(0.7), 0)
+    )
+  }
+
+  for frames in [20, 1100, 150] { pair.run(:mix(frames)) }
+}
