@@ -5,9 +5,9 @@ pub module
 
 must only panic explicitly
 
-import ./bus { Bus, lanes }
+import ./group { earliest, mix_group }
 import ./ramp { Frame, Level, full, last_frame }
-import ./voice { Voice, most_rows }
+import ./voice { Voice }
 
 // A mono recording, made by `Sound(samples)`. Any number of voices can play it at once.
 pub type Sound = voice.Sound
@@ -27,12 +27,10 @@ pub type VoiceId { serial: Int }
 
 VoiceId is Equal
 
-const bus_frames = most_rows * lanes
-
 // A processor can only read ahead in so many recordings at once: 100 took twice as long for each
 // voice as 64. So more voices are mixed in groups, and each group goes on for several buses.
 const group_size = 64
-const longest_pass = 8 * bus_frames
+const longest_pass = 1024
 
 const guess_count = 512
 
@@ -52,7 +50,7 @@ pub type Mixer {
   claim every j in 0..@voices.size {
     every i in 0..j { @voices[i].serial < @voices[j].serial }
   }
-  claim every playing in @voices { playing.serial < @next_serial }
+  claim every playing in @voices { playing.serial < @next_serial and playing.cursor(@now) >= 0 }
   claim every method { @next_serial >= old @next_serial }
 
 pub fn Mixer.new(sample_rate: SampleRate = 48_000) -> Mixer {
@@ -166,40 +164,24 @@ fn Mixer.mix_pass(edit self, edit out: [i16]) {
   require out.size <= 2 * longest_pass
 
   frames = out.size / 2
-  if @now + frames > last_frame {
-    for edit playing in @voices { playing.restart_clock(@now) }
-    @now = 0
+  var now = @now, sweep_from = @sweep_from
+  if now + frames > last_frame {
+    for edit playing in @voices { playing.restart_clock(now) }
+    now = 0
   }
 
   for first in 0..max(@voices.size, 1) by group_size {
-    for done in 0..frames by bus_frames {
-      edit part = out[2 * done..2 * min(done + bus_frames, frames)]
-      if part.size > 2 * lanes {
-        @mix_group<most_rows>(first, @now + done, edit part)
-      } else {
-        @mix_group<1>(first, @now + done, edit part)
-      }
+    edit members = @voices[first..min(first + group_size, @voices.size)]
+    if mix_group(edit members, now, first > 0, edit out) is some(at) {
+      sweep_from = earliest(sweep_from, first + at)
     }
   }
 
-  @now += frames
-}
-
-// Adds a group of voices to what the earlier groups left in `out`, which begins at frame `now`.
-simd fn Mixer.mix_group<rows>(edit self, first: Size, now: Frame, edit out: [i16]) {
-  require rows <= most_rows, out.size <= 2 * rows * lanes, now + out.size / 2 <= last_frame
-
-  end = now + out.size / 2
-  var sum = if first == 0 { Bus<rows>.silent() } else { Bus<rows>.read_from(out) }
-  for at in first..min(first + group_size, @voices.size) {
-    if @voices[at].add_to(edit sum, now, end) { @note_end(at) }
-  }
-
-  sum.write_to(edit out)
+  (@now, @sweep_from) = (now + frames, sweep_from)
 }
 
 // Has the next sweep look at this voice, which may have ended.
-inline fn Mixer.note_end(edit self, at: Size) { @sweep_from = min(at, @sweep_from else at) }
+inline fn Mixer.note_end(edit self, at: Size) { @sweep_from = earliest(@sweep_from, at) }
 
 // Removes the voices that have ended. It keeps the others in order, which decides the result when
 // the sum saturates.

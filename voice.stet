@@ -25,7 +25,7 @@ pub fn Sound.new(samples: [i16]) -> Sound {
 
 pub type Voice {
   pub readonly serial: Int,
-  sound: Sound,
+  padded: Frozen<List<i16>>,
   offset: Offset,  // Frame f plays sample f + offset.
   looping: Bool,
   pub readonly stopped: Bool = false,  // A stopped voice plays on until it has faded out.
@@ -37,6 +37,7 @@ pub type Voice {
   left_gain: i16 = 0,
   right_gain: i16 = 0,
 }
+  claim @padded.size >= padding
   tested claim if @stopped { @volume.target == 0 }
 
   // Nothing takes back a stop, or puts off the end of its fade.
@@ -59,7 +60,7 @@ pub fn Voice.new(
 
   var voice = Voice {
     serial,
-    sound,
+    padded: take sound.padded,
     offset: -now,
     looping,
     volume: Ramp.resting_at(0),
@@ -70,9 +71,14 @@ pub fn Voice.new(
   voice
 }
 
+fn Voice.frames(self) -> Int { @padded.size - padding }
+
+// The sample that a frame plays, unless the recording has run out by then.
+pub fn Voice.cursor(self, now: Frame) -> Int { now + @offset }
+
 // A loop goes back to its start as soon as it gets to its end, so it only ends here if it's empty.
 pub fn Voice.has_ended(self, now: Frame) -> Bool {
-  now + @offset >= @sound.frames or (@stopped and now >= @volume.arrives_at)
+  @cursor(now) >= @frames() or (@stopped and now >= @volume.arrives_at)
 }
 
 pub fn Voice.set_volume(edit self, volume: Level, now: Frame, frames: Int) {
@@ -100,15 +106,17 @@ pub fn Voice.stop(edit self, now: Frame, frames: Int) {
 pub fn Voice.restart_clock(edit self, now: Frame) {
   tested claim @has_ended(0) == (old self).has_ended(now)
 
-  @offset = min(@offset + now, @sound.frames)  // A voice that has ended stays at its end.
+  @offset = min(@cursor(now), @frames())  // A voice that has ended stays at its end.
   @volume.restart_clock(now)
   @pan.restart_clock(now)
   @plan()
 }
 
+fn Voice.is_resting(self) -> Bool { @volume.slope == 0 and @pan.slope == 0 }
+
 inline fn Voice.plan(edit self) {
   @straight_until = min(@volume.straight_until(), @pan.straight_until())
-  if @straight_until == u32.max_value() {
+  if @is_resting() {
     (@left_gain, @right_gain) = speaker_gains(@volume.target, @pan.target)
   }
 }
@@ -117,21 +125,28 @@ inline fn Voice.plan(edit self) {
 // it. Returns true if the voice ends in those frames.
 pub inline fn Voice.add_to<rows>(edit self, edit out: Bus<rows>, now: Frame, end: Frame) -> Bool {
   require rows <= most_rows, now <= end <= now + rows * lanes
+  proved require @cursor(now) >= 0
   tested claim @volume.frames_left(end) == (old self).volume.frames_left(end)
   tested claim if @stopped and end >= (old self).volume.arrives_at { @has_ended(end) }
 
-  cursor = now + @offset
-  left = @sound.frames - cursor
-  if left > rows * lanes and end < @straight_until {
-    @add_straight(edit out, @sound.padded.value[cursor..], now)
+  cursor = @cursor(now)
+  if cursor < @frames() - rows * lanes and end < @straight_until {
+    @add_straight(edit out, @padded.value[cursor..], now)
     return false
   }
 
+  // The recording or a glide ends about here.
+  left = @frames() - cursor
   if left <= 0 { return true }
-  heard = if @looping { rows * lanes } else { min(left, rows * lanes) }
-  out.add_any(@sound.padded.value[cursor..], heard, now, @volume, @pan)
+  samples = @padded.value[cursor..]
+  if @looping and @is_resting() {
+    out.add_steady(samples, @left_gain, @right_gain)
+  } else {
+    count = if @looping { rows * lanes } else { min(left, rows * lanes) }
+    out.add_any(samples, count, now, @volume, @pan)
+  }
 
-  if @looping and end - now >= left { @offset = (end + @offset) % @sound.frames - end }
+  if @looping and left <= end - now { @offset = @cursor(end) % @frames() - end }
   @volume.settle(end)
   @pan.settle(end)
   @plan()
