@@ -13,10 +13,21 @@ const bus_frames = most_rows * lanes
 pub fn mix_group(edit voices: [Voice], now: Frame, adding: Bool, edit out: [i16]) -> Size? {
   require now + out.size / 2 <= last_frame
   proved require every playing in voices { playing.cursor(now) >= 0 }
+  claim every i, playing in voices {
+    playing.serial == (old voices)[i].serial and playing.cursor(now + out.size / 2) >= 0
+  }
+
+  claim if result is some(at) { at < voices.size }
 
   frames = out.size / 2
   var first_ended: Size? = none
   for done in 0..frames by bus_frames {
+    invariant every i, playing in voices {
+      playing.serial == (old voices)[i].serial and playing.cursor(now + done) >= 0
+    }
+
+    invariant if first_ended is some(at) { at < voices.size }
+
     edit part = out[2 * done..2 * min(done + bus_frames, frames)]
     ended = if part.size > 2 * lanes {
       mix_bus<most_rows>(edit voices, now + done, adding, edit part)
@@ -33,11 +44,23 @@ pub fn mix_group(edit voices: [Voice], now: Frame, adding: Bool, edit out: [i16]
 simd fn mix_bus<rows>(edit voices: [Voice], now: Frame, adding: Bool, edit out: [i16]) -> Size? {
   require rows <= most_rows, out.size <= 2 * rows * lanes, now + out.size / 2 <= last_frame
   proved require every playing in voices { playing.cursor(now) >= 0 }
+  claim every i, playing in voices {
+    playing.serial == (old voices)[i].serial and playing.cursor(now + out.size / 2) >= 0
+  }
+
+  claim if result is some(at) { at < voices.size }
 
   end = now + out.size / 2
   var sum = if adding { Bus<rows>.read_from(out) } else { Bus<rows>.silent() }
   var first_ended: Size? = none
   for at in 0..voices.size {
+    invariant every i, playing in voices {
+      playing.serial == (old voices)[i].serial
+        and playing.cursor(if i < at { end } else { now }) >= 0
+    }
+
+    invariant if first_ended is some(first) { first < voices.size }
+
     if voices[at].add_to(edit sum, now, end) { first_ended = earliest(first_ended, at) }
   }
 

@@ -51,6 +51,7 @@ pub type Mixer {
     every i in 0..j { @voices[i].serial < @voices[j].serial }
   }
   claim every playing in @voices { playing.serial < @next_serial and playing.cursor(@now) >= 0 }
+  claim if @sweep_from is some(at) { at <= @voices.size }
   claim every method { @next_serial >= old @next_serial }
 
 pub fn Mixer.new(sample_rate: SampleRate = 48_000) -> Mixer {
@@ -68,7 +69,7 @@ pub fn Mixer.play(
 ) -> VoiceId {
   claim result.serial == old @next_serial and @next_serial == result.serial + 1
   claim @voices.size == old @voices.size + 1 and identical(@voices[..@voices.size - 1], old @voices)
-  tested claim @voices.last() is some(started)
+  claim @voices.last() is some(started)
     and started.serial == result.serial
     and started.volume.value_at(@now) == 0
 
@@ -86,8 +87,7 @@ pub fn Mixer.play(
 // Glides from the voice's current volume to a new one, replacing any fade that's under way. It
 // does nothing to a voice that has been stopped.
 pub fn Mixer.set_volume(edit self, id: VoiceId, volume: Volume, over: Duration = 0s) {
-  tested claim levels_are_kept(old @voices, @voices, @now)
-    and others_are_kept(old @voices, @voices, id)
+  claim levels_are_kept(old @voices, @voices, @now) and others_are_kept(old @voices, @voices, id)
   claim every playing in @voices {
     if playing.serial == id.serial and not playing.stopped {
       playing.volume.target == volume_level(volume)
@@ -100,8 +100,7 @@ pub fn Mixer.set_volume(edit self, id: VoiceId, volume: Volume, over: Duration =
 
 // Glides from the voice's current position to a new one. That doesn't disturb a fade.
 pub fn Mixer.set_pan(edit self, id: VoiceId, pan: Pan, over: Duration = 0s) {
-  tested claim levels_are_kept(old @voices, @voices, @now)
-    and others_are_kept(old @voices, @voices, id)
+  claim levels_are_kept(old @voices, @voices, @now) and others_are_kept(old @voices, @voices, id)
   claim every playing in @voices {
     if playing.serial == id.serial { playing.pan.target == pan_level(pan) }
   }
@@ -113,8 +112,7 @@ pub fn Mixer.set_pan(edit self, id: VoiceId, pan: Pan, over: Duration = 0s) {
 // Fades the voice out from its current volume, and then ends it. Stopping it again can bring the
 // end forward, but can't put it off.
 pub fn Mixer.stop(edit self, id: VoiceId, over: Duration = 0s) {
-  tested claim levels_are_kept(old @voices, @voices, @now)
-    and others_are_kept(old @voices, @voices, id)
+  claim levels_are_kept(old @voices, @voices, @now) and others_are_kept(old @voices, @voices, id)
   claim every playing in @voices {
     if playing.serial == id.serial { playing.stopped }
   }
@@ -126,7 +124,7 @@ pub fn Mixer.stop(edit self, id: VoiceId, over: Duration = 0s) {
 
 // Stops every voice, as `stop` does.
 pub fn Mixer.stop_all(edit self, over: Duration = 0s) {
-  tested claim levels_are_kept(old @voices, @voices, @now)
+  claim levels_are_kept(old @voices, @voices, @now)
   claim every playing in @voices { playing.stopped }
 
   frames = @frames_in(over)
@@ -171,6 +169,13 @@ fn Mixer.mix_pass(edit self, edit out: [i16]) {
   }
 
   for first in 0..max(@voices.size, 1) by group_size {
+    invariant every i, playing in @voices { playing.serial == (old @voices)[i].serial }
+    invariant every i, playing in @voices {
+      playing.cursor(if i < first { now + frames } else { now }) >= 0
+    }
+
+    invariant if sweep_from is some(at) { at <= @voices.size }
+
     edit members = @voices[first..min(first + group_size, @voices.size)]
     if mix_group(edit members, now, first > 0, edit out) is some(at) {
       sweep_from = earliest(sweep_from, first + at)
@@ -181,26 +186,49 @@ fn Mixer.mix_pass(edit self, edit out: [i16]) {
 }
 
 // Has the next sweep look at this voice, which may have ended.
-inline fn Mixer.note_end(edit self, at: Size) { @sweep_from = earliest(@sweep_from, at) }
+inline fn Mixer.note_end(edit self, at: Size) {
+  require at <= @voices.size
+
+  @sweep_from = earliest(@sweep_from, at)
+}
 
 // Removes the voices that have ended. It keeps the others in order, which decides the result when
 // the sum saturates.
 fn Mixer.sweep(edit self, first: Size) {
+  require first <= @voices.size
+  proved require @sweep_from is none
+
   var kept = first
   for at in first..@voices.size {
+    invariant kept <= at
+    invariant every j in 0..kept {
+      every i in 0..j { @voices[i].serial < @voices[j].serial }
+    }
+
+    invariant every j in at..@voices.size {
+      every i in 0..kept { @voices[i].serial < @voices[j].serial }
+    }
+
+    invariant every j in at..@voices.size { identical(@voices[j], (old @voices)[j]) }
+    invariant every i in 0..kept {
+      @voices[i].serial < @next_serial and @voices[i].cursor(@now) >= 0
+    }
+
     if @voices[at].has_ended(@now) { continue }
+    @guesses[guess_for(@voices[at].serial)] = u16.wrap(kept)
     @voices.swap(kept, at)
-    @remember_place(kept)
     kept += 1
   }
 
   @voices.truncate(kept)
 }
 
+fn guess_for(serial: Int) -> Size { serial & (guess_count - 1) }
+
 fn Mixer.remember_place(edit self, at: Size) {
   require at < @voices.size
 
-  @guesses[@voices[at].serial & (guess_count - 1)] = u16.wrap(at)
+  @guesses[guess_for(@voices[at].serial)] = u16.wrap(at)
 }
 
 inline fn Mixer.find_and_remember(edit self, id: VoiceId) -> Size? {
@@ -211,7 +239,7 @@ inline fn Mixer.find_and_remember(edit self, id: VoiceId) -> Size? {
 }
 
 inline fn Mixer.guess(self, id: VoiceId) -> Size? {
-  at = Int(@guesses[id.serial & (guess_count - 1)])
+  at = Int(@guesses[guess_for(id.serial)])
   if @voices.get(at) is some(found) and found.serial == id.serial { at } else { none }
 }
 
@@ -226,7 +254,7 @@ fn Mixer.search(self, id: VoiceId) -> Size? {
 }
 
 inline fn Mixer.frames_in(self, time: Duration) -> Int {
-  tested claim same as Mixer.frames_in_any
+  claim same as Mixer.frames_in_any
 
   // Up to half an hour, the product fits in 64 bits.
   micros = time.micros()

@@ -20,6 +20,9 @@ pub const last_frame = 32_768
 
 pub type Frame = Int where 0 <= it <= last_frame
 
+// Every ramp has arrived by this frame, so claims needn't look further.
+pub const far_future = 1 << 32
+
 const widest_gap = full * fine_per_level
 const top_speed = widest_gap / shortest_glide
 
@@ -36,15 +39,15 @@ pub type Ramp {
 }
 
 pub fn Ramp.resting_at(level: Level) -> Ramp {
-  tested claim result.value_at(0) == fine(level) and result.arrives_at == 0
+  claim result.value_at(0) == fine(level) and result.arrives_at == 0
 
   Ramp { origin: fine(level), slope: 0, arrives_at: 0, target: level }
 }
 
 fn fine(level: Level) -> i32 { i32(level) * fine_per_level }
 
-pub fn Ramp.value_at(self, now: Frame) -> i32 {
-  if now < @arrives_at { @origin +% @slope *% i32(now) } else { fine(@target) }
+pub fn Ramp.value_at(self, frame: Size) -> i32 {
+  if frame < @arrives_at { @origin +% @slope *% i32.wrap(frame) } else { fine(@target) }
 }
 
 // The number of frames that are played before the first one at the target.
@@ -57,8 +60,11 @@ pub fn Ramp.straight_until(self) -> u32 {
 
 // Heads for a new target from the current level, whether or not the last target was reached.
 pub inline fn Ramp.glide_to(edit self, target: Level, now: Frame, frames: Int) {
-  tested claim @value_at(now) == (old self).value_at(now) and @target == target
-  tested claim @frames_left(now) <= max(frames, 256)
+  claim @value_at(now) == (old self).value_at(now) and @target == target
+  claim @frames_left(now) <= max(frames, 256)
+  claim every frame in now..far_future {
+    is_smooth_step(@value_at(frame), @value_at(frame + 1), fine(target))
+  }
 
   current = Fine.of(@value_at(now)) else panic("a ramp isn't read from before its glide began")
   gap = fine(target) - current
@@ -75,22 +81,49 @@ pub inline fn Ramp.glide_to(edit self, target: Level, now: Frame, frames: Int) {
   slope = if gap < 0 { -i32(speed) } else { i32(speed) }
   arrives_at = u32(now) + (distance - 1) / speed + 1
   self = Ramp { origin: i32(current) -% slope *% i32(now), slope, arrives_at, target }
+
+  prove every frame in now..=far_future {
+    if frame < arrives_at { 0 <= (frame - now) * speed < distance }
+  }
+
+  prove every frame in now..=far_future {
+    if frame < arrives_at { @value_at(frame) == current + (frame - now) * slope }
+  } by {
+    wrapping_cancels(i32(current), slope, now, frame)
+  }
+
+  prove every frame in now..=far_future {
+    if frame >= arrives_at { (frame - now) * speed >= distance }
+  }
+}
+
+proof fn wrapping_cancels(start: i32, slope: i32, now: Frame, frame: Size) {
+  claim if -(1 << 31) <= Int(start) + (frame - now) * slope < 1 << 31 {
+    start -% slope *% i32(now) +% slope *% i32.wrap(frame) == Int(start) + (frame - now) * slope
+  }
 }
 
 // Makes the line level if the ramp has arrived, which changes no value from `now` on.
 pub fn Ramp.settle(edit self, now: Frame) {
-  tested claim @value_at(now) == (old self).value_at(now) and @target == old @target
-  tested claim @frames_left(now) == (old self).frames_left(now)
+  claim @target == old @target
+  claim every frame in now..=far_future { @value_at(frame) == (old self).value_at(frame) }
+  claim @frames_left(now) == (old self).frames_left(now)
 
   if now >= @arrives_at { self = Ramp.resting_at(@target) }
 }
 
 // Renumbers the frames, so that `now` becomes frame 0.
 pub fn Ramp.restart_clock(edit self, now: Frame) {
-  tested claim @value_at(0) == (old self).value_at(now) and @target == old @target
-  tested claim @frames_left(0) == (old self).frames_left(now)
+  claim @target == old @target
+  claim every frame in now..=far_future { @value_at(frame - now) == (old self).value_at(frame) }
+  claim @frames_left(0) == (old self).frames_left(now)
 
   @settle(now)
   @origin = @value_at(now)
   @arrives_at = u32(@frames_left(now))
+}
+
+// It neither turns back nor overshoots, and moves by at most 128 levels.
+spec fn is_smooth_step(before: Int, after: Int, goal: Int) -> Bool {
+  (before <= after <= goal or goal <= after <= before) and (after - before).abs() <= 128 * 65_536
 }

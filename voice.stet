@@ -4,7 +4,7 @@ must only panic explicitly
 
 import ./bus { Bus, lanes }
 import ./gain { speaker_gains }
-import ./ramp { Frame, Level, Ramp, last_frame }
+import ./ramp { Frame, Level, Ramp, far_future, last_frame }
 
 // The most rows that a bus may have. Four timed best, as eight leave few registers for the ramps.
 pub const most_rows = 4
@@ -38,7 +38,7 @@ pub type Voice {
   right_gain: i16 = 0,
 }
   claim @padded.size >= padding
-  tested claim if @stopped { @volume.target == 0 }
+  claim if @stopped { @volume.target == 0 }
 
   // Nothing takes back a stop, or puts off the end of its fade.
   claim every method {
@@ -56,7 +56,7 @@ pub fn Voice.new(
   now: Frame,
   fade_frames: Int,
 ) -> Voice {
-  tested claim result.volume.value_at(now) == 0 and result.volume.target == volume
+  claim result.volume.value_at(now) == 0 and result.volume.target == volume
 
   var voice = Voice {
     serial,
@@ -93,7 +93,7 @@ pub fn Voice.set_pan(edit self, pan: Level, now: Frame, frames: Int) {
 }
 
 pub fn Voice.stop(edit self, now: Frame, frames: Int) {
-  tested claim @stopped and @volume.frames_left(now) <= max(frames, 256)
+  claim @stopped and @volume.frames_left(now) <= max(frames, 256)
 
   var fade_out = @volume
   fade_out.glide_to(0, now, frames)
@@ -104,7 +104,7 @@ pub fn Voice.stop(edit self, now: Frame, frames: Int) {
 
 // Renumbers the frames, so that `now` becomes frame 0.
 pub fn Voice.restart_clock(edit self, now: Frame) {
-  tested claim @has_ended(0) == (old self).has_ended(now)
+  claim @has_ended(0) == (old self).has_ended(now)
 
   @offset = min(@cursor(now), @frames())  // A voice that has ended stays at its end.
   @volume.restart_clock(now)
@@ -126,8 +126,14 @@ inline fn Voice.plan(edit self) {
 pub inline fn Voice.add_to<rows>(edit self, edit out: Bus<rows>, now: Frame, end: Frame) -> Bool {
   require rows <= most_rows, now <= end <= now + rows * lanes
   proved require @cursor(now) >= 0
-  tested claim @volume.frames_left(end) == (old self).volume.frames_left(end)
-  tested claim if @stopped and end >= (old self).volume.arrives_at { @has_ended(end) }
+  claim @cursor(end) >= 0
+  claim every frame in end..=far_future {
+    @volume.value_at(frame) == (old self).volume.value_at(frame)
+      and @pan.value_at(frame) == (old self).pan.value_at(frame)
+  }
+
+  claim @volume.frames_left(end) == (old self).volume.frames_left(end)
+  claim if @stopped and end >= (old self).volume.arrives_at { @has_ended(end) }
 
   cursor = @cursor(now)
   if cursor < @frames() - rows * lanes and end < @straight_until {
