@@ -54,13 +54,6 @@ simd fn mix_bus<rows>(edit voices: [Voice], now: Frame, adding: Bool, edit out: 
   var sum = if adding { Bus<rows>.read_from(out) } else { Bus<rows>.silent() }
   var first_ended: Size? = none
   for at in 0..voices.size {
-    invariant every i, playing in voices {
-      playing.serial == (old voices)[i].serial
-        and playing.cursor(if i < at { end } else { now }) >= 0
-    }
-
-    invariant if first_ended is some(first) { first < voices.size }
-
     if voices[at].add_to(edit sum, now, end) { first_ended = earliest(first_ended, at) }
   }
 

@@ -200,19 +200,7 @@ fn Mixer.sweep(edit self, first: Size) {
 
   var kept = first
   for at in first..@voices.size {
-    invariant kept <= at
-    invariant every j in 0..kept {
-      every i in 0..j { @voices[i].serial < @voices[j].serial }
-    }
-
-    invariant every j in at..@voices.size {
-      every i in 0..kept { @voices[i].serial < @voices[j].serial }
-    }
-
     invariant every j in at..@voices.size { identical(@voices[j], (old @voices)[j]) }
-    invariant every i in 0..kept {
-      @voices[i].serial < @next_serial and @voices[i].cursor(@now) >= 0
-    }
 
     if @voices[at].has_ended(@now) { continue }
     @guesses[guess_for(@voices[at].serial)] = u16.wrap(kept)

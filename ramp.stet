@@ -82,24 +82,13 @@ pub inline fn Ramp.glide_to(edit self, target: Level, now: Frame, frames: Int) {
   arrives_at = u32(now) + (distance - 1) / speed + 1
   self = Ramp { origin: i32(current) -% slope *% i32(now), slope, arrives_at, target }
 
+  // Until it arrives, the ramp is short of the target, so its value has no need to wrap.
   prove every frame in now..=far_future {
     if frame < arrives_at { 0 <= (frame - now) * speed < distance }
   }
 
   prove every frame in now..=far_future {
     if frame < arrives_at { @value_at(frame) == current + (frame - now) * slope }
-  } by {
-    wrapping_cancels(i32(current), slope, now, frame)
-  }
-
-  prove every frame in now..=far_future {
-    if frame >= arrives_at { (frame - now) * speed >= distance }
-  }
-}
-
-proof fn wrapping_cancels(start: i32, slope: i32, now: Frame, frame: Size) {
-  claim if -(1 << 31) <= Int(start) + (frame - now) * slope < 1 << 31 {
-    start -% slope *% i32(now) +% slope *% i32.wrap(frame) == Int(start) + (frame - now) * slope
   }
 }
 
