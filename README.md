@@ -49,16 +49,25 @@ fn main() {
     tmp/demo                                    # mixes five minutes, and says how long that took
     tmp/demo --seconds 30 --out tmp/battle.wav  # saves some to listen to
 
-It makes up footsteps, lasers, clangs, engines and explosions, and keeps about fifty playing. On one core of a recent Xeon, mixing the five minutes takes about 55 ms with AVX-512, and 70 ms with AVX2.
+It makes up footsteps, lasers, clangs, engines and explosions, and keeps about fifty playing. On one core of a recent Xeon, mixing the five minutes takes about 50 ms with AVX-512, and 65 ms with AVX2.
+
+## Speed
+    stet build bench/main.stet -o tmp/bench && tmp/bench
+
+That plays a busy game: about fifty voices from 200 recordings, with twenty of them moving. On the same core, five minutes take about 85 ms with AVX-512 and 120 ms with AVX2, in blocks of anything from 128 to 1,024 frames. That includes the game's calls. bench/unusual.stet times other loads, such as blocks of one frame and thousands of voices.
+
+The mixer works on 128 frames at a time, which stay in registers while the voices are added. A sound takes two bytes for each sample and about 300 more, a voice takes 72, and a mixer about 1 KB.
 
 ## What's proved
 - A voice starts from silence. No call to play, fade, pan or stop changes the level that any voice has reached, and a call with an id changes no other voice. An id is never reused.
-- A ramp moves by at most 128 levels of 32,766 in a frame, never turns back or overshoots, and arrives within the frames that it was given (or 256).
-- A stopped voice stays stopped, its fade can't be put off, and it has ended once that many frames have been mixed from it.
+- A ramp moves by at most 128 levels of 32,766 in a frame, never turns back or overshoots, and arrives within the frames that it was given (or 256). Mixing a voice doesn't change the course of its ramps.
+- A stopped voice stays stopped, its fade can't be put off, and it has ended once the mixer's clock reaches the end of that fade.
 - Adding one sample to a sum gives the exact total, or the limit if that's too loud. A speaker's gain is never negative, or above the voice's volume.
 - `mix` never allocates, and no index or sum in it can panic.
 
 ## What's only tested
-- That the output is exactly a plain mixer's (tests/plain.stet), whatever the size of the blocks. That's what checks that the vector loops follow the proved ramps and sums, and that times, volumes and positions are converted correctly. It's tried on generated calls, and on five minutes of fifty voices in an optimized build, where the package is about 70 times as fast.
+- That the output is exactly a plain mixer's (tests/plain.stet), whatever the size of the blocks. That's what checks that the vector loops follow the proved ramps and sums, that the clock keeps step with the output, and that times, volumes and positions are converted correctly. It's tried on generated calls, and on five minutes of fifty voices in an optimized build, where the package is about 100 times as fast.
 - That no sequence of changes moves a voice's gain by more than 1.2% of full scale in one frame.
 - The shape of the panning curve.
+- That `mix` lets go of every voice that has ended.
+- That a glide always starts from a level that's in range. That's also checked on every call, which would panic if it weren't.

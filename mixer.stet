@@ -67,6 +67,7 @@ pub fn Mixer.play(
   looping: Bool = false,
   fade_in: Duration = 0s,
 ) -> VoiceId {
+  claim @now == old @now
   claim result.serial == old @next_serial and @next_serial == result.serial + 1
   claim @voices.size == old @voices.size + 1 and identical(@voices[..@voices.size - 1], old @voices)
   claim @voices.last() is some(started)
@@ -87,6 +88,7 @@ pub fn Mixer.play(
 // Glides from the voice's current volume to a new one, replacing any fade that's under way. It
 // does nothing to a voice that has been stopped.
 pub fn Mixer.set_volume(edit self, id: VoiceId, volume: Volume, over: Duration = 0s) {
+  claim @now == old @now
   claim levels_are_kept(old @voices, @voices, @now) and others_are_kept(old @voices, @voices, id)
   claim every playing in @voices {
     if playing.serial == id.serial and not playing.stopped {
@@ -100,6 +102,7 @@ pub fn Mixer.set_volume(edit self, id: VoiceId, volume: Volume, over: Duration =
 
 // Glides from the voice's current position to a new one. That doesn't disturb a fade.
 pub fn Mixer.set_pan(edit self, id: VoiceId, pan: Pan, over: Duration = 0s) {
+  claim @now == old @now
   claim levels_are_kept(old @voices, @voices, @now) and others_are_kept(old @voices, @voices, id)
   claim every playing in @voices {
     if playing.serial == id.serial { playing.pan.target == pan_level(pan) }
@@ -112,6 +115,7 @@ pub fn Mixer.set_pan(edit self, id: VoiceId, pan: Pan, over: Duration = 0s) {
 // Fades the voice out from its current volume, and then ends it. Stopping it again can bring the
 // end forward, but can't put it off.
 pub fn Mixer.stop(edit self, id: VoiceId, over: Duration = 0s) {
+  claim @now == old @now
   claim levels_are_kept(old @voices, @voices, @now) and others_are_kept(old @voices, @voices, id)
   claim every playing in @voices {
     if playing.serial == id.serial { playing.stopped }
@@ -124,6 +128,7 @@ pub fn Mixer.stop(edit self, id: VoiceId, over: Duration = 0s) {
 
 // Stops every voice, as `stop` does.
 pub fn Mixer.stop_all(edit self, over: Duration = 0s) {
+  claim @now == old @now
   claim levels_are_kept(old @voices, @voices, @now)
   claim every playing in @voices { playing.stopped }
 
