@@ -63,11 +63,10 @@ The mixer works on 128 frames at a time, which stay in registers while the voice
 - A ramp moves by at most 128 levels of 32,766 in a frame, never turns back or overshoots, and arrives within the frames that it was given (or 256). Mixing a voice doesn't change the course of its ramps.
 - A stopped voice stays stopped, its fade can't be put off, and it has ended once the mixer's clock reaches the end of that fade.
 - Adding one sample to a sum gives the exact total, or the limit if that's too loud. A speaker's gain is never negative, or above the voice's volume.
-- `mix` never allocates, and no index or sum in it can panic.
+- A glide always starts from a level that's in range. `mix`, `set_volume`, `set_pan`, `stop` and `stop_all` never panic, and `mix` never allocates.
 
 ## What's only tested
 - That the output is exactly a plain mixer's (tests/plain.stet), whatever the size of the blocks. That's what checks that the vector loops follow the proved ramps and sums, that the clock keeps step with the output, and that times, volumes and positions are converted correctly. It's tried on generated calls, and on five minutes of fifty voices in an optimized build, where the package is about 100 times as fast.
 - That no sequence of changes moves a voice's gain by more than 1.2% of full scale in one frame.
 - The shape of the panning curve.
 - That `mix` lets go of every voice that has ended.
-- That a glide always starts from a level that's in range. That's also checked on every call, which would panic if it weren't.

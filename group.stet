@@ -12,9 +12,9 @@ const bus_frames = most_rows * lanes
 // it. Returns the place of the first voice that may have ended.
 pub fn mix_group(edit voices: [Voice], now: Frame, adding: Bool, edit out: [i16]) -> Size? {
   require now + out.size / 2 <= last_frame
-  proved require every playing in voices { playing.cursor(now) >= 0 }
+  proved require every playing in voices { playing.is_valid_at(now) }
   claim every i, playing in voices {
-    playing.serial == (old voices)[i].serial and playing.cursor(now + out.size / 2) >= 0
+    playing.serial == (old voices)[i].serial and playing.is_valid_at(now + out.size / 2)
   }
 
   claim if result is some(at) { at < voices.size }
@@ -23,7 +23,7 @@ pub fn mix_group(edit voices: [Voice], now: Frame, adding: Bool, edit out: [i16]
   var first_ended: Size? = none
   for done in 0..frames by bus_frames {
     invariant every i, playing in voices {
-      playing.serial == (old voices)[i].serial and playing.cursor(now + done) >= 0
+      playing.serial == (old voices)[i].serial and playing.is_valid_at(now + done)
     }
 
     invariant if first_ended is some(at) { at < voices.size }
@@ -43,9 +43,9 @@ pub fn mix_group(edit voices: [Voice], now: Frame, adding: Bool, edit out: [i16]
 
 simd fn mix_bus<rows>(edit voices: [Voice], now: Frame, adding: Bool, edit out: [i16]) -> Size? {
   require rows <= most_rows, out.size <= 2 * rows * lanes, now + out.size / 2 <= last_frame
-  proved require every playing in voices { playing.cursor(now) >= 0 }
+  proved require every playing in voices { playing.is_valid_at(now) }
   claim every i, playing in voices {
-    playing.serial == (old voices)[i].serial and playing.cursor(now + out.size / 2) >= 0
+    playing.serial == (old voices)[i].serial and playing.is_valid_at(now + out.size / 2)
   }
 
   claim if result is some(at) { at < voices.size }

@@ -50,7 +50,7 @@ pub type Mixer {
   claim every j in 0..@voices.size {
     every i in 0..j { @voices[i].serial < @voices[j].serial }
   }
-  claim every playing in @voices { playing.serial < @next_serial and playing.cursor(@now) >= 0 }
+  claim every playing in @voices { playing.serial < @next_serial and playing.is_valid_at(@now) }
   claim if @sweep_from is some(at) { at <= @voices.size }
   claim every method { @next_serial >= old @next_serial }
 
@@ -88,6 +88,7 @@ pub fn Mixer.play(
 // Glides from the voice's current volume to a new one, replacing any fade that's under way. It
 // does nothing to a voice that has been stopped.
 pub fn Mixer.set_volume(edit self, id: VoiceId, volume: Volume, over: Duration = 0s) {
+  claim never panics
   claim @now == old @now
   claim levels_are_kept(old @voices, @voices, @now) and others_are_kept(old @voices, @voices, id)
   claim every playing in @voices {
@@ -102,6 +103,7 @@ pub fn Mixer.set_volume(edit self, id: VoiceId, volume: Volume, over: Duration =
 
 // Glides from the voice's current position to a new one. That doesn't disturb a fade.
 pub fn Mixer.set_pan(edit self, id: VoiceId, pan: Pan, over: Duration = 0s) {
+  claim never panics
   claim @now == old @now
   claim levels_are_kept(old @voices, @voices, @now) and others_are_kept(old @voices, @voices, id)
   claim every playing in @voices {
@@ -115,6 +117,7 @@ pub fn Mixer.set_pan(edit self, id: VoiceId, pan: Pan, over: Duration = 0s) {
 // Fades the voice out from its current volume, and then ends it. Stopping it again can bring the
 // end forward, but can't put it off.
 pub fn Mixer.stop(edit self, id: VoiceId, over: Duration = 0s) {
+  claim never panics
   claim @now == old @now
   claim levels_are_kept(old @voices, @voices, @now) and others_are_kept(old @voices, @voices, id)
   claim every playing in @voices {
@@ -128,6 +131,7 @@ pub fn Mixer.stop(edit self, id: VoiceId, over: Duration = 0s) {
 
 // Stops every voice, as `stop` does.
 pub fn Mixer.stop_all(edit self, over: Duration = 0s) {
+  claim never panics
   claim @now == old @now
   claim levels_are_kept(old @voices, @voices, @now)
   claim every playing in @voices { playing.stopped }
@@ -176,7 +180,7 @@ fn Mixer.mix_pass(edit self, edit out: [i16]) {
   for first in 0..max(@voices.size, 1) by group_size {
     invariant every i, playing in @voices { playing.serial == (old @voices)[i].serial }
     invariant every i, playing in @voices {
-      playing.cursor(if i < first { now + frames } else { now }) >= 0
+      playing.is_valid_at(if i < first { now + frames } else { now })
     }
 
     invariant if sweep_from is some(at) { at <= @voices.size }
@@ -265,6 +269,11 @@ fn pan_level(pan: Pan) -> Level { nearest_level((pan + 1.0) / 2.0) }
 
 // Doubling a float is exact, so this rounds just as `round` does, and is quicker.
 fn nearest_level(fraction: F64) -> Level {
+  proved require 0.0 <= fraction <= 1.0
+  claim never panics
+  claim (F64(result) - fraction * F64(full)).abs() <= 0.500001
+
+  prove 0.0 <= fraction * F64(2 * full) <= 65_532.5
   halves = (fraction * F64(2 * full)).to_int(0, 2 * full) else panic("the fraction is from 0 to 1")
   i16((halves + 1) / 2)
 }

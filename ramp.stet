@@ -58,15 +58,44 @@ pub fn Ramp.straight_until(self) -> u32 {
   if @slope == 0 { u32.max_value() } else { @arrives_at }
 }
 
+// A ramp's line only means something from the start of its glide. From there on its value is in
+// range, and `arrives_at` is the first frame at which the line would reach or pass the target.
+pub spec fn Ramp.is_valid_at(self, now: Size) -> Bool {
+  (value, left, speed) = (Int(@value_at(now)), Int(@arrives_at) - now, Int(@slope).abs())
+  distance = if @slope < 0 { value - fine(@target) } else { fine(@target) - value }
+  if @slope == 0 { return @arrives_at == 0 and @origin == fine(@target) }
+  left <= 0 or (0 <= value <= widest_gap and (left - 1) * speed < distance <= left * speed)
+}
+
+// Time alone can't take a ramp out of range.
+pub proof fn stays_valid(ramp: Ramp, now: Frame, later: Frame) {
+  require ramp.is_valid_at(now), now <= later
+  claim ramp.is_valid_at(later)
+  decreases later
+
+  if later > now {
+    stays_valid(ramp, now, later - 1)
+    takes_a_step(ramp, later - 1)
+  }
+}
+
+proof fn takes_a_step(ramp: Ramp, now: Frame) {
+  require ramp.is_valid_at(now)
+  claim if now + 1 < ramp.arrives_at { ramp.value_at(now + 1) == ramp.value_at(now) + ramp.slope }
+  claim ramp.is_valid_at(now + 1)
+}
+
 // Heads for a new target from the current level, whether or not the last target was reached.
 pub inline fn Ramp.glide_to(edit self, target: Level, now: Frame, frames: Int) {
+  proved require @is_valid_at(now)
+  claim @is_valid_at(now)
   claim @value_at(now) == (old self).value_at(now) and @target == target
   claim @frames_left(now) <= max(frames, 256)
   claim every frame in now..far_future {
     is_smooth_step(@value_at(frame), @value_at(frame + 1), fine(target))
   }
 
-  current = Fine.of(@value_at(now)) else panic("a ramp isn't read from before its glide began")
+  current = Fine(@value_at(now))
   gap = fine(target) - current
   if gap == 0 {
     self = Ramp.resting_at(target)
@@ -94,6 +123,7 @@ pub inline fn Ramp.glide_to(edit self, target: Level, now: Frame, frames: Int) {
 
 // Makes the line level if the ramp has arrived, which changes no value from `now` on.
 pub fn Ramp.settle(edit self, now: Frame) {
+  claim if (old self).is_valid_at(now) { @is_valid_at(now) }
   claim @target == old @target
   claim every frame in now..=far_future { @value_at(frame) == (old self).value_at(frame) }
   claim @frames_left(now) == (old self).frames_left(now)
@@ -103,6 +133,7 @@ pub fn Ramp.settle(edit self, now: Frame) {
 
 // Renumbers the frames, so that `now` becomes frame 0.
 pub fn Ramp.restart_clock(edit self, now: Frame) {
+  claim if (old self).is_valid_at(now) { @is_valid_at(0) }
   claim @target == old @target
   claim every frame in now..=far_future { @value_at(frame - now) == (old self).value_at(frame) }
   claim @frames_left(0) == (old self).frames_left(now)

@@ -45,6 +45,11 @@ pub type Voice {
     if old @stopped { @stopped and @volume.arrives_at <= old @volume.arrives_at }
   }
 
+// What has to be true of a voice when the mixer's clock is at `now`.
+pub spec fn Voice.is_valid_at(self, now: Frame) -> Bool {
+  @cursor(now) >= 0 and @volume.is_valid_at(now) and @pan.is_valid_at(now)
+}
+
 type Offset = Int where -last_frame <= it <= 1 << 56
 
 pub fn Voice.new(
@@ -56,6 +61,7 @@ pub fn Voice.new(
   now: Frame,
   fade_frames: Int,
 ) -> Voice {
+  claim result.is_valid_at(now)
   claim result.volume.value_at(now) == 0 and result.volume.target == volume
 
   var voice = Voice {
@@ -82,17 +88,25 @@ pub fn Voice.has_ended(self, now: Frame) -> Bool {
 }
 
 pub fn Voice.set_volume(edit self, volume: Level, now: Frame, frames: Int) {
+  proved require @is_valid_at(now)
+  claim @is_valid_at(now)
+
   if @stopped { return }
   @volume.glide_to(volume, now, frames)
   @plan()
 }
 
 pub fn Voice.set_pan(edit self, pan: Level, now: Frame, frames: Int) {
+  proved require @is_valid_at(now)
+  claim @is_valid_at(now)
+
   @pan.glide_to(pan, now, frames)
   @plan()
 }
 
 pub fn Voice.stop(edit self, now: Frame, frames: Int) {
+  proved require @is_valid_at(now)
+  claim @is_valid_at(now)
   claim @stopped and @volume.frames_left(now) <= max(frames, 256)
 
   var fade_out = @volume
@@ -104,6 +118,8 @@ pub fn Voice.stop(edit self, now: Frame, frames: Int) {
 
 // Renumbers the frames, so that `now` becomes frame 0.
 pub fn Voice.restart_clock(edit self, now: Frame) {
+  proved require @is_valid_at(now)
+  claim @is_valid_at(0)
   claim @has_ended(0) == (old self).has_ended(now)
 
   @offset = min(@cursor(now), @frames())  // A voice that has ended stays at its end.
@@ -125,8 +141,8 @@ inline fn Voice.plan(edit self) {
 // it. Returns true if the voice ends in those frames.
 pub inline fn Voice.add_to<rows>(edit self, edit out: Bus<rows>, now: Frame, end: Frame) -> Bool {
   require rows <= most_rows, now <= end <= now + rows * lanes
-  proved require @cursor(now) >= 0
-  claim @cursor(end) >= 0
+  proved require @is_valid_at(now)
+  claim @is_valid_at(end)
   claim every frame in end..=far_future {
     @volume.value_at(frame) == (old self).volume.value_at(frame)
       and @pan.value_at(frame) == (old self).pan.value_at(frame)
@@ -134,6 +150,11 @@ pub inline fn Voice.add_to<rows>(edit self, edit out: Bus<rows>, now: Frame, end
 
   claim @volume.frames_left(end) == (old self).volume.frames_left(end)
   claim if @stopped and end >= (old self).volume.arrives_at { @has_ended(end) }
+
+  proof {
+    ramp.stays_valid(@volume, now, end)
+    ramp.stays_valid(@pan, now, end)
+  }
 
   cursor = @cursor(now)
   if cursor < @frames() - rows * lanes and end < @straight_until {
