@@ -3,6 +3,8 @@
 
 must only panic explicitly
 
+import ./model { Glide, divided_up }
+
 // The largest even i16, so that a sound can be exactly halfway between the speakers.
 pub const full = 32_766
 
@@ -67,28 +69,40 @@ pub spec fn Ramp.is_valid_at(self, now: Size) -> Bool {
   left <= 0 or (0 <= value <= widest_gap and (left - 1) * speed < distance <= left * speed)
 }
 
-// Time alone can't take a ramp out of range.
-pub proof fn stays_valid(ramp: Ramp, now: Frame, later: Frame) {
-  require ramp.is_valid_at(now), now <= later
-  claim ramp.is_valid_at(later)
+// What the plain mixer has in place of this ramp, at some frame.
+pub spec fn Ramp.model(self, now: Size) -> Glide {
+  speed = if now < @arrives_at { Int(@slope).abs() } else { 0 }
+  Glide { value: @value_at(now), goal: fine(@target), speed }
+}
+
+// Reading a ramp at a later frame is the same as taking the plain glide's steps.
+pub proof fn follows_model(ramp: Ramp, now: Size, later: Size) {
+  require ramp.is_valid_at(now), now <= later <= far_future
+  claim ramp.is_valid_at(later) and ramp.model(later) == ramp.model(now).after(later - now)
   decreases later
 
   if later > now {
-    stays_valid(ramp, now, later - 1)
+    follows_model(ramp, now, later - 1)
     takes_a_step(ramp, later - 1)
   }
 }
 
-proof fn takes_a_step(ramp: Ramp, now: Frame) {
-  require ramp.is_valid_at(now)
+proof fn takes_a_step(ramp: Ramp, now: Size) {
+  require ramp.is_valid_at(now), now < far_future
   claim if now + 1 < ramp.arrives_at { ramp.value_at(now + 1) == ramp.value_at(now) + ramp.slope }
-  claim ramp.is_valid_at(now + 1)
+  claim ramp.is_valid_at(now + 1) and ramp.model(now + 1) == ramp.model(now).step()
+  claim is_smooth_step(ramp.value_at(now), ramp.value_at(now + 1), fine(ramp.target))
+}
+
+pub proof fn arrives_with_model(ramp: Ramp, now: Frame) {
+  require ramp.is_valid_at(now)
+  claim ramp.frames_left(now) == ramp.model(now).frames_left()
 }
 
 // Heads for a new target from the current level, whether or not the last target was reached.
 pub inline fn Ramp.glide_to(edit self, target: Level, now: Frame, frames: Int) {
   proved require @is_valid_at(now)
-  claim @is_valid_at(now)
+  claim @is_valid_at(now) and @model(now) == (old self).model(now).aimed_at(target, frames)
   claim @value_at(now) == (old self).value_at(now) and @target == target
   claim @frames_left(now) <= max(frames, 256)
   claim every frame in now..far_future {
@@ -104,26 +118,36 @@ pub inline fn Ramp.glide_to(edit self, target: Level, now: Frame, frames: Int) {
 
   distance = u32(gap.abs())
 
-  // Rounding the speed up means that a glide may be a little early, but is never late. A glide with
-  // more frames than the widest gap has the lowest speed, however many more.
-  speed = (distance - 1) / u32(frames.clamp(shortest_glide, widest_gap)) + 1
+  speed = speed_for(distance, frames)
   slope = if gap < 0 { -i32(speed) } else { i32(speed) }
   arrives_at = u32(now) + (distance - 1) / speed + 1
   self = Ramp { origin: i32(current) -% slope *% i32(now), slope, arrives_at, target }
 
-  // Until it arrives, the ramp is short of the target, so its value has no need to wrap.
-  prove every frame in now..=far_future {
-    if frame < arrives_at { 0 <= (frame - now) * speed < distance }
+  prove @is_valid_at(now)
+  prove every frame in now..far_future {
+    is_smooth_step(@value_at(frame), @value_at(frame + 1), fine(target))
+  } by {
+    follows_model(self, now, frame)
+    takes_a_step(self, frame)
   }
+}
 
-  prove every frame in now..=far_future {
-    if frame < arrives_at { @value_at(frame) == current + (frame - now) * slope }
-  }
+// Rounding the speed up means that a glide may be a little early, but is never late. A glide with
+// more frames than the widest gap has the lowest speed, however many more.
+inline fn speed_for(distance: u32, frames: Int) -> u32 {
+  require 0 < distance <= widest_gap
+  claim 0 < result <= top_speed
+  claim result == divided_up(distance, max(frames, 256))
+
+  (distance - 1) / u32(frames.clamp(shortest_glide, widest_gap)) + 1
 }
 
 // Makes the line level if the ramp has arrived, which changes no value from `now` on.
 pub fn Ramp.settle(edit self, now: Frame) {
-  claim if (old self).is_valid_at(now) { @is_valid_at(now) }
+  claim if (old self).is_valid_at(now) {
+    @is_valid_at(now) and @model(now) == (old self).model(now)
+  }
+
   claim @target == old @target
   claim every frame in now..=far_future { @value_at(frame) == (old self).value_at(frame) }
   claim @frames_left(now) == (old self).frames_left(now)
@@ -133,7 +157,7 @@ pub fn Ramp.settle(edit self, now: Frame) {
 
 // Renumbers the frames, so that `now` becomes frame 0.
 pub fn Ramp.restart_clock(edit self, now: Frame) {
-  claim if (old self).is_valid_at(now) { @is_valid_at(0) }
+  claim if (old self).is_valid_at(now) { @is_valid_at(0) and @model(0) == (old self).model(now) }
   claim @target == old @target
   claim every frame in now..=far_future { @value_at(frame - now) == (old self).value_at(frame) }
   claim @frames_left(0) == (old self).frames_left(now)

@@ -152,8 +152,8 @@ pub inline fn Voice.add_to<rows>(edit self, edit out: Bus<rows>, now: Frame, end
   claim if @stopped and end >= (old self).volume.arrives_at { @has_ended(end) }
 
   proof {
-    ramp.stays_valid(@volume, now, end)
-    ramp.stays_valid(@pan, now, end)
+    ramp.follows_model(@volume, now, end)
+    ramp.follows_model(@pan, now, end)
   }
 
   cursor = @cursor(now)
