@@ -6,7 +6,8 @@ pub module
 must only panic explicitly
 
 import ./group { earliest, mix_group }
-import ./ramp { Frame, Level, full, last_frame }
+import ./model { PlainVoice }
+import ./ramp { Frame, Level, Ramp, full, last_frame }
 import ./voice { Voice }
 
 // A mono recording, made by `Sound(samples)`. Any number of voices can play it at once.
@@ -52,9 +53,21 @@ pub type Mixer {
   }
   claim every playing in @voices { playing.serial < @next_serial and playing.is_valid_at(@now) }
   claim if @sweep_from is some(at) { at <= @voices.size }
-  claim every method { @next_serial >= old @next_serial }
+  claim every method {
+    @next_serial >= old @next_serial and @sample_rate == old @sample_rate
+  }
+
+// The plain mixer's voices, oldest first. The claims say what each call does to these.
+spec fn Mixer.model(self) -> [PlainVoice] { @voices.map(playing => playing.model(@now)) }
+
+// The same, with a change to the one that has this id, if any has.
+spec fn Mixer.model_with(self, id: VoiceId, change: fn(PlainVoice) -> PlainVoice) -> [PlainVoice] {
+  @model().map(plain => if plain.serial == id.serial { change(plain) } else { plain })
+}
 
 pub fn Mixer.new(sample_rate: SampleRate = 48_000) -> Mixer {
+  claim result.model() == [] and result.sample_rate == sample_rate
+
   Mixer { sample_rate, voices: [], next_serial: 0 }
 }
 
@@ -70,9 +83,21 @@ pub fn Mixer.play(
   claim @now == old @now
   claim result.serial == old @next_serial and @next_serial == result.serial + 1
   claim @voices.size == old @voices.size + 1 and identical(@voices[..@voices.size - 1], old @voices)
+  claim @model()
+    == (old self).model() + [
+      PlainVoice.started(
+        result.serial,
+        sound.samples(),
+        volume_level(volume),
+        pan_level(pan),
+        looping,
+        @frames_for(fade_in),
+      ),
+    ]
   claim @voices.last() is some(started)
     and started.serial == result.serial
     and started.volume.value_at(@now) == 0
+    and @is_on_time(started.volume, fade_in)
 
   serial = @next_serial
   @next_serial += 1
@@ -88,12 +113,14 @@ pub fn Mixer.play(
 // Glides from the voice's current volume to a new one, replacing any fade that's under way. It
 // does nothing to a voice that has been stopped.
 pub fn Mixer.set_volume(edit self, id: VoiceId, volume: Volume, over: Duration = 0s) {
+  claim @model()
+    == (old self).model_with(id, was => was.with_volume(volume_level(volume), @frames_for(over)))
   claim never panics
   claim @now == old @now
   claim levels_are_kept(old @voices, @voices, @now) and others_are_kept(old @voices, @voices, id)
   claim every playing in @voices {
     if playing.serial == id.serial and not playing.stopped {
-      playing.volume.target == volume_level(volume)
+      playing.volume.target == volume_level(volume) and @is_on_time(playing.volume, over)
     }
   }
 
@@ -103,11 +130,15 @@ pub fn Mixer.set_volume(edit self, id: VoiceId, volume: Volume, over: Duration =
 
 // Glides from the voice's current position to a new one. That doesn't disturb a fade.
 pub fn Mixer.set_pan(edit self, id: VoiceId, pan: Pan, over: Duration = 0s) {
+  claim @model()
+    == (old self).model_with(id, was => was.with_pan(pan_level(pan), @frames_for(over)))
   claim never panics
   claim @now == old @now
   claim levels_are_kept(old @voices, @voices, @now) and others_are_kept(old @voices, @voices, id)
   claim every playing in @voices {
-    if playing.serial == id.serial { playing.pan.target == pan_level(pan) }
+    if playing.serial == id.serial {
+      playing.pan.target == pan_level(pan) and @is_on_time(playing.pan, over)
+    }
   }
 
   at = @find_and_remember(id) else return
@@ -117,11 +148,12 @@ pub fn Mixer.set_pan(edit self, id: VoiceId, pan: Pan, over: Duration = 0s) {
 // Fades the voice out from its current volume, and then ends it. Stopping it again can bring the
 // end forward, but can't put it off.
 pub fn Mixer.stop(edit self, id: VoiceId, over: Duration = 0s) {
+  claim @model() == (old self).model_with(id, was => was.with_stop(@frames_for(over)))
   claim never panics
   claim @now == old @now
   claim levels_are_kept(old @voices, @voices, @now) and others_are_kept(old @voices, @voices, id)
   claim every playing in @voices {
-    if playing.serial == id.serial { playing.stopped }
+    if playing.serial == id.serial { playing.stopped and @is_on_time(playing.volume, over) }
   }
 
   at = @find_and_remember(id) else return
@@ -131,10 +163,11 @@ pub fn Mixer.stop(edit self, id: VoiceId, over: Duration = 0s) {
 
 // Stops every voice, as `stop` does.
 pub fn Mixer.stop_all(edit self, over: Duration = 0s) {
+  claim @model() == (old self).model().map(was => was.with_stop(@frames_for(over)))
   claim never panics
   claim @now == old @now
   claim levels_are_kept(old @voices, @voices, @now)
-  claim every playing in @voices { playing.stopped }
+  claim every playing in @voices { playing.stopped and @is_on_time(playing.volume, over) }
 
   frames = @frames_in(over)
   for edit playing in @voices { playing.stop(@now, frames) }
@@ -143,6 +176,7 @@ pub fn Mixer.stop_all(edit self, over: Duration = 0s) {
 
 // A voice that has been stopped is still playing until it has faded out.
 pub fn Mixer.is_playing(self, id: VoiceId) -> Bool {
+  claim result == @model().any(plain => plain.serial == id.serial and plain.is_playing())
   claim result
     == @voices.any(playing => playing.serial == id.serial and not playing.has_ended(@now))
 
@@ -150,7 +184,11 @@ pub fn Mixer.is_playing(self, id: VoiceId) -> Bool {
 }
 
 // The number of voices that are playing.
-pub fn Mixer.voice_count(self) -> Size { @voices.count(playing => not playing.has_ended(@now)) }
+pub fn Mixer.voice_count(self) -> Size {
+  claim result == @model().count(plain => plain.is_playing())
+
+  @voices.count(playing => not playing.has_ended(@now))
+}
 
 // Overwrites `out` with the next frames, each as a left sample and then a right one. It can be any
 // even size, and the audio is the same however it's cut into blocks.
@@ -250,8 +288,14 @@ fn Mixer.search(self, id: VoiceId) -> Size? {
   if @voices.get(at) is some(found) and found.serial == id.serial { at } else { none }
 }
 
+// The whole frames in a time.
+spec fn Mixer.frames_for(self, time: Duration) -> Int {
+  min(max(time.micros(), 0) * @sample_rate / 1_000_000, Int.max_value())
+}
+
 inline fn Mixer.frames_in(self, time: Duration) -> Int {
   claim same as Mixer.frames_in_any
+  claim result == @frames_for(time)
 
   // Up to half an hour, the product fits in 64 bits.
   micros = time.micros()
@@ -263,9 +307,17 @@ fn Mixer.frames_in_any(self, time: Duration) -> Int {
   max(time.micros(), 0).mul_div(@sample_rate, 1_000_000, :floor) else Int.max_value()
 }
 
-fn volume_level(volume: Volume) -> Level { nearest_level(volume) }
+fn volume_level(volume: Volume) -> Level {
+  claim (F64(result) - 32_766.0 * volume).abs() <= 0.500_01
 
-fn pan_level(pan: Pan) -> Level { nearest_level((pan + 1.0) / 2.0) }
+  nearest_level(volume)
+}
+
+fn pan_level(pan: Pan) -> Level {
+  claim (F64(result) - 16_383.0 * (pan + 1.0)).abs() <= 0.500_01
+
+  nearest_level((pan + 1.0) / 2.0)
+}
 
 // Doubling a float is exact, so this rounds just as `round` does, and is quicker.
 fn nearest_level(fraction: F64) -> Level {
@@ -276,6 +328,11 @@ fn nearest_level(fraction: F64) -> Level {
   prove 0.0 <= fraction * F64(2 * full) <= 65_532.5
   halves = (fraction * F64(2 * full)).to_int(0, 2 * full) else panic("the fraction is from 0 to 1")
   i16((halves + 1) / 2)
+}
+
+// The ramp gets to its target within this time from now, or within 256 frames.
+spec fn Mixer.is_on_time(self, glide: Ramp, time: Duration) -> Bool {
+  glide.frames_left(@now) <= max(@frames_for(time), 256)
 }
 
 // Every voice's next frame has the volume and position that it was going to have.

@@ -35,6 +35,58 @@ pub spec fn Glide.after(self, frames: Int) -> Glide {
   if frames <= 0 { self } else { @after(frames - 1).step() }
 }
 
+pub spec data PlainVoice {
+  serial: Int,
+  samples: List<i16>,
+  played: Int,  // The place in the recording.
+  looping: Bool,
+  stopped: Bool,
+  volume: Glide,
+  pan: Glide,
+}
+
+pub spec fn PlainVoice.started(
+  serial: Int,
+  samples: [i16],
+  volume: Int,
+  pan: Int,
+  looping: Bool,
+  fade_frames: Int,
+) -> PlainVoice {
+  PlainVoice {
+    serial,
+    samples,
+    played: 0,
+    looping,
+    stopped: false,
+    volume: Glide.resting_at(0).aimed_at(volume, fade_frames),
+    pan: Glide.resting_at(pan),
+  }
+}
+
+pub spec fn PlainVoice.is_playing(self) -> Bool {
+  0 <= @played < @samples.size and not (@stopped and @volume.value == 0)
+}
+
+pub spec fn PlainVoice.with_volume(self, level: Int, frames: Int) -> PlainVoice {
+  if @stopped {
+    self
+  } else {
+    PlainVoice { ..self, volume: @volume.aimed_at(level, frames) }
+  }
+}
+
+pub spec fn PlainVoice.with_pan(self, level: Int, frames: Int) -> PlainVoice {
+  PlainVoice { ..self, pan: @pan.aimed_at(level, frames) }
+}
+
+// A second stop only counts if it ends sooner.
+pub spec fn PlainVoice.with_stop(self, frames: Int) -> PlainVoice {
+  fade_out = @volume.aimed_at(0, frames)
+  if @stopped and @volume.frames_left() <= fade_out.frames_left() { return self }
+  PlainVoice { ..self, stopped: true, volume: fade_out }
+}
+
 pub spec fn divided_up(amount: Int, divisor: Int) -> Int {
   require amount >= 0, divisor > 0
   claim (result - 1) * divisor < amount <= result * divisor

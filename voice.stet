@@ -4,6 +4,7 @@ must only panic explicitly
 
 import ./bus { Bus, lanes }
 import ./gain { speaker_gains }
+import ./model { PlainVoice }
 import ./ramp { Frame, Level, Ramp, far_future, last_frame }
 
 // The most rows that a bus may have. Four timed best, as eight leave few registers for the ramps.
@@ -14,12 +15,29 @@ const padding = most_rows * lanes
 
 // A mono recording, at the mixer's sample rate. Copies share their samples, so they're cheap.
 pub type Sound { padded: Frozen<List<i16>>, pub readonly frames: Size }
-  claim @padded.size == @frames + padding
+  claim @padded.size == @frames + padding and is_padded(@padded.value)
+
+spec fn is_padded(padded: [i16]) -> Bool {
+  opaque
+
+  padded.size >= padding
+    and every i in 0..padding { padded[padded.size - padding + i] == padded[i] }
+}
+
+pub spec fn Sound.samples(self) -> [i16] { @padded.value[..@frames] }
 
 pub fn Sound.new(samples: [i16]) -> Sound {
+  claim result.samples() == samples
+
   var padded = List.filled(samples.size + padding, i16(0))
   padded[..samples.size].copy_from(samples)
-  for i in 0..padding { padded[samples.size + i] = padded[i] }
+  for i in 0..padding {
+    invariant padded[..samples.size] == samples
+    invariant every j in 0..i { padded[samples.size + j] == padded[j] }
+
+    padded[samples.size + i] = padded[i]
+  }
+
   Sound { padded: Frozen.of(padded), frames: samples.size }
 }
 
@@ -37,7 +55,7 @@ pub type Voice {
   left_gain: i16 = 0,
   right_gain: i16 = 0,
 }
-  claim @padded.size >= padding
+  claim @padded.size >= padding and is_padded(@padded.value)
   claim if @stopped { @volume.target == 0 }
 
   // Nothing takes back a stop, or puts off the end of its fade.
@@ -47,7 +65,32 @@ pub type Voice {
 
 // What has to be true of a voice when the mixer's clock is at `now`.
 pub spec fn Voice.is_valid_at(self, now: Frame) -> Bool {
-  @cursor(now) >= 0 and @volume.is_valid_at(now) and @pan.is_valid_at(now)
+  opaque
+
+  @cursor(now) >= 0
+    and (not @looping or @frames() == 0 or @cursor(now) < @frames())
+    and @volume.is_valid_at(now)
+    and @pan.is_valid_at(now)
+    and @is_planned()
+}
+
+spec fn Voice.is_planned(self) -> Bool {
+  @straight_until == min(@volume.straight_until(), @pan.straight_until())
+    and (not @is_resting()
+      or (@left_gain, @right_gain) == speaker_gains(@volume.target, @pan.target))
+}
+
+// What the plain mixer has in place of this voice, when the clock is at `now`.
+pub spec fn Voice.model(self, now: Frame) -> PlainVoice {
+  PlainVoice {
+    serial: @serial,
+    samples: @padded.value[..@frames()],
+    played: min(@cursor(now), @frames()),
+    looping: @looping,
+    stopped: @stopped,
+    volume: @volume.model(now),
+    pan: @pan.model(now),
+  }
 }
 
 type Offset = Int where -last_frame <= it <= 1 << 56
@@ -62,6 +105,8 @@ pub fn Voice.new(
   fade_frames: Int,
 ) -> Voice {
   claim result.is_valid_at(now)
+  claim result.model(now)
+    == PlainVoice.started(serial, sound.samples(), volume, pan, looping, fade_frames)
   claim result.volume.value_at(now) == 0 and result.volume.target == volume
 
   var voice = Voice {
@@ -73,7 +118,8 @@ pub fn Voice.new(
     pan: Ramp.resting_at(pan),
   }
 
-  voice.set_volume(volume, now, fade_frames)
+  voice.volume.glide_to(volume, now, fade_frames)
+  voice.plan()
   voice
 }
 
@@ -84,12 +130,14 @@ pub fn Voice.cursor(self, now: Frame) -> Int { now + @offset }
 
 // A loop goes back to its start as soon as it gets to its end, so it only ends here if it's empty.
 pub fn Voice.has_ended(self, now: Frame) -> Bool {
+  claim if @is_valid_at(now) { result == not @model(now).is_playing() }
+
   @cursor(now) >= @frames() or (@stopped and now >= @volume.arrives_at)
 }
 
 pub fn Voice.set_volume(edit self, volume: Level, now: Frame, frames: Int) {
   proved require @is_valid_at(now)
-  claim @is_valid_at(now)
+  claim @is_valid_at(now) and @model(now) == (old self).model(now).with_volume(volume, frames)
 
   if @stopped { return }
   @volume.glide_to(volume, now, frames)
@@ -98,7 +146,7 @@ pub fn Voice.set_volume(edit self, volume: Level, now: Frame, frames: Int) {
 
 pub fn Voice.set_pan(edit self, pan: Level, now: Frame, frames: Int) {
   proved require @is_valid_at(now)
-  claim @is_valid_at(now)
+  claim @is_valid_at(now) and @model(now) == (old self).model(now).with_pan(pan, frames)
 
   @pan.glide_to(pan, now, frames)
   @plan()
@@ -106,11 +154,16 @@ pub fn Voice.set_pan(edit self, pan: Level, now: Frame, frames: Int) {
 
 pub fn Voice.stop(edit self, now: Frame, frames: Int) {
   proved require @is_valid_at(now)
-  claim @is_valid_at(now)
+  claim @is_valid_at(now) and @model(now) == (old self).model(now).with_stop(frames)
   claim @stopped and @volume.frames_left(now) <= max(frames, 256)
 
   var fade_out = @volume
   fade_out.glide_to(0, now, frames)
+  proof {
+    ramp.arrives_with_model(@volume, now)
+    ramp.arrives_with_model(fade_out, now)
+  }
+
   if not @stopped or fade_out.arrives_at < @volume.arrives_at { @volume = fade_out }
   @stopped = true
   @plan()
@@ -119,7 +172,7 @@ pub fn Voice.stop(edit self, now: Frame, frames: Int) {
 // Renumbers the frames, so that `now` becomes frame 0.
 pub fn Voice.restart_clock(edit self, now: Frame) {
   proved require @is_valid_at(now)
-  claim @is_valid_at(0)
+  claim @is_valid_at(0) and @model(0) == (old self).model(now)
   claim @has_ended(0) == (old self).has_ended(now)
 
   @offset = min(@cursor(now), @frames())  // A voice that has ended stays at its end.
