@@ -4,7 +4,8 @@
 must only panic explicitly
 
 import ./gain { add_scaled, speaker_gains }
-import ./ramp { Frame, Level, Ramp }
+import ./model { Stereo }
+import ./ramp { Frame, Level, Ramp, full }
 
 // The frames in a row, which is one AVX-512 vector, two of AVX2's or four of arm64's.
 pub const lanes = 32
@@ -14,15 +15,32 @@ type WideRow = [i32; lanes / 2]
 
 pub type Bus<rows> { left: [Row; rows], right: [Row; rows] }
 
+pub spec fn Bus.frame(self, i: Size) -> Stereo {
+  require i < rows * lanes
+
+  Stereo { left: @left[i / lanes][i % lanes], right: @right[i / lanes][i % lanes] }
+}
+
 pub inline fn Bus.silent() -> Bus<rows> {
+  claim every i in 0..rows * lanes { result.frame(i) == Stereo { left: 0, right: 0 } }
+
   Bus { left: [[0; lanes]; rows], right: [[0; lanes]; rows] }
 }
 
 // Adds a voice whose volume and position are both at rest.
 pub inline fn Bus.add_steady(edit self, samples: [i16], left_gain: i16, right_gain: i16) {
   require rows * lanes <= samples.size
+  proved require left_gain >= 0 and right_gain >= 0
+  claim every i in 0..rows * lanes {
+    @frame(i) == (old self).frame(i).plus_scaled(samples[i], left_gain, right_gain)
+  }
 
   for r in 0..rows {
+    invariant every i in r * lanes..rows * lanes { @frame(i) == (old self).frame(i) }
+    invariant every i in 0..r * lanes {
+      @frame(i) == (old self).frame(i).plus_scaled(samples[i], left_gain, right_gain)
+    }
+
     @add_row(r, samples, [left_gain; lanes], [right_gain; lanes])
   }
 }
@@ -82,6 +100,12 @@ inline fn held_after(levels: Row, r: Size, frames: i16, target: Level) -> Row {
 
 inline fn Bus.add_panned_row(edit self, r: Size, samples: [i16], volumes: Row, pans: Row) {
   require r < rows, rows * lanes <= samples.size
+  claim @has_other_rows_of(old self, r)
+  claim every i in r * lanes..(r + 1) * lanes {
+    if 0 <= volumes[i - r * lanes] <= full and 0 <= pans[i - r * lanes] <= full {
+      @frame(i) == (old self).frame(i).plus(samples[i], volumes[i - r * lanes], pans[i - r * lanes])
+    }
+  }
 
   var left_gains: Row = [0; lanes], right_gains: Row = [0; lanes]
   for k in 0..lanes {
@@ -93,6 +117,13 @@ inline fn Bus.add_panned_row(edit self, r: Size, samples: [i16], volumes: Row, p
 
 inline fn Bus.add_row(edit self, r: Size, samples: [i16], left_gains: Row, right_gains: Row) {
   require r < rows, rows * lanes <= samples.size
+  claim @has_other_rows_of(old self, r)
+  claim every i in r * lanes..(r + 1) * lanes {
+    if left_gains[i - r * lanes] >= 0 and right_gains[i - r * lanes] >= 0 {
+      @frame(i) == (old self).frame(i)
+        .plus_scaled(samples[i], left_gains[i - r * lanes], right_gains[i - r * lanes])
+    }
+  }
 
   // The recordings don't fit in the cache, and the processor's own reading ahead comes too late.
   // So this asks for the end of the same row of the next bus.
@@ -106,9 +137,23 @@ inline fn Bus.add_row(edit self, r: Size, samples: [i16], left_gains: Row, right
   }
 }
 
+spec fn Bus.has_other_rows_of(self, before: Bus<rows>, r: Size) -> Bool {
+  every i in 0..rows * lanes {
+    r * lanes <= i < (r + 1) * lanes or @frame(i) == before.frame(i)
+  }
+}
+
+// Frame `i` of a block of output.
+pub spec fn frame_of(pairs: [i16], i: Size) -> Stereo {
+  require 2 * i + 1 < pairs.size
+
+  Stereo { left: pairs[2 * i], right: pairs[2 * i + 1] }
+}
+
 // Starts from frames that `write_to` wrote.
 pub inline fn Bus.read_from(pairs: [i16]) -> Bus<rows> {
   require pairs.size <= 2 * rows * lanes
+  claim every i in 0..pairs.size / 2 { result.frame(i) == frame_of(pairs, i) }
 
   var whole = [i16(0); 2 * rows * lanes], bus = Bus<rows>.silent()
   whole[..pairs.size].copy_from(pairs)
@@ -123,6 +168,7 @@ pub inline fn Bus.read_from(pairs: [i16]) -> Bus<rows> {
 // Fills `out` with the first frames, each as a left sample and then a right one.
 pub inline fn Bus.write_to(self, edit out: [i16]) {
   require out.size <= 2 * rows * lanes
+  claim every i in 0..out.size / 2 { frame_of(out, i) == @frame(i) }
 
   if out.size == 2 * rows * lanes {
     @write_whole(edit out)
@@ -135,6 +181,7 @@ pub inline fn Bus.write_to(self, edit out: [i16]) {
 
 inline fn Bus.write_whole(self, edit out: [i16]) {
   require out.size == 2 * rows * lanes
+  claim every i in 0..rows * lanes { frame_of(out, i) == @frame(i) }
 
   for r in 0..rows {
     var pairs = [i16(0); 2 * lanes]
@@ -154,7 +201,22 @@ type Line {
   step: i32,
 }
 
+spec fn Line.lane(self, k: Size) -> i32 {
+  require k < lanes
+
+  if k % 2 == 1 { @odds[k / 2] } else { @evens[(k / 2) ^ 1] }
+}
+
+// The next row begins at this frame of the ramp's line.
+spec fn Line.is_at(self, glide: Ramp, frame: Size) -> Bool {
+  @step == glide.slope * lanes
+    and frame <= 1 << 20
+    and every k in 0..lanes { @lane(k) == glide.line_at(frame + k) }
+}
+
 inline fn Line.of(ramp: Ramp, now: Frame) -> Line {
+  claim result.is_at(ramp, now)
+
   var evens: WideRow = [0; lanes / 2], odds: WideRow = [0; lanes / 2]
   for k in 0..lanes / 2 {
     odds[k] = ramp.origin +% ramp.slope *% (i32(now) + i32(2 * k + 1))
@@ -166,6 +228,9 @@ inline fn Line.of(ramp: Ramp, now: Frame) -> Line {
 
 // Returns this row's levels, which are the high halves of its values, and moves on to the next row.
 inline fn Line.next_row(edit self) -> Row {
+  claim every k in 0..lanes { result[k] == (old self).lane(k) >> 16 }
+  claim @step == old @step and every k in 0..lanes { @lane(k) == (old self).lane(k) +% @step }
+
   // The odd frames' levels are in place already, and one masked shuffle of bytes brings in the
   // others. If the evens were in order, the compiler would use a shift and a blend instead.
   (evens, odds) = (bytes_of(@evens), bytes_of(@odds))

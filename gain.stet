@@ -4,6 +4,7 @@
 
 must only panic explicitly
 
+import ./model { limited, times }
 import ./ramp { full }
 
 // Multiplies a value by gain / 32,768, and rounds to the nearest. x86-64 does this in one
@@ -18,6 +19,7 @@ pub inline fn scale(value: i16, gain: i16) -> i16 {
 // Adds a sample, at some gain, to what a speaker already has.
 pub inline fn add_scaled(sum: i16, sample: i16, gain: i16) -> i16 {
   claim result == min(max(Int(sum) + scale(sample, gain), -32_768), 32_767)
+  claim if gain >= 0 { result == limited(sum + times(sample, gain)) }
 
   // However loud the sum is, a sample never pushes it the wrong way.
   claim if gain >= 0 and sample >= 0 { result >= sum }
@@ -46,6 +48,3 @@ pub inline fn speaker_gains(volume: i16, pan: i16) -> (i16, i16) {
   bulge = scale(pan, from_right)
   (scale(volume, from_right +% bulge), scale(volume, pan +% bulge))
 }
-
-// What `scale` has to return, in numbers that can't wrap.
-spec fn times(value: Int, gain: Int) -> Int { (value * gain + 16_384).floor_div(32_768) }

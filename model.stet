@@ -87,6 +87,33 @@ pub spec fn PlainVoice.with_stop(self, frames: Int) -> PlainVoice {
   PlainVoice { ..self, stopped: true, volume: fade_out }
 }
 
+// One frame of output, or of a sum on its way to being one.
+pub spec data Stereo { left: Int, right: Int }
+
+// Adds a sample at some volume and position.
+pub spec fn Stereo.plus(self, sample: Int, volume: Int, pan: Int) -> Stereo {
+  opaque
+
+  @plus_scaled(sample, gain(volume, 32_766 - pan), gain(volume, pan))
+}
+
+pub spec fn Stereo.plus_scaled(self, sample: Int, left_gain: Int, right_gain: Int) -> Stereo {
+  Stereo {
+    left: limited(@left + times(sample, left_gain)),
+    right: limited(@right + times(sample, right_gain)),
+  }
+}
+
+// A speaker's gain for a sound, whose nearness is 32,766 beside it and 0 beside the other one.
+pub spec fn gain(volume: Int, nearness: Int) -> Int {
+  times(volume, nearness + times(nearness, 32_766 - nearness))
+}
+
+// Multiplies by factor / 32,768, and rounds to the nearest.
+pub spec fn times(value: Int, factor: Int) -> Int { (value * factor + 16_384).floor_div(32_768) }
+
+pub spec fn limited(sum: Int) -> Int { min(max(sum, -32_768), 32_767) }
+
 pub spec fn divided_up(amount: Int, divisor: Int) -> Int {
   require amount >= 0, divisor > 0
   claim (result - 1) * divisor < amount <= result * divisor

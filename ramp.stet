@@ -52,6 +52,9 @@ pub fn Ramp.value_at(self, frame: Size) -> i32 {
   if frame < @arrives_at { @origin +% @slope *% i32.wrap(frame) } else { fine(@target) }
 }
 
+// The ramp's line, as if it never arrived.
+pub spec fn Ramp.line_at(self, frame: Size) -> i32 { @origin +% @slope *% i32.wrap(frame) }
+
 // The number of frames that are played before the first one at the target.
 pub fn Ramp.frames_left(self, now: Frame) -> Size { max(Int(@arrives_at) - now, 0) }
 
@@ -92,6 +95,16 @@ proof fn takes_a_step(ramp: Ramp, now: Size) {
   claim if now + 1 < ramp.arrives_at { ramp.value_at(now + 1) == ramp.value_at(now) + ramp.slope }
   claim ramp.is_valid_at(now + 1) and ramp.model(now + 1) == ramp.model(now).step()
   claim is_smooth_step(ramp.value_at(now), ramp.value_at(now + 1), fine(ramp.target))
+}
+
+// The vector code takes the high half of the line for the level, until the ramp arrives.
+pub proof fn level_is_high_half(ramp: Ramp, now: Frame, later: Frame) {
+  require ramp.is_valid_at(now), now <= later
+  claim 0 <= ramp.model(later).level() <= full
+  claim if later < ramp.straight_until() { ramp.model(later).level() == ramp.line_at(later) >> 16 }
+  claim if later >= ramp.arrives_at { ramp.model(later).level() == ramp.target }
+
+  follows_model(ramp, now, later)
 }
 
 pub proof fn arrives_with_model(ramp: Ramp, now: Frame) {
