@@ -5,7 +5,7 @@ must only panic explicitly
 
 import ./gain { add_scaled, speaker_gains }
 import ./model { Stereo }
-import ./ramp { Frame, Level, Ramp, full }
+import ./ramp { Frame, Level, Ramp, full, levels_are_high_halves }
 
 // The frames in a row, which is one AVX-512 vector, two of AVX2's or four of arm64's.
 pub const lanes = 32
@@ -36,7 +36,7 @@ pub inline fn Bus.add_steady(edit self, samples: [i16], left_gain: i16, right_ga
   }
 
   for r in 0..rows {
-    invariant every i in r * lanes..rows * lanes { @frame(i) == (old self).frame(i) }
+    invariant @has_rest_of(old self, r * lanes)
     invariant every i in 0..r * lanes {
       @frame(i) == (old self).frame(i).plus_scaled(samples[i], left_gain, right_gain)
     }
@@ -45,22 +45,64 @@ pub inline fn Bus.add_steady(edit self, samples: [i16], left_gain: i16, right_ga
   }
 }
 
-// Adds a voice whose position is at rest, and whose volume stays on its line.
-pub inline fn Bus.add_fading(edit self, samples: [i16], now: Frame, volume: Ramp, pan: Level) {
+// Adds a voice whose position is at rest, and whose volume stays on its line for `count` frames.
+// It may add anything to the frames after those.
+pub inline fn Bus.add_fading(
+  edit self,
+  samples: [i16],
+  count: ProofOnly<Size>,
+  now: Frame,
+  volume: Ramp,
+  pan: Level,
+) {
   require rows * lanes <= samples.size
+  proved require count <= rows * lanes and volume.is_straight(now, count)
+  claim @has_added(old self, samples, count, now, volume, Ramp.resting_at(pan))
 
+  proof levels_are_high_halves(volume, now, rows * lanes)
   var volumes = Line.of(volume, now)
   for r in 0..rows {
+    invariant volumes.is_at(volume, now + r * lanes) and @has_rest_of(old self, r * lanes)
+    invariant @has_added(
+      old self,
+      samples,
+      min(count, r * lanes),
+      now,
+      volume,
+      Ramp.resting_at(pan),
+    )
+
     @add_panned_row(r, samples, volumes.next_row(), [pan; lanes])
   }
 }
 
-// Adds a voice whose volume and position both stay on their lines.
-pub inline fn Bus.add_moving(edit self, samples: [i16], now: Frame, volume: Ramp, pan: Ramp) {
+// Adds a voice whose volume and position both stay on their lines for `count` frames. It may add
+// anything to the frames after those.
+pub inline fn Bus.add_moving(
+  edit self,
+  samples: [i16],
+  count: ProofOnly<Size>,
+  now: Frame,
+  volume: Ramp,
+  pan: Ramp,
+) {
   require rows * lanes <= samples.size
+  proved require count <= rows * lanes
+    and volume.is_straight(now, count)
+    and pan.is_straight(now, count)
+  claim @has_added(old self, samples, count, now, volume, pan)
+
+  proof {
+    levels_are_high_halves(volume, now, rows * lanes)
+    levels_are_high_halves(pan, now, rows * lanes)
+  }
 
   var volumes = Line.of(volume, now), pans = Line.of(pan, now)
   for r in 0..rows {
+    invariant volumes.is_at(volume, now + r * lanes) and pans.is_at(pan, now + r * lanes)
+    invariant @has_rest_of(old self, r * lanes)
+    invariant @has_added(old self, samples, min(count, r * lanes), now, volume, pan)
+
     @add_panned_row(r, samples, volumes.next_row(), pans.next_row())
   }
 }
@@ -75,20 +117,54 @@ pub inline fn Bus.add_any(
   pan: Ramp,
 ) {
   require count <= rows * lanes <= samples.size
+  proved require volume.is_valid_at(now) and pan.is_valid_at(now)
+  claim @has_added(old self, samples, count, now, volume, pan) and @has_rest_of(old self, count)
+
+  proof {
+    levels_are_high_halves(volume, now, rows * lanes)
+    levels_are_high_halves(pan, now, rows * lanes)
+  }
 
   var volumes = Line.of(volume, now), pans = Line.of(pan, now)
   volume_frames = i16(min(volume.frames_left(now), rows * lanes))
   pan_frames = i16(min(pan.frames_left(now), rows * lanes))
   for r in 0..rows {
+    invariant volumes.is_at(volume, now + r * lanes) and pans.is_at(pan, now + r * lanes)
+    invariant @has_rest_of(old self, min(count, r * lanes))
+    invariant @has_added(old self, samples, min(count, r * lanes), now, volume, pan)
+
     levels = held_after(volumes.next_row(), r, volume_frames, volume.target)
     positions = held_after(pans.next_row(), r, pan_frames, pan.target)
     @add_panned_row(r, samples, held_after(levels, r, i16(count), 0), positions)
   }
 }
 
+// Each of the first `count` frames has had its sample added, at the levels that the ramps have
+// then.
+pub spec fn Bus.has_added(
+  self,
+  before: Bus<rows>,
+  samples: [i16],
+  count: Size,
+  now: Frame,
+  volume: Ramp,
+  pan: Ramp,
+) -> Bool {
+  count <= rows * lanes <= samples.size and every i in 0..count {
+    @frame(i) == before.frame(i).plus(samples[i], volume.level(now + i), pan.level(now + i))
+  }
+}
+
+pub spec fn Bus.has_rest_of(self, before: Bus<rows>, from: Size) -> Bool {
+  every i in from..rows * lanes { @frame(i) == before.frame(i) }
+}
+
 // Replaces the levels in row `r` with the target, apart from those in the bus's first frames.
 inline fn held_after(levels: Row, r: Size, frames: i16, target: Level) -> Row {
   require r < 256
+  claim every k in 0..lanes {
+    result[k] == if r * lanes + k < frames { levels[k] } else { target }
+  }
 
   var held: Row = [0; lanes]
   for k in 0..lanes {

@@ -47,12 +47,12 @@ fn expect_plain_sum(seed: u8, now: Frame, volume: Ramp, pan: Ramp) {
 
   if now + frames > min(volume.straight_until(), pan.straight_until()) { return }
   fast = copy before
-  fast.add_moving(samples, now, volume, pan)
+  fast.add_moving(samples, proof_only(frames), now, volume, pan)
   expect fast == plain
 
   if pan.slope != 0 { return }
   fast = copy before
-  fast.add_fading(samples, now, volume, pan.target)
+  fast.add_fading(samples, proof_only(frames), now, volume, pan.target)
   expect fast == plain
 
   if volume.slope != 0 { return }

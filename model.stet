@@ -94,6 +94,8 @@ pub spec data Stereo { left: Int, right: Int }
 pub spec fn Stereo.plus(self, sample: Int, volume: Int, pan: Int) -> Stereo {
   opaque
 
+  claim if volume == 0 { result == @plus_scaled(0, 0, 0) }
+
   @plus_scaled(sample, gain(volume, 32_766 - pan), gain(volume, pan))
 }
 

@@ -97,14 +97,27 @@ proof fn takes_a_step(ramp: Ramp, now: Size) {
   claim is_smooth_step(ramp.value_at(now), ramp.value_at(now + 1), fine(ramp.target))
 }
 
-// The vector code takes the high half of the line for the level, until the ramp arrives.
-pub proof fn level_is_high_half(ramp: Ramp, now: Frame, later: Frame) {
-  require ramp.is_valid_at(now), now <= later
-  claim 0 <= ramp.model(later).level() <= full
-  claim if later < ramp.straight_until() { ramp.model(later).level() == ramp.line_at(later) >> 16 }
-  claim if later >= ramp.arrives_at { ramp.model(later).level() == ramp.target }
+pub spec fn Ramp.level(self, frame: Size) -> Int {
+  opaque
 
-  follows_model(ramp, now, later)
+  @model(frame).level()
+}
+
+// The ramp is on its line for this many frames from `now`.
+pub spec fn Ramp.is_straight(self, now: Frame, count: Size) -> Bool {
+  @is_valid_at(now) and now + count <= @straight_until()
+}
+
+// The vector code takes the high half of the line for the level, until the ramp arrives.
+pub proof fn levels_are_high_halves(ramp: Ramp, now: Frame, count: Frame) {
+  require ramp.is_valid_at(now)
+  claim every frame in now..now + count {
+    0 <= ramp.level(frame) <= full
+      and (frame >= ramp.straight_until() or ramp.level(frame) == ramp.line_at(frame) >> 16)
+      and (frame < ramp.arrives_at or ramp.level(frame) == ramp.target)
+  } by {
+    follows_model(ramp, now, frame)
+  }
 }
 
 pub proof fn arrives_with_model(ramp: Ramp, now: Frame) {

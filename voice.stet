@@ -211,7 +211,7 @@ pub inline fn Voice.add_to<rows>(edit self, edit out: Bus<rows>, now: Frame, end
 
   cursor = @cursor(now)
   if cursor < @frames() - rows * lanes and end < @straight_until {
-    @add_straight(edit out, @padded.value[cursor..], now)
+    @add_straight(edit out, @padded.value[cursor..], proof_only(end - now), now)
     return false
   }
 
@@ -233,13 +233,20 @@ pub inline fn Voice.add_to<rows>(edit self, edit out: Bus<rows>, now: Frame, end
   @has_ended(end)
 }
 
-inline fn Voice.add_straight<rows>(self, edit out: Bus<rows>, samples: [i16], now: Frame) {
+inline fn Voice.add_straight<rows>(
+  self,
+  edit out: Bus<rows>,
+  samples: [i16],
+  count: ProofOnly<Size>,
+  now: Frame,
+) {
   require rows * lanes <= samples.size
+  proved require @is_valid_at(now) and count <= rows * lanes and now + count <= @straight_until
 
   if @pan.slope != 0 {
-    out.add_moving(samples, now, @volume, @pan)
+    out.add_moving(samples, count, now, @volume, @pan)
   } else if @volume.slope != 0 {
-    out.add_fading(samples, now, @volume, @pan.target)
+    out.add_fading(samples, count, now, @volume, @pan.target)
   } else if @volume.target != 0 {
     out.add_steady(samples, @left_gain, @right_gain)
   }
