@@ -87,6 +87,32 @@ pub spec fn PlainVoice.with_stop(self, frames: Int) -> PlainVoice {
   PlainVoice { ..self, stopped: true, volume: fade_out }
 }
 
+// The same voice, one frame later. A loop goes back to its start, and anything else stays at its
+// end.
+pub spec fn PlainVoice.step(self) -> PlainVoice {
+  played = if @played + 1 < @samples.size {
+    @played + 1
+  } else if @looping {
+    0
+  } else {
+    @samples.size
+  }
+
+  PlainVoice { ..self, played, volume: @volume.step(), pan: @pan.step() }
+}
+
+pub spec fn PlainVoice.after(self, frames: Int) -> PlainVoice {
+  decreases frames
+
+  if frames <= 0 { self } else { @after(frames - 1).step() }
+}
+
+pub spec fn PlainVoice.added_to(self, sum: Stereo) -> Stereo {
+  opaque
+
+  if @is_playing() { sum.plus(@samples[@played], @volume.level(), @pan.level()) } else { sum }
+}
+
 // One frame of output, or of a sum on its way to being one.
 pub spec data Stereo { left: Int, right: Int }
 
@@ -96,7 +122,7 @@ pub spec fn Stereo.plus(self, sample: Int, volume: Int, pan: Int) -> Stereo {
 
   claim if volume == 0 { result == @plus_scaled(0, 0, 0) }
 
-  @plus_scaled(sample, gain(volume, 32_766 - pan), gain(volume, pan))
+  @plus_scaled(sample, speaker_gain(volume, 32_766 - pan), speaker_gain(volume, pan))
 }
 
 pub spec fn Stereo.plus_scaled(self, sample: Int, left_gain: Int, right_gain: Int) -> Stereo {
@@ -107,7 +133,7 @@ pub spec fn Stereo.plus_scaled(self, sample: Int, left_gain: Int, right_gain: In
 }
 
 // A speaker's gain for a sound, whose nearness is 32,766 beside it and 0 beside the other one.
-pub spec fn gain(volume: Int, nearness: Int) -> Int {
+pub spec fn speaker_gain(volume: Int, nearness: Int) -> Int {
   times(volume, nearness + times(nearness, 32_766 - nearness))
 }
 

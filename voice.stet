@@ -2,10 +2,12 @@
 
 must only panic explicitly
 
+part proofs/voice
+
 import ./bus { Bus, lanes }
 import ./gain { speaker_gains }
-import ./model { PlainVoice }
-import ./ramp { Frame, Level, Ramp, far_future, last_frame }
+import ./model { PlainVoice, Stereo, limited, speaker_gain }
+import ./ramp { Frame, Level, Ramp, far_future, full, last_frame }
 
 // The most rows that a bus may have. Four timed best, as eight leave few registers for the ramps.
 pub const most_rows = 4
@@ -195,7 +197,12 @@ inline fn Voice.plan(edit self) {
 pub inline fn Voice.add_to<rows>(edit self, edit out: Bus<rows>, now: Frame, end: Frame) -> Bool {
   require rows <= most_rows, now <= end <= now + rows * lanes
   proved require @is_valid_at(now)
-  claim @is_valid_at(end)
+  claim @is_valid_at(end) and @model(end) == (old self).model(now).after(end - now)
+  claim every i in 0..end - now {
+    out.frame(i) == (old self).model(now).after(i).added_to((old out).frame(i))
+  }
+
+  claim if @has_ended(end) and not (old self).has_ended(now) { result }
   claim every frame in end..=far_future {
     @volume.value_at(frame) == (old self).volume.value_at(frame)
       and @pan.value_at(frame) == (old self).pan.value_at(frame)
@@ -204,9 +211,17 @@ pub inline fn Voice.add_to<rows>(edit self, edit out: Bus<rows>, now: Frame, end
   claim @volume.frames_left(end) == (old self).volume.frames_left(end)
   claim if @stopped and end >= (old self).volume.arrives_at { @has_ended(end) }
 
-  proof {
-    ramp.follows_model(@volume, now, end)
-    ramp.follows_model(@pan, now, end)
+  proof follows_model(self, now, end - now)
+  prove every i in 0..end - now {
+    @model(now).after(i).added_to(out.frame(i))
+      == if @cursor(now) + (if @looping { 0 } else { i }) < @frames() {
+        out.frame(i)
+          .plus(@padded.value[@cursor(now) + i], @volume.level(now + i), @pan.level(now + i))
+      } else {
+        out.frame(i)
+      }
+  } by {
+    adds_as_model(self, now, i, out.frame(i))
   }
 
   cursor = @cursor(now)
@@ -220,7 +235,7 @@ pub inline fn Voice.add_to<rows>(edit self, edit out: Bus<rows>, now: Frame, end
   if left <= 0 { return true }
   samples = @padded.value[cursor..]
   if @looping and @is_resting() {
-    out.add_steady(samples, @left_gain, @right_gain)
+    @add_resting(edit out, samples, now)
   } else {
     count = if @looping { rows * lanes } else { min(left, rows * lanes) }
     out.add_any(samples, count, now, @volume, @pan)
@@ -242,12 +257,27 @@ inline fn Voice.add_straight<rows>(
 ) {
   require rows * lanes <= samples.size
   proved require @is_valid_at(now) and count <= rows * lanes and now + count <= @straight_until
+  claim out.has_added(old out, samples, count, now, @volume, @pan)
 
   if @pan.slope != 0 {
     out.add_moving(samples, count, now, @volume, @pan)
   } else if @volume.slope != 0 {
     out.add_fading(samples, count, now, @volume, @pan.target)
   } else if @volume.target != 0 {
-    out.add_steady(samples, @left_gain, @right_gain)
+    @add_resting(edit out, samples, now)
   }
+}
+
+inline fn Voice.add_resting<rows>(self, edit out: Bus<rows>, samples: [i16], _now: Frame) {
+  require rows * lanes <= samples.size
+  proved require @is_valid_at(_now) and @is_resting()
+  claim out.has_added(old out, samples, rows * lanes, _now, @volume, @pan)
+
+  proof {
+    gains_are_kept(self, _now)
+    ramp.levels_are_high_halves(@volume, _now, rows * lanes)
+    ramp.levels_are_high_halves(@pan, _now, rows * lanes)
+  }
+
+  out.add_steady(samples, @left_gain, @right_gain)
 }
