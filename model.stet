@@ -1,6 +1,8 @@
 // The plain mixer that the claims are about. It works one frame at a time, in numbers that can't
 // wrap, with no clock, vectors or caches. It's never compiled, and mustn't use the package's code.
 
+part proofs/model
+
 // A level, from 0 to 32,766, on its way to a goal. All three fields count in 65,536ths of a level.
 pub spec data Glide { value: Int, goal: Int, speed: Int }
 
@@ -111,6 +113,16 @@ pub spec fn PlainVoice.added_to(self, sum: Stereo) -> Stereo {
   opaque
 
   if @is_playing() { sum.plus(@samples[@played], @volume.level(), @pan.level()) } else { sum }
+}
+
+pub spec fn advanced(voices: [PlainVoice], frames: Int) -> [PlainVoice] {
+  voices.map(voice => voice.after(frames))
+}
+
+// Adds the voices to `start`, oldest first, as they'll be in this many frames.
+pub spec fn mixed(voices: [PlainVoice], frame: Int, start: Stereo) -> Stereo {
+  newest = voices.last() else return start
+  newest.after(frame).added_to(mixed(voices[..voices.size - 1], frame, start))
 }
 
 // One frame of output, or of a sum on its way to being one.
