@@ -5,8 +5,9 @@ pub module
 
 must only panic explicitly
 
-import ./group { earliest, mix_group }
-import ./model { PlainVoice }
+import ./bus { frame_of }
+import ./group { earliest, mix_group, models }
+import ./model { PlainVoice, Stereo, advanced, heard }
 import ./ramp { Frame, Level, Ramp, full, last_frame }
 import ./voice { Voice }
 
@@ -53,12 +54,13 @@ pub type Mixer {
   }
   claim every playing in @voices { playing.serial < @next_serial and playing.is_valid_at(@now) }
   claim if @sweep_from is some(at) { at <= @voices.size }
+  claim every i in 0..(@sweep_from else @voices.size) { not @voices[i].has_ended(@now) }
   claim every method {
     @next_serial >= old @next_serial and @sample_rate == old @sample_rate
   }
 
 // The plain mixer's voices, oldest first. The claims say what each call does to these.
-spec fn Mixer.model(self) -> [PlainVoice] { @voices.map(playing => playing.model(@now)) }
+spec fn Mixer.model(self) -> [PlainVoice] { models(@voices, @now) }
 
 // The same, with a change to the one that has this id, if any has.
 spec fn Mixer.model_with(self, id: VoiceId, change: fn(PlainVoice) -> PlainVoice) -> [PlainVoice] {
@@ -102,11 +104,11 @@ pub fn Mixer.play(
   serial = @next_serial
   @next_serial += 1
   at = @voices.size
+  if sound.frames == 0 { @note_end(at) }
   @voices.push(
     Voice(serial, sound, volume_level(volume), pan_level(pan), looping, @now, @frames_in(fade_in))
   )
   @remember_place(at)
-  if sound.frames == 0 { @note_end(at) }
   VoiceId { serial }
 }
 
@@ -157,8 +159,8 @@ pub fn Mixer.stop(edit self, id: VoiceId, over: Duration = 0s) {
   }
 
   at = @find_and_remember(id) else return
-  @voices[at].stop(@now, @frames_in(over))
   @note_end(at)
+  @voices[at].stop(@now, @frames_in(over))
 }
 
 // Stops every voice, as `stop` does.
@@ -170,8 +172,8 @@ pub fn Mixer.stop_all(edit self, over: Duration = 0s) {
   claim every playing in @voices { playing.stopped and @is_on_time(playing.volume, over) }
 
   frames = @frames_in(over)
-  for edit playing in @voices { playing.stop(@now, frames) }
   @note_end(0)
+  for edit playing in @voices { playing.stop(@now, frames) }
 }
 
 // A voice that has been stopped is still playing until it has faded out.
@@ -196,17 +198,31 @@ pub fn Mixer.mix(edit self, edit out: [i16]) {
   require out.size % 2 == 0
   claim never allocates
   claim never panics
+  claim every i in 0..out.size / 2 { frame_of(out, i) == heard((old self).model(), i) }
+  claim @model() == advanced((old self).model(), out.size / 2).filter(plain => plain.is_playing())
 
+  spec before = @model()
   for start in 0..out.size by 2 * longest_pass {
+    invariant @model() == advanced(before, min(start, out.size) / 2)
+    invariant every i in 0..min(start, out.size) / 2 { frame_of(out, i) == heard(before, i) }
+
+    spec (done, end) = (start / 2, min(start + 2 * longest_pass, out.size) / 2)
+    proof model.advances_add_up(before, done, end - done)
+    prove every i in done..end { heard(before, i) == heard(advanced(before, done), i - done) } by {
+      model.split_in_time(before, done, i, Stereo { left: 0, right: 0 })
+    }
+
     @mix_pass(edit out[start..min(start + 2 * longest_pass, out.size)])
   }
 
-  if @sweep_from.take() is some(first) { @sweep(first) }
+  if @sweep_from is some(first) { @sweep(first) }
 }
 
 // Takes one group of voices after another through all of `out`. There's usually only one.
 fn Mixer.mix_pass(edit self, edit out: [i16]) {
   require out.size <= 2 * longest_pass
+  claim every i in 0..out.size / 2 { frame_of(out, i) == heard((old self).model(), i) }
+  claim @model() == advanced((old self).model(), out.size / 2)
 
   frames = out.size / 2
   var now = @now, sweep_from = @sweep_from
@@ -215,13 +231,41 @@ fn Mixer.mix_pass(edit self, edit out: [i16]) {
     now = 0
   }
 
+  spec before = (old self).model()
+  prove models(@voices, now) == before
   for first in 0..max(@voices.size, 1) by group_size {
     invariant every i, playing in @voices { playing.serial == (old @voices)[i].serial }
     invariant every i, playing in @voices {
       playing.is_valid_at(if i < first { now + frames } else { now })
     }
 
+    invariant every i, playing in @voices {
+      if i < first {
+        playing.model(now + frames) == before[i].after(frames)
+      } else {
+        playing.model(now) == before[i]
+      }
+    }
+
+    invariant every i in 0..(sweep_from else @voices.size) {
+      i >= @voices.size or not @voices[i].has_ended(if i < first { now + frames } else { now })
+    }
+
+    invariant if first > 0 {
+      every i in 0..frames {
+        frame_of(out, i) == heard(before[..min(first, before.size)], i)
+      }
+    }
+
     invariant if sweep_from is some(at) { at <= @voices.size }
+
+    spec end = min(first + group_size, @voices.size)
+    prove models(@voices[first..end], now) == before[first..end]
+    prove every i in 0..frames {
+      heard(before[..end], i) == model.mixed(before[first..end], i, heard(before[..first], i))
+    } by {
+      model.split_by_voices(before[..end], first, i, Stereo { left: 0, right: 0 })
+    }
 
     edit members = @voices[first..min(first + group_size, @voices.size)]
     if mix_group(edit members, now, first > 0, edit out) is some(at) {
@@ -232,7 +276,7 @@ fn Mixer.mix_pass(edit self, edit out: [i16]) {
   (@now, @sweep_from) = (now + frames, sweep_from)
 }
 
-// Has the next sweep look at this voice, which may have ended.
+// Has the next sweep look at this voice, which may be about to end.
 inline fn Mixer.note_end(edit self, at: Size) {
   require at <= @voices.size
 
@@ -243,11 +287,15 @@ inline fn Mixer.note_end(edit self, at: Size) {
 // the sum saturates.
 fn Mixer.sweep(edit self, first: Size) {
   require first <= @voices.size
-  proved require @sweep_from is none
+  proved require @sweep_from == first
+  claim @model() == (old self).model().filter(plain => plain.is_playing())
 
   var kept = first
   for at in first..@voices.size {
     invariant every j in at..@voices.size { identical(@voices[j], (old @voices)[j]) }
+    invariant every j in 0..kept { not @voices[j].has_ended(@now) }
+    invariant models(@voices[..kept], @now)
+      == (old self).model()[..at].filter(plain => plain.is_playing())
 
     if @voices[at].has_ended(@now) { continue }
     @guesses[guess_for(@voices[at].serial)] = u16.wrap(kept)
@@ -256,6 +304,7 @@ fn Mixer.sweep(edit self, first: Size) {
   }
 
   @voices.truncate(kept)
+  @sweep_from = none
 }
 
 fn guess_for(serial: Int) -> Size { serial & (guess_count - 1) }

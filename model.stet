@@ -119,6 +119,11 @@ pub spec fn advanced(voices: [PlainVoice], frames: Int) -> [PlainVoice] {
   voices.map(voice => voice.after(frames))
 }
 
+// What's heard in this many frames, if nothing is changed before then.
+pub spec fn heard(voices: [PlainVoice], frame: Int) -> Stereo {
+  mixed(voices, frame, Stereo { left: 0, right: 0 })
+}
+
 // Adds the voices to `start`, oldest first, as they'll be in this many frames.
 pub spec fn mixed(voices: [PlainVoice], frame: Int, start: Stereo) -> Stereo {
   newest = voices.last() else return start
