@@ -7,7 +7,7 @@ must only panic explicitly
 
 import ./bus { frame_of }
 import ./group { earliest, mix_group, models }
-import ./model { PlainVoice, Stereo, advanced, heard }
+import ./model { PlainVoice, Stereo, advanced, heard, still_playing }
 import ./ramp { Frame, Level, Ramp, full, last_frame }
 import ./voice { Voice }
 
@@ -60,7 +60,11 @@ pub type Mixer {
   }
 
 // The plain mixer's voices, oldest first. The claims say what each call does to these.
-spec fn Mixer.model(self) -> [PlainVoice] { models(@voices, @now) }
+internal spec fn Mixer.model(self) -> [PlainVoice] {
+  claim every plain in result { plain.is_valid() }
+
+  models(@voices, @now)
+}
 
 // The same, with a change to the one that has this id, if any has.
 spec fn Mixer.model_with(self, id: VoiceId, change: fn(PlainVoice) -> PlainVoice) -> [PlainVoice] {
@@ -199,7 +203,7 @@ pub fn Mixer.mix(edit self, edit out: [i16]) {
   claim never allocates
   claim never panics
   claim every i in 0..out.size / 2 { frame_of(out, i) == heard((old self).model(), i) }
-  claim @model() == advanced((old self).model(), out.size / 2).filter(plain => plain.is_playing())
+  claim @model() == still_playing(advanced((old self).model(), out.size / 2))
 
   spec before = @model()
   for start in 0..out.size by 2 * longest_pass {
@@ -288,14 +292,13 @@ inline fn Mixer.note_end(edit self, at: Size) {
 fn Mixer.sweep(edit self, first: Size) {
   require first <= @voices.size
   proved require @sweep_from == first
-  claim @model() == (old self).model().filter(plain => plain.is_playing())
+  claim @model() == still_playing((old self).model())
 
   var kept = first
   for at in first..@voices.size {
     invariant every j in at..@voices.size { identical(@voices[j], (old @voices)[j]) }
     invariant every j in 0..kept { not @voices[j].has_ended(@now) }
-    invariant models(@voices[..kept], @now)
-      == (old self).model()[..at].filter(plain => plain.is_playing())
+    invariant models(@voices[..kept], @now) == still_playing((old self).model()[..at])
 
     if @voices[at].has_ended(@now) { continue }
     @guesses[guess_for(@voices[at].serial)] = u16.wrap(kept)

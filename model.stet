@@ -10,6 +10,13 @@ pub spec fn Glide.resting_at(level: Int) -> Glide {
   Glide { value: 65_536 * level, goal: 65_536 * level, speed: 0 }
 }
 
+pub spec fn Glide.is_valid(self) -> Bool {
+  0 <= @value <= 65_536 * 32_766
+    and 0 <= @goal <= 65_536 * 32_766
+    and 0 <= @speed <= 65_536 * 128
+    and (@speed > 0 or @value == @goal)
+}
+
 pub spec fn Glide.level(self) -> Int { @value.floor_div(65_536) }
 
 pub spec fn Glide.distance(self) -> Int { (@goal - @value).abs() }
@@ -66,6 +73,15 @@ pub spec fn PlainVoice.started(
   }
 }
 
+// Every voice of a real mixer is proved to be like this.
+pub spec fn PlainVoice.is_valid(self) -> Bool {
+  @volume.is_valid()
+    and @pan.is_valid()
+    and (not @stopped or @volume.goal == 0)
+    and (0 <= @played < @samples.size
+      or (@played == @samples.size and (not @looping or @played == 0)))
+}
+
 pub spec fn PlainVoice.is_playing(self) -> Bool {
   0 <= @played < @samples.size and not (@stopped and @volume.value == 0)
 }
@@ -117,6 +133,10 @@ pub spec fn PlainVoice.added_to(self, sum: Stereo) -> Stereo {
 
 pub spec fn advanced(voices: [PlainVoice], frames: Int) -> [PlainVoice] {
   voices.map(voice => voice.after(frames))
+}
+
+pub spec fn still_playing(voices: [PlainVoice]) -> [PlainVoice] {
+  voices.filter(voice => voice.is_playing())
 }
 
 // What's heard in this many frames, if nothing is changed before then.

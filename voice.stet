@@ -84,6 +84,8 @@ spec fn Voice.is_planned(self) -> Bool {
 
 // What the plain mixer has in place of this voice, when the clock is at `now`.
 pub spec fn Voice.model(self, now: Frame) -> PlainVoice {
+  claim if @is_valid_at(now) { result.is_valid() }
+
   PlainVoice {
     serial: @serial,
     samples: @padded.value[..@frames()],

@@ -40,3 +40,49 @@ pub proof fn split_by_voices(voices: [PlainVoice], at: Int, frame: Int, start: S
 
   if at < voices.size { split_by_voices(voices[..voices.size - 1], at, frame, start) }
 }
+
+pub proof fn stays_valid(voice: PlainVoice, frames: Int) {
+  require voice.is_valid()
+  claim voice.after(frames).is_valid()
+  claim voice.after(frames).serial == voice.serial and voice.after(frames).stopped == voice.stopped
+  claim if not voice.is_playing() { not voice.after(frames).is_playing() }
+  decreases frames
+
+  if frames > 0 { stays_valid(voice, frames - 1) }
+}
+
+// Dropping the voices that have ended changes nothing that's heard, or that's left later on.
+proof fn ended_voices_can_go(voices: [PlainVoice], frames: Int) {
+  require every voice in voices { voice.is_valid() }
+  claim heard(still_playing(voices), frames) == heard(voices, frames)
+  claim still_playing(advanced(still_playing(voices), frames))
+    == still_playing(advanced(voices, frames))
+  decreases voices.size
+
+  if voices.last() is some(newest) {
+    older = voices[..voices.size - 1]
+    ended_voices_can_go(older, frames)
+    stays_valid(newest, frames)
+    prove voices == older + [newest]
+    prove still_playing(voices)
+      == if newest.is_playing() { still_playing(older) + [newest] } else { still_playing(older) }
+  }
+}
+
+pub proof fn same_after_a_sweep(voices: [PlainVoice], done: Int, frames: Int) {
+  spec swept = still_playing(advanced(voices, done))
+
+  require 0 <= done <= frames, every voice in voices { voice.is_valid() }
+
+  claim every i in done..frames { heard(swept, i - done) == heard(voices, i) } by {
+    prove every voice in voices { voice.after(done).is_valid() } by { stays_valid(voice, done) }
+    ended_voices_can_go(advanced(voices, done), i - done)
+    split_in_time(voices, done, i, Stereo { left: 0, right: 0 })
+  }
+
+  claim still_playing(advanced(swept, frames - done)) == still_playing(advanced(voices, frames))
+
+  prove every voice in voices { voice.after(done).is_valid() } by { stays_valid(voice, done) }
+  ended_voices_can_go(advanced(voices, done), frames - done)
+  advances_add_up(voices, done, frames - done)
+}
