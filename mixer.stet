@@ -25,7 +25,7 @@ pub type SampleRate = u32 where it > 0
 
 // Names one playing of a sound, in the mixer that started it. It's never reused, so it's safe to
 // keep after the voice has ended, when calls that are given it do nothing.
-pub type VoiceId { serial: Int }
+pub type VoiceId { internal readonly serial: Int }
 
 VoiceId is Equal
 
@@ -341,7 +341,7 @@ fn Mixer.search(self, id: VoiceId) -> Size? {
 }
 
 // The whole frames in a time.
-spec fn Mixer.frames_for(self, time: Duration) -> Int {
+internal spec fn Mixer.frames_for(self, time: Duration) -> Int {
   min(max(time.micros(), 0) * @sample_rate / 1_000_000, Int.max_value())
 }
 

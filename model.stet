@@ -23,6 +23,8 @@ pub spec fn Glide.distance(self) -> Int { (@goal - @value).abs() }
 
 // Sets off from the current value, at the lowest speed that arrives within the frames, or 256.
 pub spec fn Glide.aimed_at(self, level: Int, frames: Int) -> Glide {
+  claim result.frames_left() <= max(frames, 256)
+
   goal = 65_536 * level
   Glide { value: @value, goal, speed: divided_up((goal - @value).abs(), max(frames, 256)) }
 }
@@ -86,6 +88,11 @@ pub spec fn PlainVoice.is_playing(self) -> Bool {
   0 <= @played < @samples.size and not (@stopped and @volume.value == 0)
 }
 
+// It's stopped, and its fade is over in at most this many frames.
+pub spec fn PlainVoice.ends_within(self, frames: Int) -> Bool {
+  @stopped and @volume.frames_left() <= frames
+}
+
 pub spec fn PlainVoice.with_volume(self, level: Int, frames: Int) -> PlainVoice {
   if @stopped {
     self
@@ -100,6 +107,8 @@ pub spec fn PlainVoice.with_pan(self, level: Int, frames: Int) -> PlainVoice {
 
 // A second stop only counts if it ends sooner.
 pub spec fn PlainVoice.with_stop(self, frames: Int) -> PlainVoice {
+  claim result.ends_within(max(frames, 256)) and result.serial == @serial
+
   fade_out = @volume.aimed_at(0, frames)
   if @stopped and @volume.frames_left() <= fade_out.frames_left() { return self }
   PlainVoice { ..self, stopped: true, volume: fade_out }

@@ -2,8 +2,8 @@
 // mixer, and is only here to be proved.
 
 import ./bus { frame_of }
-import ./mixer { Mixer }
-import ./model { Stereo, advanced, heard }
+import ./mixer { Mixer, Pan, VoiceId, Volume }
+import ./model { PlainVoice, Stereo, heard, still_playing }
 
 // Two blocks sound the same as one that's as long as both, and leave the same voices.
 pub fn blocks_make_no_difference(
@@ -28,4 +28,85 @@ pub fn blocks_make_no_difference(
   }
 
   proof_only(whole == halves and at_once.model() == in_two.model())
+}
+
+// A stopped sound has ended once its fade's time has been mixed, and isn't in what's heard from
+// then.
+pub fn stop_is_on_time(
+  edit speakers: Mixer,
+  id: VoiceId,
+  over: Duration,
+  edit out: [i16],
+) -> ProofOnly<Bool> {
+  require out.size % 2 == 0
+  claim result
+
+  speakers.stop(id, over)
+  spec (stopped, deadline) = (speakers.model(), max(speakers.frames_for(over), 256))
+  speakers.mix(edit out)
+
+  spec frames = out.size / 2
+  prove every voice in stopped { voice.after(frames).serial == voice.serial } by {
+    model.stays_valid(voice, frames)
+  }
+
+  prove every voice in stopped {
+    if voice.serial == id.serial and frames >= deadline { not voice.after(frames).is_playing() }
+  } by {
+    model.fades_out(voice, deadline, frames)
+  }
+
+  proof_only(frames < deadline or not speakers.is_playing(id))
+}
+
+// After `stop_all`, there's nothing but silence from the end of the fade.
+pub fn stop_all_brings_silence(
+  edit speakers: Mixer,
+  over: Duration,
+  edit out: [i16],
+) -> ProofOnly<Bool> {
+  require out.size % 2 == 0
+  claim result
+
+  speakers.stop_all(over)
+  spec (stopped, deadline) = (speakers.model(), max(speakers.frames_for(over), 256))
+  speakers.mix(edit out)
+
+  prove every i in deadline..out.size / 2 { heard(stopped, i) == Stereo { left: 0, right: 0 } } by {
+    model.all_fade_out(stopped, deadline, i)
+  }
+
+  proof_only(every i in deadline..out.size / 2 { frame_of(out, i) == Stereo { left: 0, right: 0 } })
+}
+
+// Nothing that's asked of a stopped voice puts off its end, and each frame brings that closer.
+pub proof fn stop_is_never_put_off(voice: PlainVoice, level: Int, frames: Int, left: Int) {
+  require voice.is_valid(), voice.ends_within(left), 0 <= level <= 32_766
+  claim voice.with_volume(level, frames).ends_within(left)
+  claim voice.with_pan(level, frames).ends_within(left)
+  claim voice.with_stop(frames).ends_within(left)
+  claim voice.step().ends_within(max(left - 1, 0))
+  claim if left == 0 { not voice.is_playing() }
+}
+
+// Calls with the id of a voice that has ended change none that's playing, and don't bring it back.
+pub fn ended_id_does_nothing(
+  edit speakers: Mixer,
+  id: VoiceId,
+  volume: Volume,
+  pan: Pan,
+  over: Duration,
+) -> ProofOnly<Bool> {
+  claim result
+
+  if speakers.is_playing(id) { return proof_only(true) }
+  spec before = speakers.model()
+  speakers.set_volume(id, volume, over)
+  speakers.set_pan(id, pan, over)
+  speakers.stop(id, over)
+
+  proof model.same_are_playing(before, speakers.model())
+  proof_only(
+    still_playing(speakers.model()) == still_playing(before) and not speakers.is_playing(id)
+  )
 }

@@ -86,3 +86,41 @@ pub proof fn same_after_a_sweep(voices: [PlainVoice], done: Int, frames: Int) {
   ended_voices_can_go(advanced(voices, done), frames - done)
   advances_add_up(voices, done, frames - done)
 }
+
+pub proof fn fades_out(voice: PlainVoice, left: Int, frames: Int) {
+  require voice.is_valid(), voice.ends_within(left), frames >= 0
+  claim voice.after(frames).ends_within(max(left - frames, 0))
+  claim if frames >= left { not voice.after(frames).is_playing() }
+  decreases frames
+
+  stays_valid(voice, frames)
+  if frames > 0 {
+    fades_out(voice, left, frames - 1)
+    stays_valid(voice, frames - 1)
+  }
+}
+
+pub proof fn all_fade_out(voices: [PlainVoice], left: Int, frame: Int) {
+  require 0 <= left <= frame, every voice in voices { voice.is_valid() and voice.ends_within(left) }
+  claim heard(voices, frame) == Stereo { left: 0, right: 0 }
+  decreases voices.size
+
+  if voices.last() is some(newest) {
+    all_fade_out(voices[..voices.size - 1], left, frame)
+    fades_out(newest, left, frame)
+  }
+}
+
+pub proof fn same_are_playing(before: [PlainVoice], after: [PlainVoice]) {
+  require after.size == before.size
+  require every i, was in before {
+    after[i] == was or not (was.is_playing() or after[i].is_playing())
+  }
+
+  claim still_playing(after) == still_playing(before)
+  decreases before.size
+
+  if before.size > 0 {
+    same_are_playing(before[..before.size - 1], after[..before.size - 1])
+  }
+}
