@@ -134,6 +134,8 @@ pub spec fn PlainVoice.after(self, frames: Int) -> PlainVoice {
   if frames <= 0 { self } else { @after(frames - 1).step() }
 }
 
+pub spec fn PlainVoice.gains(self) -> Stereo { gains_at(@volume.level(), @pan.level()) }
+
 pub spec fn PlainVoice.added_to(self, sum: Stereo) -> Stereo {
   opaque
 
@@ -159,7 +161,7 @@ pub spec fn mixed(voices: [PlainVoice], frame: Int, start: Stereo) -> Stereo {
   newest.after(frame).added_to(mixed(voices[..voices.size - 1], frame, start))
 }
 
-// One frame of output, or of a sum on its way to being one.
+// A number for each speaker, such as a frame of output or a voice's gains.
 pub spec data Stereo { left: Int, right: Int }
 
 // Adds a sample at some volume and position.
@@ -168,7 +170,8 @@ pub spec fn Stereo.plus(self, sample: Int, volume: Int, pan: Int) -> Stereo {
 
   claim if volume == 0 { result == @plus_scaled(0, 0, 0) }
 
-  @plus_scaled(sample, speaker_gain(volume, 32_766 - pan), speaker_gain(volume, pan))
+  gains = gains_at(volume, pan)
+  @plus_scaled(sample, gains.left, gains.right)
 }
 
 pub spec fn Stereo.plus_scaled(self, sample: Int, left_gain: Int, right_gain: Int) -> Stereo {
@@ -176,6 +179,10 @@ pub spec fn Stereo.plus_scaled(self, sample: Int, left_gain: Int, right_gain: In
     left: limited(@left + times(sample, left_gain)),
     right: limited(@right + times(sample, right_gain)),
   }
+}
+
+spec fn gains_at(volume: Int, pan: Int) -> Stereo {
+  Stereo { left: speaker_gain(volume, 32_766 - pan), right: speaker_gain(volume, pan) }
 }
 
 // A speaker's gain for a sound, whose nearness is 32,766 beside it and 0 beside the other one.

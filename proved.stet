@@ -3,7 +3,7 @@
 
 import ./bus { frame_of }
 import ./mixer { Mixer, Pan, VoiceId, Volume }
-import ./model { PlainVoice, Stereo, heard, still_playing }
+import ./model { PlainVoice, Stereo, heard, limited, still_playing }
 
 // Two blocks sound the same as one that's as long as both, and leave the same voices.
 pub fn blocks_make_no_difference(
@@ -109,4 +109,36 @@ pub fn ended_id_does_nothing(
   proof_only(
     still_playing(speakers.model()) == still_playing(before) and not speakers.is_playing(id)
   )
+}
+
+// A frame moves a speaker's gain by at most 390 of 32,768, which is 1.2%, and a call doesn't move
+// it.
+pub proof fn gains_never_jump(voice: PlainVoice, level: Int, frames: Int) {
+  require voice.is_valid()
+  claim (voice.step().gains().left - voice.gains().left).abs() <= 390
+  claim (voice.step().gains().right - voice.gains().right).abs() <= 390
+  claim voice.with_volume(level, frames).gains() == voice.gains()
+  claim voice.with_pan(level, frames).gains() == voice.gains()
+  claim voice.with_stop(frames).gains() == voice.gains()
+
+  (volume, pan, next) = (voice.volume.level(), voice.pan.level(), voice.step())
+  model.gain_is_smooth(volume, pan, next.volume.level(), next.pan.level())
+  model.gain_is_smooth(volume, 32_766 - pan, next.volume.level(), 32_766 - next.pan.level())
+}
+
+// However loud the sum is, a voice can only push it the way that its own sample goes.
+pub proof fn sum_never_wraps(voice: PlainVoice, sum: Stereo) {
+  require voice.is_valid(),
+    voice.is_playing(),
+    sum.left == limited(sum.left),
+    sum.right == limited(sum.right)
+  claim if voice.samples[voice.played] >= 0 {
+    sum.left <= voice.added_to(sum).left <= 32_767
+      and sum.right <= voice.added_to(sum).right <= 32_767
+  }
+
+  claim if voice.samples[voice.played] <= 0 {
+    sum.left >= voice.added_to(sum).left >= -32_768
+      and sum.right >= voice.added_to(sum).right >= -32_768
+  }
 }

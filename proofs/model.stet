@@ -124,3 +124,20 @@ pub proof fn same_are_playing(before: [PlainVoice], after: [PlainVoice]) {
     same_are_playing(before[..before.size - 1], after[..before.size - 1])
   }
 }
+
+pub proof fn gain_is_smooth(volume: Int, near: Int, next_volume: Int, next_near: Int) {
+  require 0 <= volume <= 32_766, 0 <= next_volume <= 32_766, (next_volume - volume).abs() <= 128
+  require 0 <= near <= 32_766, 0 <= next_near <= 32_766, (next_near - near).abs() <= 128
+  claim (speaker_gain(next_volume, next_near) - speaker_gain(volume, near)).abs() <= 390
+
+  (bulge, next_bulge) = (near * (32_766 - near), next_near * (32_766 - next_near))
+  prove next_bulge - bulge == (next_near - near) * (32_766 - near - next_near)
+  prove (next_bulge - bulge).abs() <= 128 * 32_766
+
+  (share, next_share) =
+    (near + times(near, 32_766 - near), next_near + times(next_near, 32_766 - next_near))
+  prove (next_share - share).abs() <= 256 and 0 <= share <= 32_766
+  prove next_volume * next_share - volume * share
+    == next_volume * (next_share - share) + (next_volume - volume) * share
+  prove (next_volume * next_share - volume * share).abs() <= 384 * 32_766
+}
