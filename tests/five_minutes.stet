@@ -1,5 +1,6 @@
-// Compares the package with the plain mixer on five minutes of fifty voices. The other tests run
-// vector code a lane at a time, so this is built as a program, to try the real instructions.
+// Compares the package with the plain mixer on five minutes of fifty voices, and on some shorter
+// loads. The other tests run vector code a lane at a time, and the proofs are about the source, so
+// this is built as a program, to try the real instructions.
 
 import mixer { Mixer, Sound, VoiceId }
 import random
@@ -7,7 +8,17 @@ import ./plain { PlainMixer }
 
 const frames_per_ms = 48
 
+// A crowd is mixed in several groups, a short loop repeats within a bus, and a small block has a
+// bus of one row. Each of those has its own vector code.
+table Load     | seconds: Int | voices: Size | longest_sound: Size | largest_block: Size {
+  busy         | 300          | 50           | 10_000              | 2500
+  crowd        | 10           | 200          | 10_000              | 2500
+  short_loops  | 10           | 50           | 150                 | 300
+  small_blocks | 5            | 70           | 1000                | 40
+}
+
 type Game {
+  load: Load,
   real: Mixer = Mixer(1000 * frames_per_ms),
   plain: PlainMixer = PlainMixer(),
   ids: List<VoiceId> = [],
@@ -27,7 +38,7 @@ fn Game.any_ms(edit self) -> Int {
 
 fn Game.start_voice(edit self) {
   var samples = List<i16>()
-  for _ in 0..@rng.below(10_000) { samples.push(i16.wrap(@rng.next())) }
+  for _ in 0..@rng.below(@load.longest_sound) { samples.push(i16.wrap(@rng.next())) }
   (volume, pan, looping, ms) = (@any_volume(), @any_pan(), @rng.chance(0.5), @any_ms())
   @playing.push(@ids.size)
   @ids.push(@real.play(Sound(samples), volume, pan, looping, ms * 1ms))
@@ -53,14 +64,14 @@ fn Game.change_voice(edit self) {
   }
 }
 
-fn main() -> u8 {
-  var game = Game {}, done = 0, real_time = 0s, plain_time = 0s
-  while done < 300_000 * frames_per_ms {
+fn agrees(load: Load) -> Bool {
+  var game = Game { load }, done = 0, real_time = 0s, plain_time = 0s
+  while done < load.seconds * 1000 * frames_per_ms {
     game.playing.retain(at => game.plain.is_playing(at))
-    while game.playing.size < 50 { game.start_voice() }
+    while game.playing.size < load.voices { game.start_voice() }
     game.change_voice()
 
-    frames = game.rng.below(2500)
+    frames = game.rng.below(load.largest_block)
     var out = List.filled(2 * frames, i16(-1))
     start = Clock.monotonic()
     game.real.mix(edit out)
@@ -70,13 +81,17 @@ fn main() -> u8 {
     plain_time += Clock.monotonic() - middle
 
     if out != expected {
-      Log.line("the mixers differ in the block that starts at frame {done}")
-      return 1
+      Log.line("{load.name}: the mixers differ in the block that starts at frame {done}")
+      return false
     }
 
     done += frames
   }
 
-  Console.print("The mixers agree. The package took {real_time}, and the plain one {plain_time}.")
-  0
+  Console.print("{load.name}: they agree, in {real_time} and {plain_time} for the plain one.")
+  true
+}
+
+fn main() -> u8 {
+  if Load.all.all(load => agrees(load)) { 0 } else { 1 }
 }
