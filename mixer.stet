@@ -201,6 +201,7 @@ pub fn Mixer.voice_count(self) -> Size {
 pub fn Mixer.mix(edit self, edit out: [i16]) {
   require out.size % 2 == 0
   claim never allocates
+  claim terminates
   claim never panics
   claim every i in 0..out.size / 2 { frame_of(out, i) == heard((old self).model(), i) }
   claim @model() == still_playing(advanced((old self).model(), out.size / 2))

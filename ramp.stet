@@ -3,6 +3,8 @@
 
 must only panic explicitly
 
+part proofs/ramp
+
 import ./model { Glide, divided_up }
 
 // The largest even i16, so that a sound can be exactly halfway between the speakers.
@@ -78,25 +80,6 @@ pub spec fn Ramp.model(self, now: Size) -> Glide {
   Glide { value: @value_at(now), goal: fine(@target), speed }
 }
 
-// Reading a ramp at a later frame is the same as taking the plain glide's steps.
-pub proof fn follows_model(ramp: Ramp, now: Size, later: Size) {
-  require ramp.is_valid_at(now), now <= later <= far_future
-  claim ramp.is_valid_at(later) and ramp.model(later) == ramp.model(now).after(later - now)
-  decreases later
-
-  if later > now {
-    follows_model(ramp, now, later - 1)
-    takes_a_step(ramp, later - 1)
-  }
-}
-
-proof fn takes_a_step(ramp: Ramp, now: Size) {
-  require ramp.is_valid_at(now), now < far_future
-  claim if now + 1 < ramp.arrives_at { ramp.value_at(now + 1) == ramp.value_at(now) + ramp.slope }
-  claim ramp.is_valid_at(now + 1) and ramp.model(now + 1) == ramp.model(now).step()
-  claim is_smooth_step(ramp.value_at(now), ramp.value_at(now + 1), fine(ramp.target))
-}
-
 pub spec fn Ramp.level(self, frame: Size) -> Int {
   opaque
 
@@ -106,23 +89,6 @@ pub spec fn Ramp.level(self, frame: Size) -> Int {
 // The ramp is on its line for this many frames from `now`.
 pub spec fn Ramp.is_straight(self, now: Frame, count: Size) -> Bool {
   @is_valid_at(now) and now + count <= @straight_until()
-}
-
-// The vector code takes the high half of the line for the level, until the ramp arrives.
-pub proof fn levels_are_high_halves(ramp: Ramp, now: Frame, count: Frame) {
-  require ramp.is_valid_at(now)
-  claim every frame in now..now + count {
-    0 <= ramp.level(frame) <= full
-      and (frame >= ramp.straight_until() or ramp.level(frame) == ramp.line_at(frame) >> 16)
-      and (frame < ramp.arrives_at or ramp.level(frame) == ramp.target)
-  } by {
-    follows_model(ramp, now, frame)
-  }
-}
-
-pub proof fn arrives_with_model(ramp: Ramp, now: Frame) {
-  require ramp.is_valid_at(now)
-  claim ramp.frames_left(now) == ramp.model(now).frames_left()
 }
 
 // Heads for a new target from the current level, whether or not the last target was reached.
