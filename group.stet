@@ -21,11 +21,12 @@ pub fn mix_group(edit voices: [Voice], now: Frame, adding: Bool, edit out: [i16]
   frames = out.size / 2
   var first_ended: Size? = none
   for done in 0..frames by bus_frames {
-    invariant have_moved_on(old voices, voices, now, now + min(done, frames), first_ended)
+    // The first `done` frames are finished, the rest are untouched, and the voices have kept up.
     invariant holds_mix(out, min(done, frames), models(old voices, now), adding, old out)
+    invariant have_moved_on(old voices, voices, now, now + min(done, frames), first_ended)
     invariant every i in 2 * done..out.size { out[i] == (old out)[i] }
-    invariant if first_ended is some(at) { at < voices.size }
 
+    // To the plain mixer, this bus is a new block for voices that have moved on by `done` frames.
     spec (before, end) = (models(old voices, now), min(done + bus_frames, frames))
     prove models(voices, now + done) == advanced(before, done)
     prove every i in done..end {
@@ -65,7 +66,6 @@ simd fn mix_bus<rows>(edit voices: [Voice], now: Frame, adding: Bool, edit out: 
   var sum = if adding { Bus<rows>.read_from(out) } else { Bus<rows>.silent() }
   var first_ended: Size? = none
   for at in 0..voices.size {
-    invariant every i in at..voices.size { identical(voices[i], (old voices)[i]) }
     invariant have_moved_on((old voices)[..at], voices[..at], now, end, first_ended)
     invariant every i in 0..end - now {
       sum.frame(i) == mixed(models(old voices, now)[..at], i, start_of(out, adding, i))

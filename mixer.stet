@@ -239,11 +239,6 @@ fn Mixer.mix_pass(edit self, edit out: [i16]) {
   spec before = (old self).model()
   prove models(@voices, now) == before
   for first in 0..max(@voices.size, 1) by group_size {
-    invariant every i, playing in @voices { playing.serial == (old @voices)[i].serial }
-    invariant every i, playing in @voices {
-      playing.is_valid_at(if i < first { now + frames } else { now })
-    }
-
     invariant every i, playing in @voices {
       if i < first {
         playing.model(now + frames) == before[i].after(frames)
@@ -262,8 +257,7 @@ fn Mixer.mix_pass(edit self, edit out: [i16]) {
       }
     }
 
-    invariant if sweep_from is some(at) { at <= @voices.size }
-
+    // Adding this group to the sum of the earlier ones is the same as adding them all in order.
     spec end = min(first + group_size, @voices.size)
     prove models(@voices[first..end], now) == before[first..end]
     prove every i in 0..frames {
@@ -378,7 +372,6 @@ fn nearest_level(fraction: F64) -> Level {
   claim never panics
   claim (F64(result) - fraction * F64(full)).abs() <= 0.500001
 
-  prove 0.0 <= fraction * F64(2 * full) <= 65_532.5
   halves = (fraction * F64(2 * full)).to_int(0, 2 * full) else panic("the fraction is from 0 to 1")
   i16((halves + 1) / 2)
 }

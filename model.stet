@@ -114,8 +114,7 @@ pub spec fn PlainVoice.with_stop(self, frames: Int) -> PlainVoice {
   PlainVoice { ..self, stopped: true, volume: fade_out }
 }
 
-// The same voice, one frame later. A loop goes back to its start, and anything else stays at its
-// end.
+// The same voice, one frame later. At its end, a loop goes back to its start and any other stays.
 pub spec fn PlainVoice.step(self) -> PlainVoice {
   played = if @played + 1 < @samples.size {
     @played + 1
@@ -186,7 +185,7 @@ spec fn gains_at(volume: Int, pan: Int) -> Stereo {
 }
 
 // A speaker's gain for a sound, whose nearness is 32,766 beside it and 0 beside the other one.
-pub spec fn speaker_gain(volume: Int, nearness: Int) -> Int {
+spec fn speaker_gain(volume: Int, nearness: Int) -> Int {
   times(volume, nearness + times(nearness, 32_766 - nearness))
 }
 

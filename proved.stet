@@ -1,5 +1,6 @@
-// The rules in NOTES.md that are about several calls. Each function makes the real calls on any
-// mixer, and is only here to be proved.
+// Rules 2 to 6 of NOTES.md, as a listener would put them. Each function makes the real calls on any
+// mixer, and is only here to be proved. Each lemma is about the plain mixer, which the claims in
+// mixer.stet tie to the real one.
 
 import ./bus { frame_of }
 import ./mixer { Mixer, Pan, VoiceId, Volume }
@@ -22,16 +23,11 @@ pub fn blocks_make_no_difference(
 
   spec (before, frames) = (speakers.model(), whole.size / 2)
   proof model.same_after_a_sweep(before, cut, frames)
-  prove every i in 0..frames { frame_of(whole, i) == frame_of(halves, i) }
-  prove every i in 0..whole.size { whole[i] == halves[i] } by {
-    prove frame_of(whole, i / 2) == frame_of(halves, i / 2)
-  }
 
   proof_only(whole == halves and at_once.model() == in_two.model())
 }
 
-// A stopped sound has ended once its fade's time has been mixed, and isn't in what's heard from
-// then.
+// A stopped sound has ended once its fade's time has been mixed.
 pub fn stop_is_on_time(
   edit speakers: Mixer,
   id: VoiceId,
@@ -111,8 +107,7 @@ pub fn ended_id_does_nothing(
   )
 }
 
-// A frame moves a speaker's gain by at most 390 of 32,768, which is 1.2%, and a call doesn't move
-// it.
+// A frame moves a speaker's gain by at most 390 of 32,768, or 1.2%, and a call doesn't move it.
 pub proof fn gains_never_jump(voice: PlainVoice, level: Int, frames: Int) {
   require voice.is_valid()
   claim (voice.step().gains().left - voice.gains().left).abs() <= 390

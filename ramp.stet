@@ -109,7 +109,6 @@ pub inline fn Ramp.glide_to(edit self, target: Level, now: Frame, frames: Int) {
   }
 
   distance = u32(gap.abs())
-
   speed = speed_for(distance, frames)
   slope = if gap < 0 { -i32(speed) } else { i32(speed) }
   arrives_at = u32(now) + (distance - 1) / speed + 1
@@ -120,7 +119,6 @@ pub inline fn Ramp.glide_to(edit self, target: Level, now: Frame, frames: Int) {
     is_smooth_step(@value_at(frame), @value_at(frame + 1), fine(target))
   } by {
     follows_model(self, now, frame)
-    takes_a_step(self, frame)
   }
 }
 

@@ -6,8 +6,8 @@ part proofs/voice
 
 import ./bus { Bus, lanes }
 import ./gain { speaker_gains }
-import ./model { PlainVoice, Stereo, limited, speaker_gain }
-import ./ramp { Frame, Level, Ramp, far_future, full, last_frame }
+import ./model { PlainVoice, Stereo, limited }
+import ./ramp { Frame, Level, Ramp, far_future, last_frame }
 
 // The most rows that a bus may have. Four timed best, as eight leave few registers for the ramps.
 pub const most_rows = 4
@@ -33,13 +33,7 @@ pub fn Sound.new(samples: [i16]) -> Sound {
 
   var padded = List.filled(samples.size + padding, i16(0))
   padded[..samples.size].copy_from(samples)
-  for i in 0..padding {
-    invariant padded[..samples.size] == samples
-    invariant every j in 0..i { padded[samples.size + j] == padded[j] }
-
-    padded[samples.size + i] = padded[i]
-  }
-
+  for i in 0..padding { padded[samples.size + i] = padded[i] }
   Sound { padded: Frozen.of(padded), frames: samples.size }
 }
 
@@ -163,10 +157,7 @@ pub fn Voice.stop(edit self, now: Frame, frames: Int) {
 
   var fade_out = @volume
   fade_out.glide_to(0, now, frames)
-  proof {
-    ramp.arrives_with_model(@volume, now)
-    ramp.arrives_with_model(fade_out, now)
-  }
+  proof ramp.arrives_with_model(fade_out, now)
 
   if not @stopped or fade_out.arrives_at < @volume.arrives_at { @volume = fade_out }
   @stopped = true
@@ -213,6 +204,7 @@ pub inline fn Voice.add_to<rows>(edit self, edit out: Bus<rows>, now: Frame, end
   claim @volume.frames_left(end) == (old self).volume.frames_left(end)
   claim if @stopped and end >= (old self).volume.arrives_at { @has_ended(end) }
 
+  // What the plain voice adds to each frame, in terms of the padded recording and the ramps.
   proof follows_model(self, now, end - now)
   prove every i in 0..end - now {
     @model(now).after(i).added_to(out.frame(i))
@@ -237,7 +229,7 @@ pub inline fn Voice.add_to<rows>(edit self, edit out: Bus<rows>, now: Frame, end
   if left <= 0 { return true }
   samples = @padded.value[cursor..]
   if @looping and @is_resting() {
-    @add_resting(edit out, samples, now)
+    out.add_steady(samples, @left_gain, @right_gain)
   } else {
     count = if @looping { rows * lanes } else { min(left, rows * lanes) }
     out.add_any(samples, count, now, @volume, @pan)
@@ -266,20 +258,6 @@ inline fn Voice.add_straight<rows>(
   } else if @volume.slope != 0 {
     out.add_fading(samples, count, now, @volume, @pan.target)
   } else if @volume.target != 0 {
-    @add_resting(edit out, samples, now)
+    out.add_steady(samples, @left_gain, @right_gain)
   }
-}
-
-inline fn Voice.add_resting<rows>(self, edit out: Bus<rows>, samples: [i16], _now: Frame) {
-  require rows * lanes <= samples.size
-  proved require @is_valid_at(_now) and @is_resting()
-  claim out.has_added(old out, samples, rows * lanes, _now, @volume, @pan)
-
-  proof {
-    gains_are_kept(self, _now)
-    ramp.levels_are_high_halves(@volume, _now, rows * lanes)
-    ramp.levels_are_high_halves(@pan, _now, rows * lanes)
-  }
-
-  out.add_steady(samples, @left_gain, @right_gain)
 }

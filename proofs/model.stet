@@ -29,7 +29,6 @@ pub proof fn split_in_time(voices: [PlainVoice], done: Int, frame: Int, start: S
   if voices.size > 0 {
     split_in_time(voices[..voices.size - 1], done, frame, start)
     steps_add_up(voices[voices.size - 1], done, frame - done)
-    prove advanced(voices, done)[..voices.size - 1] == advanced(voices[..voices.size - 1], done)
   }
 }
 
@@ -75,7 +74,6 @@ pub proof fn same_after_a_sweep(voices: [PlainVoice], done: Int, frames: Int) {
   require 0 <= done <= frames, every voice in voices { voice.is_valid() }
 
   claim every i in done..frames { heard(swept, i - done) == heard(voices, i) } by {
-    prove every voice in voices { voice.after(done).is_valid() } by { stays_valid(voice, done) }
     ended_voices_can_go(advanced(voices, done), i - done)
     split_in_time(voices, done, i, Stereo { left: 0, right: 0 })
   }
@@ -94,10 +92,7 @@ pub proof fn fades_out(voice: PlainVoice, left: Int, frames: Int) {
   decreases frames
 
   stays_valid(voice, frames)
-  if frames > 0 {
-    fades_out(voice, left, frames - 1)
-    stays_valid(voice, frames - 1)
-  }
+  if frames > 0 { fades_out(voice, left, frames - 1) }
 }
 
 pub proof fn all_fade_out(voices: [PlainVoice], left: Int, frame: Int) {
@@ -130,14 +125,8 @@ pub proof fn gain_is_smooth(volume: Int, near: Int, next_volume: Int, next_near:
   require 0 <= near <= 32_766, 0 <= next_near <= 32_766, (next_near - near).abs() <= 128
   claim (speaker_gain(next_volume, next_near) - speaker_gain(volume, near)).abs() <= 390
 
-  (bulge, next_bulge) = (near * (32_766 - near), next_near * (32_766 - next_near))
-  prove next_bulge - bulge == (next_near - near) * (32_766 - near - next_near)
-  prove (next_bulge - bulge).abs() <= 128 * 32_766
-
   (share, next_share) =
     (near + times(near, 32_766 - near), next_near + times(next_near, 32_766 - next_near))
   prove (next_share - share).abs() <= 256 and 0 <= share <= 32_766
-  prove next_volume * next_share - volume * share
-    == next_volume * (next_share - share) + (next_volume - volume) * share
   prove (next_volume * next_share - volume * share).abs() <= 384 * 32_766
 }

@@ -44,10 +44,7 @@ proof fn padding_repeats(padded: [i16], at: Int) {
   decreases at
 
   size = padded.size - padding
-  if at >= size {
-    padding_repeats(padded, at - size)
-    prove at % size == (at - size) % size
-  }
+  if at >= size { padding_repeats(padded, at - size) }
 }
 
 // A voice that has faded out is still mixed, but at volume 0, which adds nothing.
@@ -69,11 +66,4 @@ proof fn adds_as_model(voice: Voice, now: Frame, i: Frame, sum: Stereo) {
   if voice.cursor(now) < voice.frames() {
     padding_repeats(voice.padded.value, voice.cursor(now) + i)
   }
-}
-
-// The gains that `plan` keeps are the plain mixer's, for as long as both ramps rest.
-proof fn gains_are_kept(voice: Voice, now: Frame) {
-  require voice.is_valid_at(now), voice.is_resting()
-  claim voice.left_gain == speaker_gain(voice.volume.target, full - voice.pan.target) >= 0
-  claim voice.right_gain == speaker_gain(voice.volume.target, voice.pan.target) >= 0
 }
