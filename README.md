@@ -59,14 +59,24 @@ That plays a busy game: about fifty voices from 200 recordings, with twenty of t
 The mixer works on 128 frames at a time, which stay in registers while the voices are added. A sound takes two bytes for each sample and about 300 more, a voice takes 72, and a mixer about 1 KB.
 
 ## What's proved
-- A voice starts from silence. No call to play, fade, pan or stop changes the level that any voice has reached, and a call with an id changes no other voice. An id is never reused.
-- A ramp moves by at most 128 levels of 32,766 in a frame, never turns back or overshoots, and arrives within the frames that it was given (or 256). Mixing a voice doesn't change the course of its ramps.
-- A stopped voice stays stopped, its fade can't be put off, and it has ended once the mixer's clock reaches the end of that fade.
-- Adding one sample to a sum gives the exact total, or the limit if that's too loud. A speaker's gain is never negative, or above the voice's volume.
-- A glide always starts from a level that's in range. `mix`, `set_volume`, `set_pan`, `stop` and `stop_all` never panic, and `mix` never allocates.
+model.stet is a plain mixer, which works one frame at a time in numbers that can't wrap. mixer.stet's claims say that each call does just what it does, and proved.stet has the rules that follow. They hold for any sounds, any calls and any number of voices.
+
+- **The output is exactly the plain mixer's,** with the voices added oldest first. That covers the vector code, loops, and the restarting of the mixer's clock. `mix` moves each voice on by exactly the frames that it wrote, and keeps just those that are still playing.
+- **Each call does what it was asked.** `play` starts from silence at the recording's first sample, with the volume, position and looping that it was given. `set_volume`, `set_pan` and the stops glide in a straight line, and arrive within their time (or 256 frames). A time is rounded down to whole frames, and a volume or a position is within 0.50001 of a level, of which there are 32,766. `is_playing` and `voice_count` agree with the plain mixer.
+- **Volume and position never jump.** No call changes the level that a voice has reached, a glide never turns back or overshoots, and a frame moves a voice's gain for either speaker by at most 1.2% of full scale. That's about gains: a recording may have jumps of its own, as at its end.
+- **A loud mix holds at the limit.** Each addition gives the exact total, or the limit if that's too loud, and never moves the sum against the sign of its sample.
+- **The size of the blocks makes no difference.** Cutting a block in two, anywhere, gives the same samples and leaves the same voices.
+- **A stopped sound ends on time.** It has ended once its fade's time (or 256 frames) has been mixed, and after `stop_all` the output is silent from then until something else is played. No later call puts that off, or brings it back.
+- **A call with an id changes no other voice.** An id is never reused, and one whose voice has ended changes nothing that's playing.
+- **`set_volume`, `set_pan`, `stop`, `stop_all` and `mix` never panic** on arguments that are in range, and a glide always starts from a level that's in range. `mix` always finishes, and never allocates.
+
+The proofs are about the source, and not the machine code. They take model.stet's word for the panning curve and for how a product is rounded. `Sound` and `play` allocate, and aren't claimed never to panic, though their indexes and sums are proved safe, apart from the count of ids.
 
 ## What's only tested
-- That the output is exactly a plain mixer's (tests/plain.stet), whatever the size of the blocks. That's what checks that the vector loops follow the proved ramps and sums, that the clock keeps step with the output, and that times, volumes and positions are converted correctly. It's tried on generated calls, and on five minutes of fifty voices in an optimized build, where the package is about 100 times as fast.
-- That no sequence of changes moves a voice's gain by more than 1.2% of full scale in one frame.
-- The shape of the panning curve.
-- That `mix` lets go of every voice that has ended.
+- That the optimized build gives the same output, with and without AVX-512. It's compared with a second plain mixer (tests/plain.stet) on five minutes of fifty voices, where the package is about 100 times as fast, and on crowds, short loops and small blocks. The tests don't run the SSE or arm64 code.
+- That model.stet is the mixer that this page describes. The package is also compared with tests/plain.stet on generated calls, and with samples that were worked out by hand.
+- The shape and the power of the panning curve, at every position.
+- Which way a volume or a position goes when it's almost exactly between two levels.
+
+## What's checked at run time
+- That a volume, a position and a sample rate are in range, and that a block's size is even. The call panics if they aren't.
