@@ -62,7 +62,7 @@ The mixer works on 128 frames at a time, which stay in registers while the voice
 model.stet is a plain mixer, which works one frame at a time in numbers that can't wrap. mixer.stet's claims say that each call does just what it does, and proved.stet has the rules that follow. They hold for any sounds, any calls and any number of voices.
 
 - **The output is exactly the plain mixer's,** with the voices added oldest first. That covers the vector code, loops, and the restarting of the mixer's clock. `mix` moves each voice on by exactly the frames that it wrote, and keeps just those that are still playing.
-- **Each call does what it was asked.** `play` starts from silence at the recording's first sample, with the volume, position and looping that it was given. `set_volume`, `set_pan` and the stops glide in a straight line, and arrive within their time (or 256 frames). A time is rounded down to whole frames, and a volume or a position is within 0.50001 of a level, of which there are 32,766. `is_playing` and `voice_count` agree with the plain mixer.
+- **Each call does what it was asked.** `play` starts from silence at the recording's first sample, with the volume, position and looping that it was given. `set_volume`, `set_pan` and the stops glide in a straight line, and arrive within their time (or 256 frames). A time is rounded down to whole frames. A volume or a position goes to the nearest of 32,767 levels, or to either of two if it's almost exactly between them. `is_playing` and `voice_count` agree with the plain mixer.
 - **Volume and position never jump.** No call changes the level that a voice has reached, a glide never turns back or overshoots, and a frame moves a voice's gain for either speaker by at most 1.2% of full scale. That's about gains: a recording may have jumps of its own, as at its end.
 - **A loud mix holds at the limit.** Each addition gives the exact total, or the limit if that's too loud, and never moves the sum against the sign of its sample.
 - **The size of the blocks makes no difference.** Cutting a block in two, anywhere, gives the same samples and leaves the same voices.
@@ -73,7 +73,7 @@ model.stet is a plain mixer, which works one frame at a time in numbers that can
 The proofs are about the source, and not the machine code. They take model.stet's word for the panning curve and for how a product is rounded. `Sound` and `play` allocate, and aren't claimed never to panic, though their indexes and sums are proved safe, apart from the count of ids.
 
 ## What's only tested
-- That the optimized build gives the same output, with and without AVX-512. It's compared with a second plain mixer (tests/plain.stet) on five minutes of fifty voices, where the package is about 100 times as fast, and on crowds, short loops and small blocks. The tests don't run the SSE or arm64 code.
+- That the optimized build gives the same output, with and without AVX-512. It's compared with a second plain mixer (tests/plain.stet) on five minutes of fifty voices, where the package is about 100 times as fast, and on crowds, short loops and small blocks. The SSE and arm64 code hasn't been run.
 - That model.stet is the mixer that this page describes. The package is also compared with tests/plain.stet on generated calls, and with samples that were worked out by hand.
 - The shape and the power of the panning curve, at every position.
 - Which way a volume or a position goes when it's almost exactly between two levels.
