@@ -68,6 +68,20 @@ test "a fade's time is counted at the mixer's sample rate" {
   expect out[rate / 10].0 == 500 and out[rate / 5].0 == 1000
 }
 
+// The claims are about the arguments that a call gets, so only tests can check its defaults.
+test "a mixer's rate is 48,000 unless another is given" { expect Mixer().sample_rate == 48_000 }
+
+test "a stop with no time takes 256 frames" {
+  var speakers = Mixer()
+  voice = speakers.play(constant(1000), looping: true)
+  _ = settled_frame(edit speakers)
+  if each(false, true) { speakers.stop_all() } else { speakers.stop(voice) }
+  _ = next_frames(edit speakers, 255)
+  expect speakers.is_playing(voice)
+  _ = next_frames(edit speakers, 1)
+  expect not speakers.is_playing(voice)
+}
+
 test "an interrupted fade turns around at the level that it had reached" {
   var speakers = Mixer(1000)
   voice = speakers.play(constant(1000), pan: -1.0, looping: true, fade_in: 1s)
