@@ -39,8 +39,11 @@ fn main() {
 | `mix(edit block)` | Overwrites a block of any even size with the next frames. |
 
 - A change starts at the next frame that's mixed. Its time can be left out, and any time shorter than 256 frames (5.3 ms at 48 kHz) counts as 256.
+- A slow glide arrives early, and more so if the change is small. At 48 kHz, a one-minute fade to silence takes 59.97 s from full volume and 56 s from 0.01, and a ten-minute one takes 596 s and 448 s.
+- A sound starts from silence, so one that's shorter than 256 frames never reaches its volume. One that's stopped before it's mixed is never heard, however long its fade.
+- The sum is limited after each voice is added, oldest first. So a later voice can pull it off the limit, even if the total of all the voices is too loud.
 - Each speaker gets 1 - d² of a sound, where d goes from 0 beside it to 1 beside the other. That's 75% each in the middle, and keeps the power within 0.6 dB.
-- Once a voice has ended, calls with its id do nothing. Use an id only with the mixer that gave it.
+- Once a voice has ended, calls with its id do nothing. Use an id only with the mixer that gave it: another can't tell, and may change a voice of its own.
 - A volume or a position that's out of range panics, as does a block of odd size. Clamp a number that you compute, or test it with `mixer.Volume.of(x)` or `mixer.Pan.of(x)`.
 - `mix` frees a sound when its last voice ends, unless you still hold the `Sound`. On an audio thread, hold on to it.
 
@@ -59,12 +62,12 @@ That plays a busy game: about fifty voices from 200 recordings, with twenty of t
 The mixer works on 128 frames at a time, which stay in registers while the voices are added. A sound takes two bytes for each sample and about 300 more, a voice takes 72, and a mixer about 1 KB.
 
 ## What's proved
-model.stet is a plain mixer, which works one frame at a time in numbers that can't wrap. mixer.stet's claims say that each call does just what it does, and proved.stet has the rules that follow. They hold for any sounds, any calls and any number of voices.
+model.stet is a plain mixer, which works one frame at a time in numbers that can't wrap. mixer.stet's claims say that each call does just what it does, and proved.stet has the rules that follow. They hold for any sounds, any calls and any number of voices, as long as each id goes to the mixer that gave it.
 
 - **The output is exactly the plain mixer's,** with the voices added oldest first. That covers the vector code, loops, and the restarting of the mixer's clock. `mix` moves each voice on by exactly the frames that it wrote, and keeps just those that are still playing.
-- **Each call does what it was asked.** `play` starts from silence at the recording's first sample, with the volume, position and looping that it was given. `set_volume`, `set_pan` and the stops glide in a straight line, and arrive within their time (or 256 frames). A time is rounded down to whole frames. A volume or a position goes to the nearest of 32,767 levels, or to either of two if it's almost exactly between them. `is_playing` and `voice_count` agree with the plain mixer.
+- **Each call sets the levels that it was given.** `play` starts from silence at the recording's first sample, with the volume, position and looping that it was given. `set_volume`, `set_pan` and the stops glide in a straight line, and arrive within their time (or 256 frames), though a slow glide is early. A stopped voice ignores `set_volume`. A time is rounded down to whole frames. A volume or a position goes to the nearest of 32,767 levels, or to either of two if it's almost exactly between them. `is_playing` and `voice_count` agree with the plain mixer.
 - **Volume and position never jump.** No call changes the level that a voice has reached, a glide never turns back or overshoots, and a frame moves a voice's gain for either speaker by at most 1.2% of full scale. That's about gains: a recording may have jumps of its own, as at its end.
-- **A loud mix holds at the limit.** Each addition gives the exact total, or the limit if that's too loud, and never moves the sum against the sign of its sample.
+- **Adding a voice never wraps around.** Each addition gives the exact total, or the limit if that's too loud, and never moves the sum against the sign of its sample. That's about each addition, and not the total of all the voices.
 - **The size of the blocks makes no difference.** Cutting a block in two, anywhere, gives the same samples and leaves the same voices.
 - **A stopped sound ends on time.** It has ended once its fade's time (or 256 frames) has been mixed, and after `stop_all` the output is silent from then until something else is played. No later call puts that off, or brings it back.
 - **A call with an id changes no other voice.** An id is never reused, and one whose voice has ended changes nothing that's playing.
@@ -73,8 +76,9 @@ model.stet is a plain mixer, which works one frame at a time in numbers that can
 The proofs are about the source, and not the machine code. They take model.stet's word for the panning curve and for how a product is rounded. `Sound` and `play` allocate, and aren't claimed never to panic, though their indexes and sums are proved safe, apart from the count of ids.
 
 ## What's only tested
-- That the optimized build gives the same output, with and without AVX-512. It's compared with a second plain mixer (tests/plain.stet) on five minutes of fifty voices, where the package is about 100 times as fast, and on crowds, short loops and small blocks. The SSE and arm64 code hasn't been run.
+- That the optimized build gives the same output, with and without AVX-512. It's compared with a second plain mixer (tests/plain.stet) on five minutes of fifty voices, where the package is about 100 times as fast, and on crowds, short loops and small blocks. The SSE code has only been through that comparison by hand, and the arm64 code hasn't been run.
 - That model.stet is the mixer that this page describes. The package is also compared with tests/plain.stet on generated calls, and with samples that were worked out by hand.
+- The values of arguments that are left out.
 - The shape and the power of the panning curve, at every position.
 - Which way a volume or a position goes when it's almost exactly between two levels.
 
