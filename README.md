@@ -40,7 +40,7 @@ fn main() {
 
 - A change starts at the next frame that's mixed. Its time can be left out, and any time shorter than 256 frames (5.3 ms at 48 kHz) counts as 256.
 - A slow glide arrives early, and more so if the change is small. At 48 kHz, a one-minute fade to silence takes 59.97 s from full volume and 56 s from 0.01, and a ten-minute one takes 596 s and 448 s.
-- A sound starts from silence, so one that's shorter than 256 frames never reaches its volume. One that's stopped before it's mixed is never heard, however long its fade.
+- A sound starts from silence, so one that ends within 256 frames never reaches its volume. One that's stopped before it's mixed is never heard, however long its fade.
 - The sum is limited after each voice is added, oldest first. So a later voice can pull it off the limit, even if the total of all the voices is too loud.
 - Each speaker gets 1 - d² of a sound, where d goes from 0 beside it to 1 beside the other. That's 75% each in the middle, and keeps the power within 0.6 dB.
 - Once a voice has ended, calls with its id do nothing. Use an id only with the mixer that gave it: another can't tell, and may change a voice of its own.
