@@ -13,6 +13,15 @@ fn next_frames(edit speakers: Mixer, frames: Size) -> List<(i16, i16)> {
 
 fn settled_frame(edit speakers: Mixer) -> (i16, i16) { next_frames(edit speakers, 257)[256] }
 
+// The left speaker's next samples, when the right one should be silent.
+fn next_on_left(edit speakers: Mixer, frames: Size) -> List<i16> {
+  out = next_frames(edit speakers, frames)
+  expect out.all(frame => frame.1 == 0)
+  out.map(frame => frame.0)
+}
+
+fn flat() -> Sound { constant(20_000, 144_000) }
+
 test "with nothing playing, the output is silence" {
   var speakers = Mixer()
   expect next_frames(edit speakers, 3) == [(0, 0), (0, 0), (0, 0)]
@@ -25,6 +34,51 @@ test "a sound glides in, plays once and ends" {
   expect [out[0].0, out[1].0, out[128].0, out[256].0, out[299].0] == [0, 4, 512, 1024, 1024]
   expect out.all(frame => frame.1 == 0)
   expect out[300] == (0, 0) and speakers.voice_count() == 0
+}
+
+test "a tick is at its volume from its first sample to its last" {
+  var speakers = Mixer()
+  voice = speakers.play(constant(20_000, 48), pan: -1.0)
+  expect next_on_left(edit speakers, 50) == List.filled(48, i16(19_998)) + [0, 0]
+  expect not speakers.is_playing(voice)
+}
+
+test "a fade-in that's zero or negative is no fade-in" {
+  var speakers = Mixer()
+  _ = speakers.play(Sound([20_000, -20_000, 10_000]), volume: 0.5, fade_in: each(-1s, -1us, 0s))
+  expect next_frames(edit speakers, 4) == [(7499, 7499), (-7499, -7499), (3749, 3749), (0, 0)]
+}
+
+test "the shortest fade-in, and any loop, glide up from silence over 256 frames" {
+  (looping, fade_in) = each((false, 1us), (true, 0s), (true, -1s))
+  var speakers = Mixer()
+  _ = speakers.play(flat(), pan: -1.0, looping: looping, fade_in: fade_in)
+  out = next_on_left(edit speakers, 257)
+  expect [out[0], out[128], out[256]] == [0, 9999, 19_998]
+}
+
+test "a sound that's stopped before it's mixed fades out from its volume" {
+  var speakers = Mixer()
+  voice = speakers.play(flat(), pan: -1.0)
+  if each(false, true) { speakers.stop_all(over: 2s) } else { speakers.stop(voice, over: 2s) }
+  expect speakers.is_playing(voice)
+  out = next_on_left(edit speakers, 96_000)
+  expect [out[0], out[48_000]] == [19_998, 9998] and not speakers.is_playing(voice)
+}
+
+test "a volume that's set before a sound is mixed glides from the one that it was played at" {
+  var speakers = Mixer()
+  voice = speakers.play(flat(), pan: -1.0)
+  speakers.set_volume(voice, 0.5)
+  out = next_on_left(edit speakers, 257)
+  expect [out[0], out[128], out[256]] == [19_998, 14_998, 9999]
+}
+
+test "first samples are limited after each one is added, oldest first" {
+  var two = Mixer(), three = Mixer()
+  for sample in [i16(30_000), 30_000] { _ = two.play(Sound([sample]), pan: -1.0) }
+  for sample in [i16(30_000), 30_000, -30_000] { _ = three.play(Sound([sample]), pan: -1.0) }
+  expect next_on_left(edit two, 1) == [32_767] and next_on_left(edit three, 1) == [2771]
 }
 
 test "a loop repeats with no gap" {
