@@ -102,7 +102,8 @@ pub fn Mixer.play(
     ]
   claim @voices.last() is some(started)
     and started.serial == result.serial
-    and started.volume.value_at(@now) == 0
+    and started.volume.value_at(@now)
+      == (if looping or fade_in > 0s { 0 } else { 65_536 * volume_level(volume) })
     and @is_on_time(started.volume, fade_in)
 
   serial = @next_serial
@@ -354,13 +355,13 @@ fn Mixer.frames_in_any(self, time: Duration) -> Int {
   max(time.micros(), 0).mul_div(@sample_rate, 1_000_000, :floor) else Int.max_value()
 }
 
-fn volume_level(volume: Volume) -> Level {
+internal fn volume_level(volume: Volume) -> Level {
   claim (F64(result) - 32_766.0 * volume).abs() <= 0.500_01
 
   nearest_level(volume)
 }
 
-fn pan_level(pan: Pan) -> Level {
+internal fn pan_level(pan: Pan) -> Level {
   claim (F64(result) - 16_383.0 * (pan + 1.0)).abs() <= 0.500_01
 
   nearest_level((pan + 1.0) / 2.0)

@@ -3,7 +3,7 @@
 // mixer.stet tie to the real one.
 
 import ./bus { frame_of }
-import ./mixer { Mixer, Pan, VoiceId, Volume }
+import ./mixer { Mixer, Pan, Sound, VoiceId, Volume, pan_level, volume_level }
 import ./model { PlainVoice, Stereo, heard, limited, still_playing }
 
 // Two blocks sound the same as one that's as long as both, and leave the same voices.
@@ -25,6 +25,37 @@ pub fn blocks_make_no_difference(
   proof model.same_after_a_sweep(before, cut, frames)
 
   proof_only(whole == halves and at_once.model() == in_two.model())
+}
+
+// A sound that's played once with no fade-in has every sample added at the given volume, from the
+// first on, whatever else is playing.
+pub fn sound_keeps_its_attack(
+  edit speakers: Mixer,
+  sound: Sound,
+  volume: Volume,
+  pan: Pan,
+  fade_in: Duration,
+  edit out: [i16],
+) -> ProofOnly<Bool> {
+  require out.size % 2 == 0, fade_in <= 0s
+  claim result
+
+  spec others = speakers.model()
+  _ = speakers.play(sound, volume, pan, looping: false, fade_in: fade_in)
+  spec started = speakers.model()[others.size]
+  speakers.mix(edit out)
+
+  spec frames = min(out.size / 2, sound.frames)
+  prove every i in 0..frames { started.after(i) == PlainVoice { ..started, played: i } } by {
+    model.stays_at_rest(started, i)
+  }
+
+  proof_only(
+    every i in 0..frames {
+      frame_of(out, i)
+        == heard(others, i).plus(sound.samples()[i], volume_level(volume), pan_level(pan))
+    }
+  )
 }
 
 // A stopped sound has ended once its fade's time has been mixed.
