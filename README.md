@@ -1,6 +1,6 @@
 # mixer
 
-A Stet package that mixes a game's sound effects into 16-bit stereo. Volume and position always glide, so changing them doesn't click, and a mix that's too loud holds at the limit. The ramps and the sums use vector instructions.
+A Stet package that mixes a game's sound effects into 16-bit stereo. A sound keeps its attack, changes of volume and position always glide so that they don't click, and a mix that's too loud holds at the limit. The ramps and the sums use vector instructions.
 
 Add it to a project with `stet add PATH/TO/THIS/FOLDER game/mixer`, and then:
 
@@ -31,7 +31,7 @@ fn main() {
 |-|-|
 | `Sound(samples)` | Copies a mono recording. Any number of voices can then share it. |
 | `Mixer(sample_rate)` | Makes a mixer. The rate is 48,000 by default, and only serves to turn times into frames. |
-| `play(sound, volume, pan, looping, fade_in)` | Starts a *voice*, which is one playing of a sound, and returns its `VoiceId`. By default it plays once, in the middle, at full volume. |
+| `play(sound, volume, pan, looping, fade_in)` | Starts a *voice*, which is one playing of a sound, and returns its `VoiceId`. By default it plays once, in the middle, at full volume, with no fade-in. |
 | `set_volume(id, volume, over)` | Glides to a volume from 0 to 1. |
 | `set_pan(id, pan, over)` | Glides to a position from -1 (left) to 1 (right). |
 | `stop(id, over)`, `stop_all(over)` | Fades out, and then ends the voice. |
@@ -40,7 +40,9 @@ fn main() {
 
 - A change starts at the next frame that's mixed. Its time can be left out, and any time shorter than 256 frames (5.3 ms at 48 kHz) counts as 256.
 - A slow glide arrives early, and more so if the change is small. At 48 kHz, a one-minute fade to silence takes 59.97 s from full volume and 56 s from 0.01, and a ten-minute one takes 596 s and 448 s.
-- A sound starts from silence, so one that ends within 256 frames never reaches its volume. One that's stopped before it's mixed is never heard, however long its fade.
+- A sound that plays once has its volume from its first frame, if its `fade_in` is left out, zero or negative. A change or a stop before the next block glides from that volume.
+- Any `fade_in` above zero glides up from silence, with 256 frames as the shortest time. A loop always does, since loops are often cut in mid-wave.
+- A voice that's stopped while it's silent ends at once, however long its fade. That includes a loop or a fade-in that hasn't been mixed yet.
 - The sum is limited after each voice is added, oldest first. So a later voice can pull it off the limit, even if the total of all the voices is too loud.
 - Each speaker gets 1 - d² of a sound, where d goes from 0 beside it to 1 beside the other. That's 75% each in the middle, and keeps the power within 0.6 dB.
 - Once a voice has ended, calls with its id do nothing. Use an id only with the mixer that gave it: another can't tell, and may change a voice of its own.
@@ -65,8 +67,9 @@ The mixer works on 128 frames at a time, which stay in registers while the voice
 model.stet is a plain mixer, which works one frame at a time in numbers that can't wrap. mixer.stet's claims say that each call does just what it does, and proved.stet has the rules that follow. They hold for any sounds, any calls and any number of voices, as long as each id goes to the mixer that gave it.
 
 - **The output is exactly the plain mixer's,** with the voices added oldest first. That covers the vector code, loops, and the restarting of the mixer's clock. `mix` moves each voice on by exactly the frames that it wrote, and keeps just those that are still playing.
-- **Each call sets the levels that it was given.** `play` starts from silence at the recording's first sample, with the volume, position and looping that it was given. `set_volume`, `set_pan` and the stops glide in a straight line, and arrive within their time (or 256 frames), though a slow glide is early. A stopped voice ignores `set_volume`. A time is rounded down to whole frames. A volume or a position goes to the nearest of 32,767 levels, or to either of two if it's almost exactly between them. `is_playing` and `voice_count` agree with the plain mixer.
-- **Volume and position never jump.** No call changes the level that a voice has reached, a glide never turns back or overshoots, and a frame moves a voice's gain for either speaker by at most 1.2% of full scale. That's about gains: a recording may have jumps of its own, as at its end.
+- **Each call sets the levels that it was given.** `play` starts at the recording's first sample, with the volume, position and looping that it was given. A loop or a fade-in glides up to that volume from silence. `set_volume`, `set_pan` and the stops glide in a straight line, and arrive within their time (or 256 frames), though a slow glide is early. A stopped voice ignores `set_volume`. A time is rounded down to whole frames. A volume or a position goes to the nearest of 32,767 levels, or to either of two if it's almost exactly between them. `is_playing` and `voice_count` agree with the plain mixer.
+- **A sound keeps its attack.** One that's played once with no fade-in has each of its samples added at the given volume and position, from the first, until it's changed.
+- **Volume and position never jump.** Once `play` has returned, no call changes the level that a voice has reached, a glide never turns back or overshoots, and a frame moves a voice's gain for either speaker by at most 1.2% of full scale. That's about gains: a recording may have jumps of its own, as at its start or its end.
 - **Adding a voice never wraps around.** Each addition gives the exact total, or the limit if that's too loud, and never moves the sum against the sign of its sample. That's about each addition, and not the total of all the voices.
 - **The size of the blocks makes no difference.** Cutting a block in two, anywhere, gives the same samples and leaves the same voices.
 - **A stopped sound ends on time.** It has ended once its fade's time (or 256 frames) has been mixed, and after `stop_all` the output is silent from then until something else is played. No later call puts that off, or brings it back.

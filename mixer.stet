@@ -1,5 +1,5 @@
-// Mixes a game's sound effects into 16-bit stereo. Volume and position always glide, so changing
-// them never clicks, and a mix that's too loud holds at the limit.
+// Mixes a game's sound effects into 16-bit stereo. Changes of volume and position always glide, so
+// they never click, and a mix that's too loud holds at the limit.
 
 pub module
 
@@ -77,7 +77,8 @@ pub fn Mixer.new(sample_rate: SampleRate = 48_000) -> Mixer {
   Mixer { sample_rate, voices: [], next_serial: 0 }
 }
 
-// Starts a sound at the next frame, gliding up from silence.
+// Starts a sound at the next frame, at its volume. A loop glides up from silence instead, and so
+// does a sound whose `fade_in` is above zero, however short that is.
 pub fn Mixer.play(
   edit self,
   sound: Sound,
@@ -97,7 +98,7 @@ pub fn Mixer.play(
         volume_level(volume),
         pan_level(pan),
         looping,
-        @frames_for(fade_in),
+        if fade_in > 0s { @frames_for(fade_in) } else { none },
       ),
     ]
   claim @voices.last() is some(started)
@@ -110,8 +111,11 @@ pub fn Mixer.play(
   @next_serial += 1
   at = @voices.size
   if sound.frames == 0 { @note_end(at) }
+
+  // A fade-in counts even if it's shorter than a frame.
+  fade_frames: Int? = if fade_in > 0s { @frames_in(fade_in) } else { none }
   @voices.push(
-    Voice(serial, sound, volume_level(volume), pan_level(pan), looping, @now, @frames_in(fade_in))
+    Voice(serial, sound, volume_level(volume), pan_level(pan), looping, @now, fade_frames)
   )
   @remember_place(at)
   VoiceId { serial }

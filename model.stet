@@ -56,13 +56,14 @@ pub spec data PlainVoice {
   pan: Glide,
 }
 
+// A sound that plays once, with no fade-in, starts at its volume. Any other glides up from silence.
 pub spec fn PlainVoice.started(
   serial: Int,
   samples: [i16],
   volume: Int,
   pan: Int,
   looping: Bool,
-  fade_frames: Int,
+  fade_frames: Int?,
 ) -> PlainVoice {
   PlainVoice {
     serial,
@@ -70,7 +71,11 @@ pub spec fn PlainVoice.started(
     played: 0,
     looping,
     stopped: false,
-    volume: Glide.resting_at(0).aimed_at(volume, fade_frames),
+    volume: if not looping and fade_frames is none {
+      Glide.resting_at(volume)
+    } else {
+      Glide.resting_at(0).aimed_at(volume, fade_frames else 0)
+    },
     pan: Glide.resting_at(pan),
   }
 }

@@ -1,4 +1,4 @@
-// Rules 2 to 6 of NOTES.md, as a listener would put them. Each function makes the real calls on any
+// Rules 2 to 7 of NOTES.md, as a listener would put them. Each function makes the real calls on any
 // mixer, and is only here to be proved. Each lemma is about the plain mixer, which the claims in
 // mixer.stet tie to the real one.
 
@@ -42,12 +42,23 @@ pub fn sound_keeps_its_attack(
 
   spec others = speakers.model()
   _ = speakers.play(sound, volume, pan, looping: false, fade_in: fade_in)
-  spec started = speakers.model()[others.size]
+  spec (voices, started) = (speakers.model(), speakers.model()[others.size])
+  prove voices[..others.size] == others and voices.size == others.size + 1
   speakers.mix(edit out)
 
   spec frames = min(out.size / 2, sound.frames)
   prove every i in 0..frames { started.after(i) == PlainVoice { ..started, played: i } } by {
     model.stays_at_rest(started, i)
+  }
+
+  prove started.volume.level() == volume_level(volume) and started.pan.level() == pan_level(pan)
+  prove every i in 0..frames {
+    heard(voices, i) == started.after(i).added_to(heard(others, i))
+  }
+
+  prove every i in 0..frames {
+    started.after(i).added_to(heard(others, i))
+      == heard(others, i).plus(started.samples[i], started.volume.level(), started.pan.level())
   }
 
   proof_only(

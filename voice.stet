@@ -100,23 +100,26 @@ pub fn Voice.new(
   pan: Level,
   looping: Bool,
   now: Frame,
-  fade_frames: Int,
+  fade_frames: Int?,
 ) -> Voice {
   claim result.is_valid_at(now)
   claim result.model(now)
     == PlainVoice.started(serial, sound.samples(), volume, pan, looping, fade_frames)
-  claim result.volume.value_at(now) == 0 and result.volume.target == volume
+  claim result.volume.target == volume
+  claim if looping or fade_frames is not none { result.volume.value_at(now) == 0 }
 
+  // A loop is often cut in mid-wave, so it would click if it didn't fade in.
+  fades_in = looping or fade_frames is not none
   var voice = Voice {
     serial,
     padded: take sound.padded,
     offset: -now,
     looping,
-    volume: Ramp.resting_at(0),
+    volume: Ramp.resting_at(if fades_in { 0 } else { volume }),
     pan: Ramp.resting_at(pan),
   }
 
-  voice.volume.glide_to(volume, now, fade_frames)
+  if fades_in { voice.volume.glide_to(volume, now, fade_frames else 0) }
   voice.plan()
   voice
 }

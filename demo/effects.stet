@@ -60,12 +60,13 @@ fn wave(seconds: F64, value: fn(Int, F64) -> F64) -> List<F64> {
   List.filled_by(frames_in(seconds), i => value(i, F64(i) / F64(sample_rate)))
 }
 
-// White noise through a low-pass filter, which lets it all through if `brightness` is 1.
+// White noise through a low-pass filter, which lets it all through if `brightness` is 1. It starts
+// at zero, since the mixer plays a sound's start as it was recorded.
 fn noise(edit rng: random.Rng, seconds: F64, brightness: F64) -> List<F64> {
   var values = List<F64>(), filtered = 0.0
   for _ in 0..frames_in(seconds) {
-    filtered += brightness * (2.0 * rng.float() - 1.0 - filtered)
     values.push(filtered)
+    filtered += brightness * (2.0 * rng.float() - 1.0 - filtered)
   }
 
   values

@@ -8,10 +8,11 @@ fn heard(sound: Sound, frames: Size, looping: Bool) -> List<Int> {
   List.filled_by(frames, i => Int(out[2 * i]))
 }
 
-test "each one-shot effect is loud, and dies away before its end" {
+test "each one-shot effect starts from zero, is loud, and dies away before its end" {
   var rng = random.new(1)
   for sound in [footstep(edit rng), laser(edit rng), clang(edit rng), explosion(edit rng)] {
     samples = heard(sound, sound.frames, false)
+    expect samples[0] == 0
     expect samples.any(sample => sample.abs() > 16_000)
     expect samples.last_items(20).all(sample => sample.abs() < 50)
   }

@@ -38,7 +38,8 @@ fn Pair.run(edit self, step: Step) {
       var samples = List<i16>()
       for _ in 0..length { samples.push(i16.wrap(@rng.next())) }
       @ids.push(@real.play(Sound(samples), volume_of(volume), pan_of(pan), looping, fade * 1ms))
-      @plain.play(samples, volume_of(volume), pan_of(pan), looping, fade)
+      fade_frames: Int? = if fade > 0 { fade } else { none }
+      @plain.play(samples, volume_of(volume), pan_of(pan), looping, fade_frames)
     }
     :set_volume(pick, volume, over) => if @picked(pick) is some(at) {
       @real.set_volume(@ids[at], volume_of(volume), over * 1ms)
@@ -137,7 +138,7 @@ test "an id reaches its own voice among more than a thousand" {
   for at in 0..1100 {
     samples = [i16(at); 20]
     ids.push(speakers.play(Sound(samples), looping: at % 3 == 0))
-    plain.play(samples, 1.0, 0.0, at % 3 == 0, 0)
+    plain.play(samples, 1.0, 0.0, at % 3 == 0, none)
   }
 
   for first in [0, 1, 3] {

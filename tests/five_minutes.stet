@@ -42,7 +42,7 @@ fn Game.start_voice(edit self) {
   (volume, pan, looping, ms) = (@any_volume(), @any_pan(), @rng.chance(0.5), @any_ms())
   @playing.push(@ids.size)
   @ids.push(@real.play(Sound(samples), volume, pan, looping, ms * 1ms))
-  @plain.play(samples, volume, pan, looping, ms * frames_per_ms)
+  @plain.play(samples, volume, pan, looping, if ms > 0 { ms * frames_per_ms } else { none })
 }
 
 fn Game.change_voice(edit self) {

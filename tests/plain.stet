@@ -50,16 +50,17 @@ pub fn PlainMixer.play(
   volume: F64,
   pan: F64,
   looping: Bool,
-  frames: Int,
+  fade_frames: Int?,
 ) {
-  var fade_in = Glide { now: 0, goal: 0, speed: 0 }
-  fade_in.aim(volume, frames)
+  first = if not looping and fade_frames is none { fine(volume) } else { 0 }
+  var level = Glide { now: first, goal: first, speed: 0 }
+  level.aim(volume, fade_frames else 0)
   place = fine((pan + 1.0) / 2.0)
   @voices.push(PlainVoice {
     samples,
     played: 0,
     looping,
-    volume: fade_in,
+    volume: level,
     pan: Glide { now: place, goal: place, speed: 0 },
   })
 }

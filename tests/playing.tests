@@ -27,9 +27,9 @@ test "with nothing playing, the output is silence" {
   expect next_frames(edit speakers, 3) == [(0, 0), (0, 0), (0, 0)]
 }
 
-test "a sound glides in, plays once and ends" {
+test "a sound with a fade-in glides in, plays once and ends" {
   var speakers = Mixer()
-  _ = speakers.play(constant(1024, 300), pan: -1.0)
+  _ = speakers.play(constant(1024, 300), pan: -1.0, fade_in: 1ms)
   out = next_frames(edit speakers, 301)
   expect [out[0].0, out[1].0, out[128].0, out[256].0, out[299].0] == [0, 4, 512, 1024, 1024]
   expect out.all(frame => frame.1 == 0)
@@ -186,13 +186,14 @@ test "a sound that's stopped as it fades in glides down from there, and ends" {
   expect next_frames(edit speakers, 2) == [(2, 0), (0, 0)] and not speakers.is_playing(voice)
 }
 
-test "a sound that's stopped before it's mixed is never heard" {
+test "a voice that's stopped while it's still silent is never heard" {
+  (volume, looping, fade_in) = each((1.0, false, 1s), (1.0, true, 0s), (0.0, false, 0s))
   var speakers = Mixer()
-  voice = speakers.play(constant(30_000))
-  speakers.stop(voice, over: 1s)
+  voice = speakers.play(flat(), volume, -1.0, looping, fade_in)
+  speakers.stop(voice, over: 2s)
   speakers.set_volume(voice, 1.0)
   expect not speakers.is_playing(voice)
-  expect next_frames(edit speakers, 50).all(frame => frame == (0, 0))
+  expect next_frames(edit speakers, 96_000).all(frame => frame == (0, 0))
 }
 
 test "a stopped voice can be hurried, but not revived or delayed" {

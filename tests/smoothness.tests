@@ -48,6 +48,23 @@ test "no change moves a speaker by more than 1.2% in one frame" (moves: List<Mov
   for i in 2..out.size { expect (Int(out[i]) - out[i - 2]).abs() <= 390 }
 }
 
+test "a sound that starts at its volume only glides from there" (
+  early: List<Move>,
+  later: List<Move>,
+) {
+  var speakers = Mixer(), out = List<i16>()
+  voice = speakers.play(Sound(List.filled(256 * later.size + 300, i16.min_value())))
+  for move in early { make(edit speakers, voice, move) }
+  for move in later {
+    mix_onto(edit speakers, edit out, move.frames_before, 4096)
+    make(edit speakers, voice, move)
+  }
+
+  mix_onto(edit speakers, edit out, 300, 4096)
+  expect out[..2] == [-24_573, -24_573]
+  for i in 2..out.size { expect (Int(out[i]) - out[i - 2]).abs() <= 390 }
+}
+
 test "the size of the blocks doesn't change the audio" (moves: List<Move>, block: u8) {
   samples = List.filled_by(777, i => i16.wrap(i * 7919))
   expect record(samples, moves, Int(block) + 1) == record(samples, moves, 4096)
