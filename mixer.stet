@@ -38,6 +38,7 @@ const guess_count = 512
 
 pub type Mixer {
   pub readonly sample_rate: SampleRate,
+  internal readonly tag: Int,
   voices: List<Voice>,
   next_serial: Int,
   now: Frame = 0,  // The next frame to be mixed.
@@ -56,7 +57,7 @@ pub type Mixer {
   claim if @sweep_from is some(at) { at <= @voices.size }
   claim every i in 0..(@sweep_from else @voices.size) { not @voices[i].has_ended(@now) }
   claim every method {
-    @next_serial >= old @next_serial and @sample_rate == old @sample_rate
+    @next_serial >= old @next_serial and @sample_rate == old @sample_rate and @tag == old @tag
   }
 
 // The plain mixer's voices, oldest first. The claims say what each call does to these.
@@ -71,10 +72,10 @@ spec fn Mixer.model_with(self, id: VoiceId, change: fn(PlainVoice) -> PlainVoice
   @model().map(plain => if plain.serial == id.serial { change(plain) } else { plain })
 }
 
-pub fn Mixer.new(sample_rate: SampleRate = 48_000) -> Mixer {
-  claim result.model() == [] and result.sample_rate == sample_rate
+pub fn Mixer.new(sample_rate: SampleRate = 48_000, tag: Int = 0) -> Mixer {
+  claim result.model() == [] and result.sample_rate == sample_rate and result.tag == tag
 
-  Mixer { sample_rate, voices: [], next_serial: 0 }
+  Mixer { sample_rate, tag, voices: [], next_serial: 0 }
 }
 
 // Starts a sound at the next frame, at its volume. A loop glides up from silence instead, and so

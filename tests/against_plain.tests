@@ -68,8 +68,8 @@ fn Pair.run(edit self, step: Step) {
   for at, id in @ids { expect @real.is_playing(id) == @plain.is_playing(at) }
 }
 
-test "any calls give the plain mixer's output" (steps: List<Step>) {
-  var pair = Pair { rng: random.new(1) }
+test "any calls give the plain mixer's output" (steps: List<Step>, tag: Int) {
+  var pair = Pair { real: Mixer(1000, tag), rng: random.new(1) }
   for step in steps { pair.run(step) }
   pair.run(:mix(300))
 }
