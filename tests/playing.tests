@@ -125,6 +125,11 @@ test "a fade's time is counted at the mixer's sample rate" {
 // The claims are about the arguments that a call gets, so only tests can check its defaults.
 test "a mixer's rate is 48,000 unless another is given" { expect Mixer().sample_rate == 48_000 }
 
+test "a mixer's tag is 0 unless another is given" {
+  var untagged = Mixer(), tagged = Mixer(tag: 0)
+  expect untagged.play(constant(1)) == tagged.play(constant(1))
+}
+
 test "a stop with no time takes 256 frames" {
   var speakers = Mixer()
   voice = speakers.play(constant(1000), looping: true)
@@ -173,6 +178,28 @@ test "the id of a voice that has ended doesn't reach a later one" {
   speakers.stop(first)
   expect first != second and not speakers.is_playing(first) and speakers.is_playing(second)
   expect settled_frame(edit speakers) == (750, 750)
+}
+
+fn expect_ids_apart(take first: Mixer, take second: Mixer) {
+  stray = first.play(flat(), pan: -1.0, looping: true)
+  own = second.play(flat(), pan: -1.0, looping: true)
+  _ = next_frames(edit first, 512)
+  _ = next_frames(edit second, 512)
+
+  second.set_volume(stray, 0.0)
+  second.set_pan(stray, 1.0)
+  second.stop(stray)
+  expect next_on_left(edit second, 512) == List.filled(512, i16(19_998))
+  expect second.voice_count() == 1 and second.is_playing(own) and first.is_playing(stray)
+  expect stray != own and not second.is_playing(stray)
+}
+
+test "an id doesn't reach the loop of a mixer with a different tag" {
+  expect_ids_apart(Mixer(48_000, 1), Mixer(48_000, 2))
+  expect_ids_apart(Mixer(), Mixer(tag: -1))
+  expect_ids_apart(Mixer(tag: -1), Mixer())
+  expect_ids_apart(Mixer(tag: Int.min_value()), Mixer())
+  expect_ids_apart(Mixer(tag: Int.max_value()), Mixer(tag: -1))
 }
 
 test "a sound that's stopped as it fades in glides down from there, and ends" {
