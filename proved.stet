@@ -149,6 +149,35 @@ pub fn ended_id_does_nothing(
   )
 }
 
+// An id from a mixer with a different tag changes nothing at all, isn't playing, and isn't equal
+// to one of this mixer's own.
+pub fn other_mixers_id_does_nothing(
+  edit speakers: Mixer,
+  edit other: Mixer,
+  sound: Sound,
+  looping: Bool,
+  volumes: [Volume; 2],
+  pans: [Pan; 2],
+  times: [Duration; 2],
+) -> ProofOnly<Bool> {
+  require other.tag != speakers.tag
+  claim result
+
+  stray = other.play(sound, volumes[0], pans[0], looping, times[0])
+  spec before = speakers
+  speakers.set_volume(stray, volumes[1], times[1])
+  spec after_volume = speakers
+  speakers.set_pan(stray, pans[1], times[1])
+  spec after_pan = speakers
+  speakers.stop(stray, times[1])
+  spec is_untouched =
+    identical(after_volume, before) and identical(after_pan, before) and identical(speakers, before)
+  is_reported = speakers.is_playing(stray)
+  own = speakers.play(sound, volumes[1], pans[1], looping, times[1])
+
+  proof_only(is_untouched and not is_reported and own != stray)
+}
+
 // A frame moves a speaker's gain by at most 390 of 32,768, or 1.2%, and a call doesn't move it.
 pub proof fn gains_never_jump(voice: PlainVoice, level: Int, frames: Int) {
   require voice.is_valid()
