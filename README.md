@@ -11,7 +11,7 @@ fn main() {
   // A sound is a list of mono samples, at the mixer's rate. This one is a sawtooth wave.
   buzz = Sound(List.filled_by(400, i => i16(i * 100 - 20_000)))
 
-  var speakers = Mixer(48_000)
+  var speakers = Mixer(48_000, tag: 1)  // Give each mixer its own tag.
   engine = speakers.play(buzz, volume: 0.5, pan: -1.0, looping: true)
   speakers.set_pan(engine, 1.0, over: 2s)
 
@@ -30,7 +30,7 @@ fn main() {
 | Call | What it does |
 |-|-|
 | `Sound(samples)` | Copies a mono recording. Any number of voices can then share it. |
-| `Mixer(sample_rate)` | Makes a mixer. The rate is 48,000 by default, and only serves to turn times into frames. |
+| `Mixer(sample_rate, tag)` | Makes a mixer. The rate is 48,000 by default, and only serves to turn times into frames. The tag is any `Int`, and 0 by default. It keeps mixers' ids apart, and has no effect on the audio. |
 | `play(sound, volume, pan, looping, fade_in)` | Starts a *voice*, which is one playing of a sound, and returns its `VoiceId`. By default it plays once, in the middle, at full volume, with no fade-in. |
 | `set_volume(id, volume, over)` | Glides to a volume from 0 to 1. |
 | `set_pan(id, pan, over)` | Glides to a position from -1 (left) to 1 (right). |
@@ -45,7 +45,9 @@ fn main() {
 - A voice that's stopped while it's silent ends at once, however long its fade. That includes a loop or a fade-in that hasn't been mixed yet.
 - The sum is limited after each voice is added, oldest first. So a later voice can pull it off the limit, even if the total of all the voices is too loud.
 - Each speaker gets 1 - d² of a sound, where d goes from 0 beside it to 1 beside the other. That's 75% each in the middle, and keeps the power within 0.6 dB.
-- Once a voice has ended, calls with its id do nothing. Use an id only with the mixer that gave it: another can't tell, and may change a voice of its own.
+- Once a voice has ended, calls with its id do nothing.
+- Given an id from a mixer with a different tag, `set_volume`, `set_pan` and `stop` do nothing, and `is_playing` is false. Ids from such mixers are never equal.
+- **Give each mixer its own tag.** Mixers with the same tag can't tell their ids apart, so one's id may change the other's voice. That includes two that were given no tag, and a mixer and its copy.
 - A volume or a position that's out of range panics, as does a block of odd size. Clamp a number that you compute, or test it with `mixer.Volume.of(x)` or `mixer.Pan.of(x)`.
 - `mix` frees a sound when its last voice ends, unless you still hold the `Sound`. On an audio thread, hold on to it.
 
@@ -64,7 +66,7 @@ That plays a busy game: about fifty voices from 200 recordings, with twenty of t
 The mixer works on 128 frames at a time, which stay in registers while the voices are added. A sound takes two bytes for each sample and about 300 more, a voice takes 72, and a mixer about 1 KB.
 
 ## What's proved
-model.stet is a plain mixer, which works one frame at a time in numbers that can't wrap. mixer.stet's claims say that each call does just what it does, and proved.stet has the rules that follow. They hold for any sounds, any calls and any number of voices, as long as each id goes to the mixer that gave it.
+model.stet is a plain mixer, which works one frame at a time in numbers that can't wrap. mixer.stet's claims say that each call does just what it does, and proved.stet has the rules that follow. They hold for any sounds, any calls and any number of voices, as long as no id goes to another mixer with the same tag.
 
 - **The output is exactly the plain mixer's,** with the voices added oldest first. That covers the vector code, loops, and the restarting of the mixer's clock. `mix` moves each voice on by exactly the frames that it wrote, and keeps just those that are still playing.
 - **Each call sets the levels that it was given.** `play` starts at the recording's first sample, with the volume, position and looping that it was given. A loop or a fade-in glides up to that volume from silence. `set_volume`, `set_pan` and the stops glide in a straight line, and arrive within their time (or 256 frames), though a slow glide is early. A stopped voice ignores `set_volume`. A time is rounded down to whole frames. A volume or a position goes to the nearest of 32,767 levels, or to either of two if it's almost exactly between them. `is_playing` and `voice_count` agree with the plain mixer.
@@ -74,6 +76,7 @@ model.stet is a plain mixer, which works one frame at a time in numbers that can
 - **The size of the blocks makes no difference.** Cutting a block in two, anywhere, gives the same samples and leaves the same voices.
 - **A stopped sound ends on time.** It has ended once its fade's time (or 256 frames) has been mixed, and after `stop_all` the output is silent from then until something else is played. No later call puts that off, or brings it back.
 - **A call with an id changes no other voice.** An id is never reused, and one whose voice has ended changes nothing that's playing.
+- **An id does nothing in a mixer with a different tag.** `set_volume`, `set_pan` and `stop` leave that mixer just as it was, `is_playing` is false, and the id is equal to none that the mixer gives. A mixer's tag never changes.
 - **`set_volume`, `set_pan`, `stop`, `stop_all` and `mix` never panic** on arguments that are in range, and a glide always starts from a level that's in range. `mix` always finishes, and never allocates.
 
 The proofs are about the source, and not the machine code. They take model.stet's word for the panning curve and for how a product is rounded. `Sound` and `play` allocate, and aren't claimed never to panic, though their indexes and sums are proved safe, apart from the count of ids.

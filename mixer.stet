@@ -24,8 +24,9 @@ pub type Pan = F64 where -1.0 <= it <= 1.0
 pub type SampleRate = u32 where it > 0
 
 // Names one playing of a sound, in the mixer that started it. It's never reused, so it's safe to
-// keep after the voice has ended, when calls that are given it do nothing.
-pub type VoiceId { internal readonly serial: Int }
+// keep after the voice has ended, when calls that are given it do nothing. They also do nothing in
+// a mixer with a different tag.
+pub type VoiceId { internal readonly tag: Int, internal readonly serial: Int }
 
 VoiceId is Equal
 
@@ -69,9 +70,12 @@ internal spec fn Mixer.model(self) -> [PlainVoice] {
 
 // The same, with a change to the one that has this id, if any has.
 spec fn Mixer.model_with(self, id: VoiceId, change: fn(PlainVoice) -> PlainVoice) -> [PlainVoice] {
-  @model().map(plain => if plain.serial == id.serial { change(plain) } else { plain })
+  @model()
+    .map(plain => if id.tag == @tag and plain.serial == id.serial { change(plain) } else { plain })
 }
 
+// Give each mixer its own tag, since those that share one can't tell their ids apart. The tag has
+// no effect on the audio.
 pub fn Mixer.new(sample_rate: SampleRate = 48_000, tag: Int = 0) -> Mixer {
   claim result.model() == [] and result.sample_rate == sample_rate and result.tag == tag
 
@@ -89,6 +93,7 @@ pub fn Mixer.play(
   fade_in: Duration = 0s,
 ) -> VoiceId {
   claim @now == old @now
+  claim result.tag == @tag
   claim result.serial == old @next_serial and @next_serial == result.serial + 1
   claim @voices.size == old @voices.size + 1 and identical(@voices[..@voices.size - 1], old @voices)
   claim @model()
@@ -119,7 +124,7 @@ pub fn Mixer.play(
     Voice(serial, sound, volume_level(volume), pan_level(pan), looping, @now, fade_frames)
   )
   @remember_place(at)
-  VoiceId { serial }
+  VoiceId { tag: @tag, serial }
 }
 
 // Glides from the voice's current volume to a new one, replacing any fade that's under way. It
@@ -131,7 +136,7 @@ pub fn Mixer.set_volume(edit self, id: VoiceId, volume: Volume, over: Duration =
   claim @now == old @now
   claim levels_are_kept(old @voices, @voices, @now) and others_are_kept(old @voices, @voices, id)
   claim every playing in @voices {
-    if playing.serial == id.serial and not playing.stopped {
+    if id.tag == @tag and playing.serial == id.serial and not playing.stopped {
       playing.volume.target == volume_level(volume) and @is_on_time(playing.volume, over)
     }
   }
@@ -148,7 +153,7 @@ pub fn Mixer.set_pan(edit self, id: VoiceId, pan: Pan, over: Duration = 0s) {
   claim @now == old @now
   claim levels_are_kept(old @voices, @voices, @now) and others_are_kept(old @voices, @voices, id)
   claim every playing in @voices {
-    if playing.serial == id.serial {
+    if id.tag == @tag and playing.serial == id.serial {
       playing.pan.target == pan_level(pan) and @is_on_time(playing.pan, over)
     }
   }
@@ -165,7 +170,9 @@ pub fn Mixer.stop(edit self, id: VoiceId, over: Duration = 0s) {
   claim @now == old @now
   claim levels_are_kept(old @voices, @voices, @now) and others_are_kept(old @voices, @voices, id)
   claim every playing in @voices {
-    if playing.serial == id.serial { playing.stopped and @is_on_time(playing.volume, over) }
+    if id.tag == @tag and playing.serial == id.serial {
+      playing.stopped and @is_on_time(playing.volume, over)
+    }
   }
 
   at = @find_and_remember(id) else return
@@ -188,11 +195,13 @@ pub fn Mixer.stop_all(edit self, over: Duration = 0s) {
 
 // A voice that has been stopped is still playing until it has faded out.
 pub fn Mixer.is_playing(self, id: VoiceId) -> Bool {
-  claim result == @model().any(plain => plain.serial == id.serial and plain.is_playing())
   claim result
-    == @voices.any(playing => playing.serial == id.serial and not playing.has_ended(@now))
+    == (id.tag == @tag and @model().any(plain => plain.serial == id.serial and plain.is_playing()))
+  claim result
+    == (id.tag == @tag
+      and @voices.any(playing => playing.serial == id.serial and not playing.has_ended(@now)))
 
-  (@guess(id) else @search(id)) is some(at) and not @voices[at].has_ended(@now)
+  @owns(id) and (@guess(id) else @search(id)) is some(at) and not @voices[at].has_ended(@now)
 }
 
 // The number of voices that are playing.
@@ -319,7 +328,11 @@ fn Mixer.remember_place(edit self, at: Size) {
   @guesses[guess_for(@voices[at].serial)] = u16.wrap(at)
 }
 
+// Every mixer counts its serials from 0, so an id's serial only means something here if this holds.
+fn Mixer.owns(self, id: VoiceId) -> Bool { id.tag == @tag }
+
 inline fn Mixer.find_and_remember(edit self, id: VoiceId) -> Size? {
+  if not @owns(id) { return none }
   if @guess(id) is some(at) { return at }
   at = try @search(id)
   @remember_place(at)

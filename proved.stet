@@ -89,7 +89,9 @@ pub fn stop_is_on_time(
   }
 
   prove every voice in stopped {
-    if voice.serial == id.serial and frames >= deadline { not voice.after(frames).is_playing() }
+    if id.tag == speakers.tag and voice.serial == id.serial and frames >= deadline {
+      not voice.after(frames).is_playing()
+    }
   } by {
     model.fades_out(voice, deadline, frames)
   }
