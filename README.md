@@ -39,11 +39,12 @@ fn main() {
 | `mix(edit block)` | Overwrites a block of any even size with the next frames. |
 
 - A change starts at the next frame that's mixed. Its time can be left out, and any time shorter than 256 frames (5.3 ms at 48 kHz) counts as 256.
-- A slow glide arrives early, and more so if the change is small. At 48 kHz, a one-minute fade to silence takes 59.97 s from full volume and 56 s from 0.01, and a ten-minute one takes 596 s and 448 s.
+- A glide is never late. A slow one arrives early, and more so if the change is small. At 48 kHz, a one-minute fade to silence takes 59.97 s from full volume and 56 s from 0.01, and a ten-minute one takes 596 s and 448 s.
 - A sound that plays once has its volume from its first frame, if its `fade_in` is left out, zero or negative. A change or a stop before the next block glides from that volume.
 - Any `fade_in` above zero glides up from silence, with 256 frames as the shortest time. A loop always does, since loops are often cut in mid-wave.
 - A voice that's stopped while it's silent ends at once, however long its fade. That includes a loop or a fade-in that hasn't been mixed yet.
-- The sum is limited after each voice is added, oldest first. So a later voice can pull it off the limit, even if the total of all the voices is too loud.
+- The sum is limited after each voice is added, oldest first, and that running sum is the one that SPEC.md means. So a later voice can pull it off the limit, even if the total of all the voices is too loud: 30,000 + 30,000 - 20,000 gives 12,767.
+- A recording isn't faded at its own end, even during a stop. One that starts or ends loudly clicks, and that's for its author to trim.
 - Each speaker gets 1 - d² of a sound, where d goes from 0 beside it to 1 beside the other. That's 75% each in the middle, and keeps the power within 0.6 dB.
 - Once a voice has ended, calls with its id do nothing.
 - Given an id from a mixer with a different tag, `set_volume`, `set_pan` and `stop` do nothing, and `is_playing` is false. Ids from such mixers are never equal.
