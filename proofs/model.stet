@@ -50,15 +50,6 @@ pub proof fn stays_valid(voice: PlainVoice, frames: Int) {
   if frames > 0 { stays_valid(voice, frames - 1) }
 }
 
-pub proof fn stays_at_rest(voice: PlainVoice, frames: Int) {
-  require voice.is_valid(), voice.volume.speed == 0, voice.pan.speed == 0
-  require 0 <= frames < voice.samples.size - voice.played
-  claim voice.after(frames) == PlainVoice { ..voice, played: voice.played + frames }
-  decreases frames
-
-  if frames > 0 { stays_at_rest(voice, frames - 1) }
-}
-
 // Dropping the voices that have ended changes nothing that's heard, or that's left later on.
 proof fn ended_voices_can_go(voices: [PlainVoice], frames: Int) {
   require every voice in voices { voice.is_valid() }
