@@ -9,6 +9,7 @@ import ./bus { frame_of }
 import ./group { earliest, mix_group, models }
 import ./model { PlainVoice, Stereo, advanced, heard, still_playing }
 import ./ramp { Frame, Level, Ramp, full, last_frame }
+import ./speed { Speed, fastest, normal_speed, slowest }
 import ./voice { Voice }
 
 // A mono recording, made by `Sound(samples)`. Any number of voices can play it at once.
@@ -19,6 +20,9 @@ pub type Volume = F64 where 0.0 <= it <= 1.0
 
 // A position, from the left speaker at -1 to the right one at 1.
 pub type Pan = F64 where -1.0 <= it <= 1.0
+
+// A factor for how fast a sound plays. At 2, it's an octave higher and half as long.
+pub type Pitch = F64 where 0.125 <= it <= 8.0
 
 // Frames in a second. A frame is one sample for each speaker.
 pub type SampleRate = u32 where it > 0
@@ -82,8 +86,8 @@ pub fn Mixer.new(sample_rate: SampleRate = 48_000, tag: Int = 0) -> Mixer {
   Mixer { sample_rate, tag, voices: [], next_serial: 0 }
 }
 
-// Starts a sound at the next frame, at its volume. A loop glides up from silence instead, and so
-// does a sound whose `fade_in` is above zero, however short that is.
+// Starts a sound at the next frame, at its volume and pitch. A loop glides up from silence instead,
+// and so does a sound whose `fade_in` is above zero, however short that is.
 pub fn Mixer.play(
   edit self,
   sound: Sound,
@@ -91,6 +95,7 @@ pub fn Mixer.play(
   pan: Pan = 0.0,
   looping: Bool = false,
   fade_in: Duration = 0s,
+  pitch: Pitch = 1.0,
 ) -> VoiceId {
   claim @now == old @now
   claim result.tag == @tag
@@ -103,6 +108,7 @@ pub fn Mixer.play(
         sound.samples(),
         volume_level(volume),
         pan_level(pan),
+        speed_of(pitch),
         looping,
         if fade_in > 0s { @frames_for(fade_in) } else { none },
       ),
@@ -121,7 +127,16 @@ pub fn Mixer.play(
   // A fade-in counts even if it's shorter than a frame.
   fade_frames: Int? = if fade_in > 0s { @frames_in(fade_in) } else { none }
   @voices.push(
-    Voice(serial, sound, volume_level(volume), pan_level(pan), looping, @now, fade_frames)
+    Voice(
+      serial,
+      sound,
+      volume_level(volume),
+      pan_level(pan),
+      speed_of(pitch),
+      looping,
+      @now,
+      fade_frames,
+    )
   )
   @remember_place(at)
   VoiceId { tag: @tag, serial }
@@ -393,6 +408,11 @@ fn nearest_level(fraction: F64) -> Level {
 
   halves = (fraction * F64(2 * full)).to_int(0, 2 * full) else panic("the fraction is from 0 to 1")
   i16((halves + 1) / 2)
+}
+
+internal fn speed_of(pitch: Pitch) -> Speed {
+  halves = (pitch * F64(2 * normal_speed)).to_int_clamped(2 * slowest, 2 * fastest)
+  u32((halves + 1) / 2)
 }
 
 // The ramp gets to its target within this time from now, or within 256 frames.

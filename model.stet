@@ -46,11 +46,44 @@ pub spec fn Glide.after(self, frames: Int) -> Glide {
   if frames <= 0 { self } else { @after(frames - 1).step() }
 }
 
+// A recording, and a place that moves through it. The place and speed are in 65,536ths of a sample.
+pub spec data Playback { samples: List<i16>, looping: Bool, place: Int, speed: Int }
+
+pub spec fn Playback.length(self) -> Int { 65_536 * @samples.size }
+
+pub spec fn Playback.is_valid(self) -> Bool {
+  256 <= @speed <= 256 * 65_536
+    and (0 <= @place < @length() or (@place == @length() and (not @looping or @place == 0)))
+}
+
+pub spec fn Playback.has_more(self) -> Bool { 0 <= @place < @length() }
+
+// What this frame plays. After the last sample comes the first in a loop, and 0 otherwise.
+pub spec fn Playback.value(self) -> Int {
+  if not @has_more() { return 0 }
+  at = @place / 65_536
+  after_last = if @looping { Int(@samples[0]) } else { 0 }
+  next = if at + 1 < @samples.size { Int(@samples[at + 1]) } else { after_last }
+  on_line(@samples[at], next, @place % 65_536)
+}
+
+// One frame later. At its end, a loop wraps around and any other stays.
+pub spec fn Playback.step(self) -> Playback {
+  next = @place + @speed
+  place = if next < @length() {
+    next
+  } else if @looping and @length() > 0 {
+    next % @length()
+  } else {
+    @length()
+  }
+
+  Playback { ..self, place }
+}
+
 pub spec data PlainVoice {
   serial: Int,
-  samples: List<i16>,
-  played: Int,  // The place in the recording.
-  looping: Bool,
+  playback: Playback,
   stopped: Bool,
   volume: Glide,
   pan: Glide,
@@ -62,14 +95,13 @@ pub spec fn PlainVoice.started(
   samples: [i16],
   volume: Int,
   pan: Int,
+  speed: Int,
   looping: Bool,
   fade_frames: Int?,
 ) -> PlainVoice {
   PlainVoice {
     serial,
-    samples,
-    played: 0,
-    looping,
+    playback: Playback { samples, looping, place: 0, speed },
     stopped: false,
     volume: if not looping and fade_frames is none {
       Glide.resting_at(volume)
@@ -85,12 +117,11 @@ pub spec fn PlainVoice.is_valid(self) -> Bool {
   @volume.is_valid()
     and @pan.is_valid()
     and (not @stopped or @volume.goal == 0)
-    and (0 <= @played < @samples.size
-      or (@played == @samples.size and (not @looping or @played == 0)))
+    and @playback.is_valid()
 }
 
 pub spec fn PlainVoice.is_playing(self) -> Bool {
-  0 <= @played < @samples.size and not (@stopped and @volume.value == 0)
+  @playback.has_more() and not (@stopped and @volume.value == 0)
 }
 
 // It's stopped, and its fade is over in at most this many frames.
@@ -119,17 +150,9 @@ pub spec fn PlainVoice.with_stop(self, frames: Int) -> PlainVoice {
   PlainVoice { ..self, stopped: true, volume: fade_out }
 }
 
-// The same voice, one frame later. At its end, a loop goes back to its start and any other stays.
+// The same voice, one frame later.
 pub spec fn PlainVoice.step(self) -> PlainVoice {
-  played = if @played + 1 < @samples.size {
-    @played + 1
-  } else if @looping {
-    0
-  } else {
-    @samples.size
-  }
-
-  PlainVoice { ..self, played, volume: @volume.step(), pan: @pan.step() }
+  PlainVoice { ..self, playback: @playback.step(), volume: @volume.step(), pan: @pan.step() }
 }
 
 pub spec fn PlainVoice.after(self, frames: Int) -> PlainVoice {
@@ -143,7 +166,7 @@ pub spec fn PlainVoice.gains(self) -> Stereo { gains_at(@volume.level(), @pan.le
 pub spec fn PlainVoice.added_to(self, sum: Stereo) -> Stereo {
   opaque
 
-  if @is_playing() { sum.plus(@samples[@played], @volume.level(), @pan.level()) } else { sum }
+  if @is_playing() { sum.plus(@playback.value(), @volume.level(), @pan.level()) } else { sum }
 }
 
 pub spec fn advanced(voices: [PlainVoice], frames: Int) -> [PlainVoice] {
@@ -192,6 +215,11 @@ spec fn gains_at(volume: Int, pan: Int) -> Stereo {
 // A speaker's gain for a sound, whose nearness is 32,766 beside it and 0 beside the other one.
 spec fn speaker_gain(volume: Int, nearness: Int) -> Int {
   times(volume, nearness + times(nearness, 32_766 - nearness))
+}
+
+// The value that's some 65,536ths of the way from one sample to the next. A half is rounded up.
+pub spec fn on_line(first: Int, second: Int, fraction: Int) -> Int {
+  first + ((second - first) * fraction + 32_768).floor_div(65_536)
 }
 
 // Multiplies by factor / 32,768, and rounds to the nearest.

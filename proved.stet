@@ -4,7 +4,7 @@
 
 import ./bus { frame_of }
 import ./mixer { Mixer, Pan, Sound, VoiceId, Volume, pan_level, volume_level }
-import ./model { PlainVoice, Stereo, heard, limited, still_playing }
+import ./model { PlainVoice, Playback, Stereo, heard, limited, still_playing }
 
 // Two blocks sound the same as one that's as long as both, and leave the same voices.
 pub fn blocks_make_no_difference(
@@ -47,14 +47,18 @@ pub fn sound_keeps_its_attack(
 
   // The new voice's levels stay at rest as it plays, and it's added last, on top of the others.
   spec frames = min(out.size / 2, sound.frames)
-  prove every i in 0..frames { started.after(i) == PlainVoice { ..started, played: i } }
+  prove every i in 0..frames {
+    started.after(i)
+      == PlainVoice { ..started, playback: Playback { ..started.playback, place: 65_536 * i } }
+  }
+
   prove every i in 0..frames {
     heard(voices, i) == started.after(i).added_to(heard(others, i))
   }
 
   prove every i in 0..frames {
     started.after(i).added_to(heard(others, i))
-      == heard(others, i).plus(started.samples[i], started.volume.level(), started.pan.level())
+      == heard(others, i).plus(sound.samples()[i], started.volume.level(), started.pan.level())
   }
 
   proof_only(
@@ -196,12 +200,12 @@ pub proof fn sum_never_wraps(voice: PlainVoice, sum: Stereo) {
     voice.is_playing(),
     sum.left == limited(sum.left),
     sum.right == limited(sum.right)
-  claim if voice.samples[voice.played] >= 0 {
+  claim if voice.playback.value() >= 0 {
     sum.left <= voice.added_to(sum).left <= 32_767
       and sum.right <= voice.added_to(sum).right <= 32_767
   }
 
-  claim if voice.samples[voice.played] <= 0 {
+  claim if voice.playback.value() <= 0 {
     sum.left >= voice.added_to(sum).left >= -32_768
       and sum.right >= voice.added_to(sum).right >= -32_768
   }

@@ -6,8 +6,10 @@ part proofs/voice
 
 import ./bus { Bus, lanes }
 import ./gain { speaker_gains }
-import ./model { PlainVoice, Stereo, limited }
+import ./model { PlainVoice, Playback, Stereo, limited }
+import ./playhead { Playhead }
 import ./ramp { Frame, Level, Ramp, far_future, last_frame }
+import ./speed { Speed, normal_speed }
 
 // The most rows that a bus may have. Four timed best, as eight leave few registers for the ramps.
 pub const most_rows = 4
@@ -40,13 +42,16 @@ pub fn Sound.new(samples: [i16]) -> Sound {
 pub type Voice {
   pub readonly serial: Int,
   padded: Frozen<List<i16>>,
-  offset: Offset,  // Frame f plays sample f + offset.
+  offset: Offset,  // Frame f plays sample f + offset. Each bus moves this, if the voice is pitched.
+  fraction: u16 = 0,  // The 65,536ths of the way to the next sample.
+  speed: Speed,
   looping: Bool,
   pub readonly stopped: Bool = false,  // A stopped voice plays on until it has faded out.
   pub readonly volume: Ramp,
   pub readonly pan: Ramp,
 
-  // `plan` works these out from the ramps. The gains are only kept while both are at rest.
+  // `plan` works these out from the ramps. The gains are only kept while both are at rest. A
+  // pitched voice is never straight, so that the others needn't test for it on their usual path.
   straight_until: u32 = 0,
   left_gain: i16 = 0,
   right_gain: i16 = 0,
@@ -71,7 +76,8 @@ pub spec fn Voice.is_valid_at(self, now: Frame) -> Bool {
 }
 
 spec fn Voice.is_planned(self) -> Bool {
-  @straight_until == min(@volume.straight_until(), @pan.straight_until())
+  @straight_until
+      == (if @is_pitched() { 0 } else { min(@volume.straight_until(), @pan.straight_until()) })
     and (not @is_resting()
       or (@left_gain, @right_gain) == speaker_gains(@volume.target, @pan.target))
 }
@@ -82,9 +88,12 @@ pub spec fn Voice.model(self, now: Frame) -> PlainVoice {
 
   PlainVoice {
     serial: @serial,
-    samples: @padded.value[..@frames()],
-    played: min(@cursor(now), @frames()),
-    looping: @looping,
+    playback: Playback {
+      samples: @padded.value[..@frames()],
+      looping: @looping,
+      place: min(65_536 * @cursor(now) + @fraction, 65_536 * @frames()),
+      speed: @speed,
+    },
     stopped: @stopped,
     volume: @volume.model(now),
     pan: @pan.model(now),
@@ -98,13 +107,14 @@ pub fn Voice.new(
   take sound: Sound,
   volume: Level,
   pan: Level,
+  speed: Speed,
   looping: Bool,
   now: Frame,
   fade_frames: Int?,
 ) -> Voice {
   claim result.is_valid_at(now)
   claim result.model(now)
-    == PlainVoice.started(serial, sound.samples(), volume, pan, looping, fade_frames)
+    == PlainVoice.started(serial, sound.samples(), volume, pan, speed, looping, fade_frames)
   claim result.volume.target == volume
   claim if looping or fade_frames is not none { result.volume.value_at(now) == 0 }
 
@@ -114,6 +124,7 @@ pub fn Voice.new(
     serial,
     padded: take sound.padded,
     offset: -now,
+    speed,
     looping,
     volume: Ramp.resting_at(if fades_in { 0 } else { volume }),
     pan: Ramp.resting_at(pan),
@@ -181,8 +192,16 @@ pub fn Voice.restart_clock(edit self, now: Frame) {
 
 fn Voice.is_resting(self) -> Bool { @volume.slope == 0 and @pan.slope == 0 }
 
+// A pitched voice is any that doesn't play its samples one by one, just as they are.
+fn Voice.is_pitched(self) -> Bool { @speed != normal_speed or @fraction != 0 }
+
 inline fn Voice.plan(edit self) {
-  @straight_until = min(@volume.straight_until(), @pan.straight_until())
+  @straight_until = if @is_pitched() {
+    0
+  } else {
+    min(@volume.straight_until(), @pan.straight_until())
+  }
+
   if @is_resting() {
     (@left_gain, @right_gain) = speaker_gains(@volume.target, @pan.target)
   }
@@ -227,6 +246,8 @@ pub inline fn Voice.add_to<rows>(edit self, edit out: Bus<rows>, now: Frame, end
     return false
   }
 
+  if @is_pitched() { return @add_pitched(edit out, now, end) }
+
   // The recording or a glide ends about here.
   left = @frames() - cursor
   if left <= 0 { return true }
@@ -243,6 +264,30 @@ pub inline fn Voice.add_to<rows>(edit self, edit out: Bus<rows>, now: Frame, end
   @pan.settle(end)
   @plan()
   @has_ended(end)
+}
+
+// Works out a value for each frame, and then adds those as if they were the recording.
+inline fn Voice.add_pitched<rows>(edit self, edit out: Bus<rows>, now: Frame, end: Frame) -> Bool {
+  require rows <= most_rows, now <= end <= now + rows * lanes
+
+  var values = [i16(0); rows * lanes]
+  @resample(edit values[..end - now], now, end)
+  if @is_resting() {
+    out.add_steady(values, @left_gain, @right_gain)
+  } else {
+    out.add_any(values, rows * lanes, now, @volume, @pan)
+  }
+
+  @volume.settle(end)
+  @pan.settle(end)
+  @plan()
+  @has_ended(end)
+}
+
+inline fn Voice.resample(edit self, edit values: [i16], now: Frame, end: Frame) {
+  var head = Playhead { sample: min(@cursor(now), @frames()), fraction: @fraction, speed: @speed }
+  head.read(@padded.value[..@frames()], @looping, edit values)
+  (@offset, @fraction) = (head.sample - end, head.fraction)
 }
 
 inline fn Voice.add_straight<rows>(

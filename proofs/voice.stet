@@ -9,11 +9,14 @@ spec fn Voice.place_after(self, now: Frame, frames: Size) -> Int {
 }
 
 proof fn follows_model(voice: Voice, now: Frame, frames: Frame) {
-  require voice.is_valid_at(now)
+  require voice.is_valid_at(now), not voice.is_pitched()
   claim voice.volume.is_valid_at(now + frames) and voice.pan.is_valid_at(now + frames)
   claim voice.model(now).after(frames) == PlainVoice {
     ..voice.model(now),
-    played: voice.place_after(now, frames),
+    playback: Playback {
+      ..voice.model(now).playback,
+      place: 65_536 * voice.place_after(now, frames),
+    },
     volume: voice.volume.model(now + frames),
     pan: voice.pan.model(now + frames),
   }
@@ -49,7 +52,7 @@ proof fn padding_repeats(padded: [i16], at: Int) {
 
 // A voice that has faded out is still mixed, but at volume 0, which adds nothing.
 proof fn adds_as_model(voice: Voice, now: Frame, i: Frame, sum: Stereo) {
-  require voice.is_valid_at(now), i < padding
+  require voice.is_valid_at(now), not voice.is_pitched(), i < padding
   require sum.left == limited(sum.left), sum.right == limited(sum.right)
   claim voice.model(now).after(i).added_to(sum)
     == if voice.cursor(now) + (if voice.looping { 0 } else { i }) < voice.frames() {

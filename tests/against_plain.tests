@@ -7,9 +7,13 @@ import ./plain { PlainMixer }
 type Percent = Int where 0 <= it <= 100
 type Frames = Int where 0 <= it <= 1100
 
+// A pitch, in thousandths.
+type Pitch = Int where 125 <= it <= 8000
+
 // A step's `pick` chooses among all the voices so far, including those that have ended.
 type Step =
   | play(length: Frames, volume: Percent, pan: Percent, looping: Bool, fade: Frames)
+  | play_pitched(length: Frames, volume: Percent, looping: Bool, fade: Frames, pitch: Pitch)
   | set_volume(pick: u8, volume: Percent, over: Frames)
   | set_pan(pick: u8, pan: Percent, over: Frames)
   | stop(pick: u8, over: Frames)
@@ -28,18 +32,34 @@ fn volume_of(percent: Percent) -> F64 { F64(percent) / 100.0 }
 
 fn pan_of(percent: Percent) -> F64 { F64(percent) / 50.0 - 1.0 }
 
+fn pitch_of(thousandths: Pitch) -> F64 { F64(thousandths) / 1000.0 }
+
 fn Pair.picked(self, pick: u8) -> Size? {
   if @ids.is_empty() { none } else { @ids.size - 1 - Int(pick) % @ids.size }
+}
+
+fn Pair.play(
+  edit self,
+  length: Size,
+  volume: F64,
+  pan: F64,
+  looping: Bool,
+  fade: Frames,
+  pitch: F64 = 1.0,
+) {
+  var samples = List<i16>()
+  for _ in 0..length { samples.push(i16.wrap(@rng.next())) }
+  @ids.push(@real.play(Sound(samples), volume, pan, looping, fade * 1ms, pitch))
+  @plain.play(samples, volume, pan, looping, if fade > 0 { fade } else { none }, pitch)
 }
 
 fn Pair.run(edit self, step: Step) {
   match step {
     :play(length, volume, pan, looping, fade) => {
-      var samples = List<i16>()
-      for _ in 0..length { samples.push(i16.wrap(@rng.next())) }
-      @ids.push(@real.play(Sound(samples), volume_of(volume), pan_of(pan), looping, fade * 1ms))
-      fade_frames: Int? = if fade > 0 { fade } else { none }
-      @plain.play(samples, volume_of(volume), pan_of(pan), looping, fade_frames)
+      @play(length, volume_of(volume), pan_of(pan), looping, fade)
+    }
+    :play_pitched(length, volume, looping, fade, pitch) => {
+      @play(length, volume_of(volume), 0.3, looping, fade, pitch_of(pitch))
     }
     :set_volume(pick, volume, over) => if @picked(pick) is some(at) {
       @real.set_volume(@ids[at], volume_of(volume), over * 1ms)
@@ -163,4 +183,14 @@ test "more voices than a group give the plain mixer's output" {
   }
 
   for frames in [20, 1100, 150] { pair.run(:mix(frames)) }
+}
+
+test "pitched sounds that end at or near the edge of a block give the plain mixer's output" {
+  var pair = Pair { rng: random.new(1) }
+  (block, pitch) = (each(1, 32, 33, 128, 129), each(125, 500, 999, 2000, 8000))
+  for length in [1, 2, 16, 17, 63, 64, 65, 128, 129, 255, 256, 257, 258, 1024, 1025] {
+    for looping in [false, true] { pair.run(:play_pitched(length, 10, looping, 0, pitch)) }
+  }
+
+  for _ in 0..400 by block { pair.run(:mix(block)) }
 }

@@ -27,7 +27,8 @@ fn limited(sum: Int) -> Int { sum.clamp(-32_768, 32_767) }
 
 type PlainVoice {
   samples: List<i16>,
-  played: Int,
+  place: Int,  // In 65,536ths of a sample. It goes on growing in a loop.
+  speed: Int,
   looping: Bool,
   stopped: Bool = false,
   volume: Glide,
@@ -36,7 +37,20 @@ type PlainVoice {
 
 fn PlainVoice.is_playing(self) -> Bool {
   if @stopped and @volume.now == 0 { return false }
-  if @looping { @samples.size > 0 } else { @played < @samples.size }
+  if @looping { @samples.size > 0 } else { @place < 65_536 * @samples.size }
+}
+
+fn PlainVoice.sample(self, at: Int) -> Int {
+  if @looping or at < @samples.size { @samples[at % @samples.size] } else { 0 }
+}
+
+fn PlainVoice.value(self) -> Int {
+  (at, part) = (@place / 65_536, @place % 65_536)
+  (@sample(at) * (65_536 - part) + @sample(at + 1) * part + 32_768).floor_div(65_536)
+}
+
+fn speed_of(pitch: F64) -> Int {
+  (pitch * 65_536.0).round().to_int() else panic("a pitch is finite")
 }
 
 // Voices are never removed, and each is named by its place in the list.
@@ -51,17 +65,19 @@ pub fn PlainMixer.play(
   pan: F64,
   looping: Bool,
   fade_frames: Int?,
+  pitch: F64 = 1.0,
 ) {
   first = if not looping and fade_frames is none { fine(volume) } else { 0 }
   var level = Glide { now: first, goal: first, speed: 0 }
   level.aim(volume, fade_frames else 0)
-  place = fine((pan + 1.0) / 2.0)
+  position = fine((pan + 1.0) / 2.0)
   @voices.push(PlainVoice {
     samples,
-    played: 0,
+    place: 0,
+    speed: speed_of(pitch),
     looping,
     volume: level,
-    pan: Glide { now: place, goal: place, speed: 0 },
+    pan: Glide { now: position, goal: position, speed: 0 },
   })
 }
 
@@ -99,13 +115,13 @@ pub fn PlainMixer.mix(edit self, frames: Int) -> List<i16> {
     for at in playing {
       edit voice = @voices[at]
       if not voice.is_playing() { continue }
-      sample = Int(voice.samples[voice.played % voice.samples.size])
+      sample = voice.value()
       volume = voice.volume.now / 65_536
       p = voice.pan.now / 65_536
       q = 32_766 - p
       left = limited(left + times(sample, times(volume, q + times(p, q))))
       right = limited(right + times(sample, times(volume, p + times(p, q))))
-      voice.played += 1
+      voice.place += voice.speed
       voice.volume.step()
       voice.pan.step()
     }

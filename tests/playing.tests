@@ -14,13 +14,13 @@ fn next_frames(edit speakers: Mixer, frames: Size) -> List<(i16, i16)> {
 fn settled_frame(edit speakers: Mixer) -> (i16, i16) { next_frames(edit speakers, 257)[256] }
 
 // The left speaker's next samples, when the right one should be silent.
-fn next_on_left(edit speakers: Mixer, frames: Size) -> List<i16> {
+pub fn next_on_left(edit speakers: Mixer, frames: Size) -> List<i16> {
   out = next_frames(edit speakers, frames)
   expect out.all(frame => frame.1 == 0)
   out.map(frame => frame.0)
 }
 
-fn flat() -> Sound { constant(20_000, 144_000) }
+pub fn flat() -> Sound { constant(20_000, 144_000) }
 
 test "with nothing playing, the output is silence" {
   var speakers = Mixer()

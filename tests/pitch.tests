@@ -1,0 +1,60 @@
+// What a game hears at other pitches and rates, in samples that were worked out by hand.
+
+import mixer { Mixer, Sound, VoiceId }
+import ./playing { flat, next_on_left }
+
+fn slope() -> List<i16> { List.filled_by(1000, i => i16(4 * i)) }
+
+// Returns the left speaker's next samples, the last of which has to be the voice's last.
+fn play_out(edit speakers: Mixer, voice: VoiceId, frames: Size) -> List<i16> {
+  most = next_on_left(edit speakers, frames - 1)
+  expect speakers.is_playing(voice)
+  last = next_on_left(edit speakers, 1)
+  expect not speakers.is_playing(voice) and next_on_left(edit speakers, 1) == [0]
+  most + last
+}
+
+test "a low pitch plays the values between samples, and heads for 0 after the last" {
+  var speakers = Mixer()
+  voice = speakers.play(Sound([1000, 2001, -1001]), pan: -1.0, pitch: 0.5)
+  expect play_out(edit speakers, voice, 6) == [1000, 1501, 2001, 500, -1001, -500]
+}
+
+test "a sound ends when its place passes its length" {
+  var speakers = Mixer()
+  voice = speakers.play(Sound([1000, 2001, -1001]), 1.0, -1.0, false, 0s, 2.0)
+  expect play_out(edit speakers, voice, 2) == [1000, -1001]
+}
+
+test "a loop keeps its remainder, even if a frame passes its end several times" {
+  (pitch, heard) = each((1.25, [i16(-2000), 1500, 500, 250]), (7.75, [i16(3000), 250, 500, 1500]))
+  var speakers = Mixer()
+  _ = speakers.play(Sound([1000, 3000, -2000]), pan: -1.0, looping: true, pitch: pitch)
+  expect next_on_left(edit speakers, 260)[256..] == heard[..]
+}
+
+test "pitch doesn't stretch a stop" {
+  var speakers = Mixer()
+  voice = speakers.play(flat(), pan: -1.0, pitch: 0.5)
+  speakers.stop(voice, over: 2s)
+  out = next_on_left(edit speakers, 96_000)
+  expect [out[0], out[48_000]] == [19_998, 9998] and not speakers.is_playing(voice)
+}
+
+test "a silent voice keeps moving at its speed" {
+  var speakers = Mixer()
+  voice = speakers.play(Sound(slope()), volume: 0.0, pan: -1.0, pitch: 1.5)
+  _ = next_on_left(edit speakers, 100)
+  speakers.set_volume(voice, 1.0)
+  expect next_on_left(edit speakers, 257)[256] == 2136
+}
+
+test "an empty sound ends at once at any pitch" {
+  var speakers = Mixer()
+  _ = speakers.play(Sound([]), looping: each(false, true), pitch: each(0.125, 8.0))
+  expect speakers.voice_count() == 0 and next_on_left(edit speakers, 2) == [0, 0]
+}
+
+test "a pitch that's out of range is refused" {
+  expect mixer.Pitch.of(each(0.12, 8.01, -1.0, F64.infinity(), 0.0 / 0.0)) is none
+}
