@@ -9,10 +9,11 @@ import ./bus { frame_of }
 import ./group { earliest, mix_group, models }
 import ./model { PlainVoice, Stereo, advanced, heard, still_playing }
 import ./ramp { Frame, Level, Ramp, full, last_frame }
-import ./speed { Speed, fastest, normal_speed, slowest }
+import ./speed { speed_of }
 import ./voice { Voice }
 
-// A mono recording, made by `Sound(samples)`. Any number of voices can play it at once.
+// A mono recording, made by `Sound(samples, sample_rate)`. Any number of voices can play it at
+// once.
 pub type Sound = voice.Sound
 
 // A factor for a sound's samples, from silent at 0 to as recorded at 1.
@@ -21,11 +22,13 @@ pub type Volume = F64 where 0.0 <= it <= 1.0
 // A position, from the left speaker at -1 to the right one at 1.
 pub type Pan = F64 where -1.0 <= it <= 1.0
 
-// A factor for how fast a sound plays. At 2, it's an octave higher and half as long.
-pub type Pitch = F64 where 0.125 <= it <= 8.0
+// A factor for how fast a sound plays, from 0.125 to 8. At 2, it's an octave higher and half as
+// long.
+pub type Pitch = speed.Pitch
 
-// Frames in a second. A frame is one sample for each speaker.
-pub type SampleRate = u32 where it > 0
+// A mixer's frames in a second, or a recording's samples, as a u32 above 0. A frame is one sample
+// for each speaker.
+pub type SampleRate = speed.SampleRate
 
 // Names one playing of a sound, in the mixer that started it. It's never reused, so it's safe to
 // keep after the voice has ended, when calls that are given it do nothing. They also do nothing in
@@ -106,9 +109,10 @@ pub fn Mixer.play(
       PlainVoice.started(
         result.serial,
         sound.samples(),
+        sound.sample_rate else @sample_rate,
         volume_level(volume),
         pan_level(pan),
-        speed_of(pitch),
+        speed_of(pitch, sound.sample_rate else @sample_rate, @sample_rate),
         looping,
         if fade_in > 0s { @frames_for(fade_in) } else { none },
       ),
@@ -126,18 +130,10 @@ pub fn Mixer.play(
 
   // A fade-in counts even if it's shorter than a frame.
   fade_frames: Int? = if fade_in > 0s { @frames_in(fade_in) } else { none }
-  @voices.push(
-    Voice(
-      serial,
-      sound,
-      volume_level(volume),
-      pan_level(pan),
-      speed_of(pitch),
-      looping,
-      @now,
-      fade_frames,
-    )
-  )
+  rate = sound.sample_rate else @sample_rate
+  (level, position, speed) =
+    (volume_level(volume), pan_level(pan), speed_of(pitch, rate, @sample_rate))
+  @voices.push(Voice(serial, sound, rate, level, position, speed, looping, @now, fade_frames))
   @remember_place(at)
   VoiceId { tag: @tag, serial }
 }
@@ -408,11 +404,6 @@ fn nearest_level(fraction: F64) -> Level {
 
   halves = (fraction * F64(2 * full)).to_int(0, 2 * full) else panic("the fraction is from 0 to 1")
   i16((halves + 1) / 2)
-}
-
-internal fn speed_of(pitch: Pitch) -> Speed {
-  halves = (pitch * F64(2 * normal_speed)).to_int_clamped(2 * slowest, 2 * fastest)
-  u32((halves + 1) / 2)
 }
 
 // The ramp gets to its target within this time from now, or within 256 frames.

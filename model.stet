@@ -81,8 +81,11 @@ pub spec fn Playback.step(self) -> Playback {
   Playback { ..self, place }
 }
 
+pub type Rate = u32 where it > 0
+
 pub spec data PlainVoice {
   serial: Int,
+  sound_rate: Rate,  // It only serves to turn a pitch into a speed.
   playback: Playback,
   stopped: Bool,
   volume: Glide,
@@ -93,6 +96,7 @@ pub spec data PlainVoice {
 pub spec fn PlainVoice.started(
   serial: Int,
   samples: [i16],
+  sound_rate: Rate,
   volume: Int,
   pan: Int,
   speed: Int,
@@ -101,6 +105,7 @@ pub spec fn PlainVoice.started(
 ) -> PlainVoice {
   PlainVoice {
     serial,
+    sound_rate,
     playback: Playback { samples, looping, place: 0, speed },
     stopped: false,
     volume: if not looping and fade_frames is none {

@@ -9,7 +9,7 @@ import ./gain { speaker_gains }
 import ./model { PlainVoice, Playback, Stereo, limited }
 import ./playhead { Playhead }
 import ./ramp { Frame, Level, Ramp, far_future, last_frame }
-import ./speed { Speed, normal_speed }
+import ./speed { SampleRate, Speed, normal_speed }
 
 // The most rows that a bus may have. Four timed best, as eight leave few registers for the ramps.
 pub const most_rows = 4
@@ -17,8 +17,12 @@ pub const most_rows = 4
 // A recording is followed by this much of its own start, so a bus can be filled from any sample on.
 const padding = most_rows * lanes
 
-// A mono recording, at the mixer's sample rate. Copies share their samples, so they're cheap.
-pub type Sound { padded: Frozen<List<i16>>, pub readonly frames: Size }
+// A mono recording. Copies share their samples, so they're cheap.
+pub type Sound {
+  padded: Frozen<List<i16>>,
+  pub readonly frames: Size,
+  pub readonly sample_rate: SampleRate?,
+}
   claim @padded.size == @frames + padding and is_padded(@padded.value)
 
 spec fn is_padded(padded: [i16]) -> Bool {
@@ -30,18 +34,20 @@ spec fn is_padded(padded: [i16]) -> Bool {
 
 pub spec fn Sound.samples(self) -> [i16] { @padded.value[..@frames] }
 
-pub fn Sound.new(samples: [i16]) -> Sound {
-  claim result.samples() == samples
+// A sound that's given no sample rate has that of whichever mixer plays it.
+pub fn Sound.new(samples: [i16], sample_rate: SampleRate? = none) -> Sound {
+  claim result.samples() == samples and result.sample_rate == sample_rate
 
   var padded = List.filled(samples.size + padding, i16(0))
   padded[..samples.size].copy_from(samples)
   for i in 0..padding { padded[samples.size + i] = padded[i] }
-  Sound { padded: Frozen.of(padded), frames: samples.size }
+  Sound { padded: Frozen.of(padded), frames: samples.size, sample_rate }
 }
 
 pub type Voice {
   pub readonly serial: Int,
   padded: Frozen<List<i16>>,
+  pub readonly sound_rate: SampleRate,
   offset: Offset,  // Frame f plays sample f + offset. Each bus moves this, if the voice is pitched.
   fraction: u16 = 0,  // The 65,536ths of the way to the next sample.
   speed: Speed,
@@ -88,6 +94,7 @@ pub spec fn Voice.model(self, now: Frame) -> PlainVoice {
 
   PlainVoice {
     serial: @serial,
+    sound_rate: @sound_rate,
     playback: Playback {
       samples: @padded.value[..@frames()],
       looping: @looping,
@@ -105,6 +112,7 @@ type Offset = Int where -last_frame <= it <= 1 << 56
 pub fn Voice.new(
   serial: Int,
   take sound: Sound,
+  sound_rate: SampleRate,
   volume: Level,
   pan: Level,
   speed: Speed,
@@ -113,8 +121,16 @@ pub fn Voice.new(
   fade_frames: Int?,
 ) -> Voice {
   claim result.is_valid_at(now)
-  claim result.model(now)
-    == PlainVoice.started(serial, sound.samples(), volume, pan, speed, looping, fade_frames)
+  claim result.model(now) == PlainVoice.started(
+    serial,
+    sound.samples(),
+    sound_rate,
+    volume,
+    pan,
+    speed,
+    looping,
+    fade_frames,
+  )
   claim result.volume.target == volume
   claim if looping or fade_frames is not none { result.volume.value_at(now) == 0 }
 
@@ -123,6 +139,7 @@ pub fn Voice.new(
   var voice = Voice {
     serial,
     padded: take sound.padded,
+    sound_rate,
     offset: -now,
     speed,
     looping,

@@ -10,10 +10,14 @@ type Frames = Int where 0 <= it <= 1100
 // A pitch, in thousandths.
 type Pitch = Int where 125 <= it <= 8000
 
+// On a mixer at 1,000, these reach both limits of speed.
+type Rate = u32 where 1 <= it <= 50_000
+
 // A step's `pick` chooses among all the voices so far, including those that have ended.
 type Step =
   | play(length: Frames, volume: Percent, pan: Percent, looping: Bool, fade: Frames)
   | play_pitched(length: Frames, volume: Percent, looping: Bool, fade: Frames, pitch: Pitch)
+  | play_at_rate(length: Frames, looping: Bool, pitch: Pitch, rate: Rate)
   | set_volume(pick: u8, volume: Percent, over: Frames)
   | set_pan(pick: u8, pan: Percent, over: Frames)
   | stop(pick: u8, over: Frames)
@@ -23,7 +27,7 @@ type Step =
 // At this rate, a millisecond is one frame.
 type Pair {
   real: Mixer = Mixer(1000),
-  plain: PlainMixer = PlainMixer(),
+  plain: PlainMixer = PlainMixer(1000),
   ids: List<VoiceId> = [],
   rng: random.Rng,
 }
@@ -46,11 +50,12 @@ fn Pair.play(
   looping: Bool,
   fade: Frames,
   pitch: F64 = 1.0,
+  rate: Rate? = none,
 ) {
   var samples = List<i16>()
   for _ in 0..length { samples.push(i16.wrap(@rng.next())) }
-  @ids.push(@real.play(Sound(samples), volume, pan, looping, fade * 1ms, pitch))
-  @plain.play(samples, volume, pan, looping, if fade > 0 { fade } else { none }, pitch)
+  @ids.push(@real.play(Sound(samples, rate), volume, pan, looping, fade * 1ms, pitch))
+  @plain.play(samples, volume, pan, looping, if fade > 0 { fade } else { none }, pitch, rate)
 }
 
 fn Pair.run(edit self, step: Step) {
@@ -60,6 +65,9 @@ fn Pair.run(edit self, step: Step) {
     }
     :play_pitched(length, volume, looping, fade, pitch) => {
       @play(length, volume_of(volume), 0.3, looping, fade, pitch_of(pitch))
+    }
+    :play_at_rate(length, looping, pitch, rate) => {
+      @play(length, 0.2, -0.4, looping, 0, pitch_of(pitch), rate)
     }
     :set_volume(pick, volume, over) => if @picked(pick) is some(at) {
       @real.set_volume(@ids[at], volume_of(volume), over * 1ms)
@@ -154,7 +162,7 @@ test "sounds that end at or near the edge of a block give the plain mixer's outp
 
 // The mixer guesses where a voice is from its id, and voices that are 512 apart share a guess.
 test "an id reaches its own voice among more than a thousand" {
-  var speakers = Mixer(1000), plain = PlainMixer(), ids = List<VoiceId>(), out = [i16(0); 64]
+  var speakers = Mixer(1000), plain = PlainMixer(1000), ids = List<VoiceId>(), out = [i16(0); 64]
   for at in 0..1100 {
     samples = [i16(at); 20]
     ids.push(speakers.play(Sound(samples), looping: at % 3 == 0))

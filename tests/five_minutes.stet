@@ -20,7 +20,7 @@ table Load     | seconds: Int | voices: Size | longest_sound: Size | largest_blo
 type Game {
   load: Load,
   real: Mixer = Mixer(1000 * frames_per_ms),
-  plain: PlainMixer = PlainMixer(),
+  plain: PlainMixer = PlainMixer(1000 * frames_per_ms),
   ids: List<VoiceId> = [],
   // These are indexes of `ids`, which is how the plain mixer names voices.
   playing: List<Size> = [],

@@ -58,3 +58,32 @@ test "an empty sound ends at once at any pitch" {
 test "a pitch that's out of range is refused" {
   expect mixer.Pitch.of(each(0.12, 8.01, -1.0, F64.infinity(), 0.0 / 0.0)) is none
 }
+
+test "a recording's rate multiplies its pitch" {
+  var speakers = Mixer()
+  sound = Sound([1000, 2001, -1001], 24_000)
+  slow = speakers.play(sound, pan: -1.0)
+  expect play_out(edit speakers, slow, 6) == [1000, 1501, 2001, 500, -1001, -500]
+  exact = speakers.play(sound, pan: -1.0, pitch: 2.0)
+  expect play_out(edit speakers, exact, 3) == [1000, 2001, -1001]
+}
+
+test "a second's recording lasts a second on any mixer, unless it has no rate" {
+  samples = List.filled(44_100, i16(1))
+  (mixer_rate, has_rate, frames) =
+    each((48_000, true, 48_001), (44_100, true, 44_100), (8000, false, 44_100))
+  var speakers = Mixer(u32(mixer_rate))
+  voice = speakers.play(if has_rate { Sound(samples, 44_100) } else { Sound(samples) }, pan: -1.0)
+  _ = play_out(edit speakers, voice, frames)
+}
+
+test "a speed is held between 1/256 and 256" {
+  var speakers = Mixer()
+  fast = speakers.play(Sound(slope(), 4_294_967_295), pan: -1.0, pitch: 8.0)
+  expect play_out(edit speakers, fast, 4) == [0, 1024, 2048, 3072]
+  _ = speakers.play(Sound(slope(), 1), pan: -1.0, pitch: 0.125)
+  out = next_on_left(edit speakers, 513)
+  expect [out[256], out[512]] == [4, 8]
+}
+
+test "a rate of 0 is refused" { expect mixer.SampleRate.of(0) is none }

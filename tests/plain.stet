@@ -49,14 +49,15 @@ fn PlainVoice.value(self) -> Int {
   (@sample(at) * (65_536 - part) + @sample(at + 1) * part + 32_768).floor_div(65_536)
 }
 
-fn speed_of(pitch: F64) -> Int {
-  (pitch * 65_536.0).round().to_int() else panic("a pitch is finite")
+fn speed_of(pitch: F64, sound_rate: u32, mixer_rate: u32) -> Int {
+  speed = (pitch * F64(sound_rate) / F64(mixer_rate)).clamp(1.0 / 256.0, 256.0)
+  (speed * 65_536.0).round().to_int() else panic("a pitch is finite")
 }
 
 // Voices are never removed, and each is named by its place in the list.
-pub type PlainMixer { voices: List<PlainVoice> }
+pub type PlainMixer { rate: u32, voices: List<PlainVoice> }
 
-pub fn PlainMixer.new() -> PlainMixer { PlainMixer { voices: [] } }
+pub fn PlainMixer.new(rate: u32) -> PlainMixer { PlainMixer { rate, voices: [] } }
 
 pub fn PlainMixer.play(
   edit self,
@@ -66,6 +67,7 @@ pub fn PlainMixer.play(
   looping: Bool,
   fade_frames: Int?,
   pitch: F64 = 1.0,
+  sound_rate: u32? = none,
 ) {
   first = if not looping and fade_frames is none { fine(volume) } else { 0 }
   var level = Glide { now: first, goal: first, speed: 0 }
@@ -74,7 +76,7 @@ pub fn PlainMixer.play(
   @voices.push(PlainVoice {
     samples,
     place: 0,
-    speed: speed_of(pitch),
+    speed: speed_of(pitch, sound_rate else @rate, @rate),
     looping,
     volume: level,
     pan: Glide { now: position, goal: position, speed: 0 },
