@@ -1,5 +1,5 @@
-// Mixes a game's sound effects into 16-bit stereo. Changes of volume and position always glide, so
-// they never click, and a mix that's too loud holds at the limit.
+// Mixes a game's sound effects into 16-bit stereo. Changes of volume, position and pitch always
+// glide, so they never click, and a mix that's too loud holds at the limit.
 
 pub module
 
@@ -171,6 +171,22 @@ pub fn Mixer.set_pan(edit self, id: VoiceId, pan: Pan, over: Duration = 0s) {
 
   at = @find_and_remember(id) else return
   @voices[at].set_pan(pan_level(pan), @now, @frames_in(over))
+}
+
+// Glides from the voice's current pitch to a new one, even if it has been stopped. That doesn't
+// disturb a fade or a pan.
+pub fn Mixer.set_pitch(edit self, id: VoiceId, pitch: Pitch, over: Duration = 0s) {
+  claim @model() == (old self).model_with(
+    id,
+    was => was.with_speed(speed_of(pitch, was.sound_rate, @sample_rate), @frames_for(over)),
+  )
+  claim never panics
+  claim @now == old @now
+  claim levels_are_kept(old @voices, @voices, @now) and others_are_kept(old @voices, @voices, id)
+
+  at = @find_and_remember(id) else return
+  target = speed_of(pitch, @voices[at].sound_rate, @sample_rate)
+  @voices[at].set_speed(target, proof_only(@now), @frames_in(over))
 }
 
 // Fades the voice out from its current volume, and then ends it. Stopping it again can bring the

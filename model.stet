@@ -3,7 +3,8 @@
 
 part proofs/model
 
-// A level, from 0 to 32,766, on its way to a goal. All three fields count in 65,536ths of a level.
+// A level on its way to a goal. All three fields count in 65,536ths of a level. A volume or a
+// position has levels from 0 to 32,766, and a voice's speed has one for each 65,536th of a sample.
 pub spec data Glide { value: Int, goal: Int, speed: Int }
 
 pub spec fn Glide.resting_at(level: Int) -> Glide {
@@ -46,13 +47,17 @@ pub spec fn Glide.after(self, frames: Int) -> Glide {
   if frames <= 0 { self } else { @after(frames - 1).step() }
 }
 
-// A recording, and a place that moves through it. The place and speed are in 65,536ths of a sample.
-pub spec data Playback { samples: List<i16>, looping: Bool, place: Int, speed: Int }
+// A recording, and a place that moves through it. The place is in 65,536ths of a sample.
+pub spec data Playback { samples: List<i16>, looping: Bool, place: Int, speed: Glide }
 
 pub spec fn Playback.length(self) -> Int { 65_536 * @samples.size }
 
+// The speed is from 1/256 to 256, and the place is in the recording unless that has run out.
 pub spec fn Playback.is_valid(self) -> Bool {
-  256 <= @speed <= 256 * 65_536
+  1 << 24 <= @speed.value <= 1 << 40
+    and 1 << 24 <= @speed.goal <= 1 << 40
+    and 0 <= @speed.speed < 1 << 32
+    and (@speed.speed > 0 or @speed.value == @speed.goal)
     and (0 <= @place < @length() or (@place == @length() and (not @looping or @place == 0)))
 }
 
@@ -69,7 +74,7 @@ pub spec fn Playback.value(self) -> Int {
 
 // One frame later. At its end, a loop wraps around and any other stays.
 pub spec fn Playback.step(self) -> Playback {
-  next = @place + @speed
+  next = @place + @speed.level()
   place = if next < @length() {
     next
   } else if @looping and @length() > 0 {
@@ -78,7 +83,7 @@ pub spec fn Playback.step(self) -> Playback {
     @length()
   }
 
-  Playback { ..self, place }
+  Playback { ..self, place, speed: @speed.step() }
 }
 
 pub type Rate = u32 where it > 0
@@ -106,7 +111,7 @@ pub spec fn PlainVoice.started(
   PlainVoice {
     serial,
     sound_rate,
-    playback: Playback { samples, looping, place: 0, speed },
+    playback: Playback { samples, looping, place: 0, speed: Glide.resting_at(speed) },
     stopped: false,
     volume: if not looping and fade_frames is none {
       Glide.resting_at(volume)
@@ -144,6 +149,11 @@ pub spec fn PlainVoice.with_volume(self, level: Int, frames: Int) -> PlainVoice 
 
 pub spec fn PlainVoice.with_pan(self, level: Int, frames: Int) -> PlainVoice {
   PlainVoice { ..self, pan: @pan.aimed_at(level, frames) }
+}
+
+pub spec fn PlainVoice.with_speed(self, level: Int, frames: Int) -> PlainVoice {
+  speed = @playback.speed.aimed_at(level, frames)
+  PlainVoice { ..self, playback: Playback { ..@playback, speed } }
 }
 
 // A second stop only counts if it ends sooner.

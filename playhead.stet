@@ -2,13 +2,13 @@
 
 must only panic explicitly
 
-import ./speed { Speed }
+import ./speed { SpeedGlide }
 
 // A place in a recording, and the speed that it's moving at.
 pub data Playhead {
   sample: Size,
   fraction: u16,  // The 65,536ths of the way to the next sample.
-  speed: Speed,
+  speed: SpeedGlide,
 }
 
 // Fills `values` with one value for each frame, and moves on. Those past the end are 0.
@@ -30,7 +30,8 @@ inline fn Playhead.value(self, samples: [i16], looping: Bool) -> i16 {
 }
 
 inline fn Playhead.step(edit self, length: Size, looping: Bool) {
-  moved = Int(@fraction) + @speed
+  moved = Int(@fraction) + @speed.current()
+  @speed.step()
   next = @sample + (moved >> 16)
   if next < length {
     (@sample, @fraction) = (next, u16.wrap(moved))

@@ -17,7 +17,7 @@ pub type Level = i16 where 0 <= it <= full
 pub const fine_per_level = 65_536
 
 // No glide is planned over fewer frames than this, which is 5.3 ms at 48 kHz.
-const shortest_glide = 256
+pub const shortest_glide = 256
 
 // The mixer puts its clock back to 0 before it passes this, so it can run forever.
 pub const last_frame = 32_768

@@ -2,6 +2,9 @@
 
 must only panic explicitly
 
+import ./model { Glide }
+import ./ramp { fine_per_level, shortest_glide }
+
 // A factor for how fast a sound plays. At 2, it's an octave higher and half as long.
 pub type Pitch = F64 where 0.125 <= it <= 8.0
 
@@ -29,4 +32,63 @@ pub fn speed_of(pitch: Pitch, sound_rate: SampleRate, mixer_rate: SampleRate) ->
 fn nearest_speed(exact: F64) -> Speed {
   halves = (2.0 * exact).to_int_clamped(2 * slowest, 2 * fastest)
   u32((halves + 1) / 2)
+}
+
+type Fine = Int where slowest * fine_per_level <= it <= fastest * fine_per_level
+
+// A speed that glides to its target, timed and rounded as a `Ramp` is. It needs 40 bits where a
+// ramp has 32, and a voice's place depends on each frame's speed, so it's stepped and not read from
+// the clock.
+pub type SpeedGlide {
+  value: Fine,
+  pub readonly stride: u32,  // How far the value moves in a frame.
+  pub readonly target: Speed,
+}
+  claim (@stride == 0) == (@value == fine(@target))
+
+fn fine(speed: Speed) -> Fine { Int(speed) * fine_per_level }
+
+// What the plain mixer has in place of this glide.
+pub spec fn SpeedGlide.model(self) -> Glide {
+  Glide { value: @value, goal: fine(@target), speed: @stride }
+}
+
+pub fn SpeedGlide.resting_at(speed: Speed) -> SpeedGlide {
+  SpeedGlide { value: fine(speed), stride: 0, target: speed }
+}
+
+pub inline fn SpeedGlide.is_resting(self) -> Bool { @stride == 0 }
+
+// The speed of the next frame.
+pub inline fn SpeedGlide.current(self) -> Speed { u32(@value / fine_per_level) }
+
+// Heads for a new target from the current speed, whether or not the last target was reached.
+pub fn SpeedGlide.glide_to(edit self, target: Speed, frames: Int) {
+  claim @model() == (old self).model().aimed_at(target, frames)
+
+  distance = (fine(target) - @value).abs()
+  self = SpeedGlide { value: @value, stride: stride_for(distance, frames), target }
+}
+
+// Rounding up means that a glide may be a little early, but is never late.
+fn stride_for(distance: Int, frames: Int) -> u32 {
+  require 0 <= distance <= (fastest - slowest) * fine_per_level
+  claim result == model.divided_up(distance, max(frames, 256))
+  claim (result == 0) == (distance == 0)
+
+  if distance == 0 { 0 } else { u32((distance - 1) / max(frames, shortest_glide) + 1) }
+}
+
+// Moves on by one frame.
+pub inline fn SpeedGlide.step(edit self) {
+  claim @model() == (old self).model().step()
+
+  goal = fine(@target)
+  if @value + @stride < goal {
+    @value += @stride
+  } else if @value - @stride > goal {
+    @value -= @stride
+  } else {
+    (@value, @stride) = (goal, 0)
+  }
 }

@@ -9,7 +9,7 @@ import ./gain { speaker_gains }
 import ./model { PlainVoice, Playback, Stereo, limited }
 import ./playhead { Playhead }
 import ./ramp { Frame, Level, Ramp, far_future, last_frame }
-import ./speed { SampleRate, Speed, normal_speed }
+import ./speed { SampleRate, Speed, SpeedGlide, normal_speed }
 
 // The most rows that a bus may have. Four timed best, as eight leave few registers for the ramps.
 pub const most_rows = 4
@@ -50,7 +50,7 @@ pub type Voice {
   pub readonly sound_rate: SampleRate,
   offset: Offset,  // Frame f plays sample f + offset. Each bus moves this, if the voice is pitched.
   fraction: u16 = 0,  // The 65,536ths of the way to the next sample.
-  speed: Speed,
+  speed: SpeedGlide,
   looping: Bool,
   pub readonly stopped: Bool = false,  // A stopped voice plays on until it has faded out.
   pub readonly volume: Ramp,
@@ -99,7 +99,7 @@ pub spec fn Voice.model(self, now: Frame) -> PlainVoice {
       samples: @padded.value[..@frames()],
       looping: @looping,
       place: min(65_536 * @cursor(now) + @fraction, 65_536 * @frames()),
-      speed: @speed,
+      speed: @speed.model(),
     },
     stopped: @stopped,
     volume: @volume.model(now),
@@ -141,7 +141,7 @@ pub fn Voice.new(
     padded: take sound.padded,
     sound_rate,
     offset: -now,
-    speed,
+    speed: SpeedGlide.resting_at(speed),
     looping,
     volume: Ramp.resting_at(if fades_in { 0 } else { volume }),
     pan: Ramp.resting_at(pan),
@@ -181,6 +181,14 @@ pub fn Voice.set_pan(edit self, pan: Level, now: Frame, frames: Int) {
   @plan()
 }
 
+pub fn Voice.set_speed(edit self, speed: Speed, now: ProofOnly<Frame>, frames: Int) {
+  proved require @is_valid_at(now)
+  claim @is_valid_at(now) and @model(now) == (old self).model(now).with_speed(speed, frames)
+
+  @speed.glide_to(speed, frames)
+  @plan()
+}
+
 pub fn Voice.stop(edit self, now: Frame, frames: Int) {
   proved require @is_valid_at(now)
   claim @is_valid_at(now) and @model(now) == (old self).model(now).with_stop(frames)
@@ -210,7 +218,9 @@ pub fn Voice.restart_clock(edit self, now: Frame) {
 fn Voice.is_resting(self) -> Bool { @volume.slope == 0 and @pan.slope == 0 }
 
 // A pitched voice is any that doesn't play its samples one by one, just as they are.
-fn Voice.is_pitched(self) -> Bool { @speed != normal_speed or @fraction != 0 }
+fn Voice.is_pitched(self) -> Bool {
+  not @speed.is_resting() or @speed.target != normal_speed or @fraction != 0
+}
 
 inline fn Voice.plan(edit self) {
   @straight_until = if @is_pitched() {
@@ -304,7 +314,7 @@ inline fn Voice.add_pitched<rows>(edit self, edit out: Bus<rows>, now: Frame, en
 inline fn Voice.resample(edit self, edit values: [i16], now: Frame, end: Frame) {
   var head = Playhead { sample: min(@cursor(now), @frames()), fraction: @fraction, speed: @speed }
   head.read(@padded.value[..@frames()], @looping, edit values)
-  (@offset, @fraction) = (head.sample - end, head.fraction)
+  (@offset, @fraction, @speed) = (head.sample - end, head.fraction, head.speed)
 }
 
 inline fn Voice.add_straight<rows>(

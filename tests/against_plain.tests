@@ -20,6 +20,7 @@ type Step =
   | play_at_rate(length: Frames, looping: Bool, pitch: Pitch, rate: Rate)
   | set_volume(pick: u8, volume: Percent, over: Frames)
   | set_pan(pick: u8, pan: Percent, over: Frames)
+  | set_pitch(pick: u8, pitch: Pitch, over: Frames)
   | stop(pick: u8, over: Frames)
   | stop_all(over: Frames)
   | mix(Frames)
@@ -77,6 +78,10 @@ fn Pair.run(edit self, step: Step) {
       @real.set_pan(@ids[at], pan_of(pan), over * 1ms)
       @plain.set_pan(at, pan_of(pan), over)
     }
+    :set_pitch(pick, pitch, over) => if @picked(pick) is some(at) {
+      @real.set_pitch(@ids[at], pitch_of(pitch), over * 1ms)
+      @plain.set_pitch(at, pitch_of(pitch), over)
+    }
     :stop(pick, over) => if @picked(pick) is some(at) {
       @real.stop(@ids[at], over * 1ms)
       @plain.stop(at, over)
@@ -106,9 +111,10 @@ fn Pair.random_change(edit self) -> Step {
   pick = u8(@rng.below(50))
   percent = @rng.below(101)
   over = @rng.below(1101)
-  match @rng.below(5) {
+  match @rng.below(7) {
     0 => :stop(pick, over)
     1 | 2 => :set_volume(pick, percent, over)
+    3 | 4 => :set_pitch(pick, @rng.between(125, 2000), over)
     else => :set_pan(pick, percent, over)
   }
 }
@@ -201,4 +207,30 @@ test "pitched sounds that end at or near the edge of a block give the plain mixe
   }
 
   for _ in 0..400 by block { pair.run(:mix(block)) }
+}
+
+// It's back on a whole sample after the first of these glides, and between two after the second.
+test "a voice goes from pitch 1 and back to it, while the mixer's clock restarts" {
+  var pair = Pair { rng: random.new(1) }
+  pair.run(:play(777, 50, 20, true, 0))
+  for _ in 0..29 { pair.run(:mix(1100)) }
+  pair.run(:set_pitch(0, each(2000, 1234), 0))
+  pair.run(:mix(each(300, 740)))
+  pair.run(:set_pitch(0, 1000, 0))
+  pair.run(:play_at_rate(1100, false, 900, 441))
+  for _ in 0..10 { pair.run(:mix(100)) }
+}
+
+test "a glide between the limits of speed gives the plain mixer's output" {
+  var pair = Pair { rng: random.new(1) }
+  rate: Rate = each(10, 1000, 50_000)
+  length = each(1, 3, 1100)
+  for looping in [false, true] {
+    pair.run(:play_at_rate(length, looping, 125, rate))
+    pair.run(:set_pitch(0, 8000, 0))
+  }
+
+  pair.run(:mix(300))
+  pair.run(:set_pitch(0, 125, 333))
+  pair.run(:mix(400))
 }

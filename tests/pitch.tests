@@ -41,9 +41,10 @@ test "pitch doesn't stretch a stop" {
   expect [out[0], out[48_000]] == [19_998, 9998] and not speakers.is_playing(voice)
 }
 
-test "a silent voice keeps moving at its speed" {
-  var speakers = Mixer()
+test "a silent voice keeps moving at its speed, which another mixer's id doesn't change" {
+  var speakers = Mixer(), other = Mixer(tag: 1)
   voice = speakers.play(Sound(slope()), volume: 0.0, pan: -1.0, pitch: 1.5)
+  if each(false, true) { speakers.set_pitch(other.play(flat()), 4.0) }
   _ = next_on_left(edit speakers, 100)
   speakers.set_volume(voice, 1.0)
   expect next_on_left(edit speakers, 257)[256] == 2136
@@ -87,3 +88,49 @@ test "a speed is held between 1/256 and 256" {
 }
 
 test "a rate of 0 is refused" { expect mixer.SampleRate.of(0) is none }
+
+test "a change in pitch glides, even before the first block, and in blocks of any size" {
+  var speakers = Mixer(), out = List<i16>()
+  voice = speakers.play(Sound(slope()), pan: -1.0)
+  speakers.set_pitch(voice, 2.0)
+  block = each(1, 7, 128, 564)
+  for done in 0..564 by block { out += next_on_left(edit speakers, min(block, 564 - done)) }
+  expect [out[0], out[1], out[128], out[256], out[257]] == [0, 4, 639, 1534, 1542]
+  _ = play_out(edit speakers, voice, 1)
+}
+
+test "an interrupted change in pitch turns around at the speed that it had reached" {
+  var speakers = Mixer()
+  voice = speakers.play(Sound(slope()), pan: -1.0)
+  speakers.set_pitch(voice, 2.0)
+  var out = next_on_left(edit speakers, 128)
+  speakers.set_pitch(voice, 0.5)
+  out += next_on_left(edit speakers, 258)
+  expect [out[128], out[129], out[384], out[385]] == [639, 645, 1665, 1667]
+}
+
+test "a stopped voice's pitch can be changed, which doesn't disturb its fade" {
+  var speakers = Mixer()
+  voice = speakers.play(flat(), pan: -1.0, pitch: 0.5)
+  speakers.stop(voice, over: 2s)
+  speakers.set_pitch(voice, 2.0)
+  expect play_out(edit speakers, voice, 72_097)[48_000] == 9998
+}
+
+test "a silent voice's pitch keeps gliding, to a speed that counts its recording's rate" {
+  var speakers = Mixer()
+  voice = speakers.play(Sound(slope(), 24_000), volume: 0.0, pan: -1.0, pitch: 2.0)
+  speakers.set_pitch(voice, 4.0)
+  _ = next_on_left(edit speakers, 300)
+  speakers.set_volume(voice, 1.0)
+  expect next_on_left(edit speakers, 257)[256] == 1534 + 8 * 300
+}
+
+test "the id of a voice that has ended changes no pitch" {
+  var speakers = Mixer()
+  ended = speakers.play(Sound([1]), pan: -1.0)
+  _ = play_out(edit speakers, ended, 1)
+  _ = speakers.play(Sound(slope()), pan: -1.0)
+  speakers.set_pitch(ended, 0.125)
+  expect not speakers.is_playing(ended) and next_on_left(edit speakers, 1000) == slope()
+}

@@ -1,15 +1,18 @@
 // A plain mixer that works one sample at a time, in ordinary integers. It's what the package's
 // output has to equal, so it mustn't call any of the package's code.
 
-// A level is from 0 to 32,766, and a glide counts in 65,536ths of one.
+// A glide counts in 65,536ths of a level. Volumes and positions have levels from 0 to 32,766, and a
+// level of speed is a 65,536th of a sample.
 type Glide { now: Int, goal: Int, speed: Int }
 
 fn fine(fraction: F64) -> Int {
   65_536 * ((fraction * 32_766.0).round().to_int() else panic("a fraction is finite"))
 }
 
-fn Glide.aim(edit self, fraction: F64, frames: Int) {
-  @goal = fine(fraction)
+fn Glide.aim(edit self, fraction: F64, frames: Int) { @aim_at(fine(fraction), frames) }
+
+fn Glide.aim_at(edit self, goal: Int, frames: Int) {
+  @goal = goal
   @speed = (@goal - @now).abs().ceil_div(max(frames, 256))
 }
 
@@ -28,7 +31,8 @@ fn limited(sum: Int) -> Int { sum.clamp(-32_768, 32_767) }
 type PlainVoice {
   samples: List<i16>,
   place: Int,  // In 65,536ths of a sample. It goes on growing in a loop.
-  speed: Int,
+  rate: u32,
+  speed: Glide,
   looping: Bool,
   stopped: Bool = false,
   volume: Glide,
@@ -72,11 +76,14 @@ pub fn PlainMixer.play(
   first = if not looping and fade_frames is none { fine(volume) } else { 0 }
   var level = Glide { now: first, goal: first, speed: 0 }
   level.aim(volume, fade_frames else 0)
+  rate = sound_rate else @rate
+  speed = 65_536 * speed_of(pitch, rate, @rate)
   position = fine((pan + 1.0) / 2.0)
   @voices.push(PlainVoice {
     samples,
     place: 0,
-    speed: speed_of(pitch, sound_rate else @rate, @rate),
+    rate,
+    speed: Glide { now: speed, goal: speed, speed: 0 },
     looping,
     volume: level,
     pan: Glide { now: position, goal: position, speed: 0 },
@@ -89,6 +96,11 @@ pub fn PlainMixer.set_volume(edit self, voice: Size, volume: F64, frames: Int) {
 
 pub fn PlainMixer.set_pan(edit self, voice: Size, pan: F64, frames: Int) {
   @voices[voice].pan.aim((pan + 1.0) / 2.0, frames)
+}
+
+pub fn PlainMixer.set_pitch(edit self, voice: Size, pitch: F64, frames: Int) {
+  goal = 65_536 * speed_of(pitch, @voices[voice].rate, @rate)
+  @voices[voice].speed.aim_at(goal, frames)
 }
 
 pub fn PlainMixer.stop(edit self, voice: Size, frames: Int) {
@@ -123,7 +135,8 @@ pub fn PlainMixer.mix(edit self, frames: Int) -> List<i16> {
       q = 32_766 - p
       left = limited(left + times(sample, times(volume, q + times(p, q))))
       right = limited(right + times(sample, times(volume, p + times(p, q))))
-      voice.place += voice.speed
+      voice.place += voice.speed.now / 65_536
+      voice.speed.step()
       voice.volume.step()
       voice.pan.step()
     }

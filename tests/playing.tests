@@ -188,6 +188,7 @@ fn expect_ids_apart(take first: Mixer, take second: Mixer) {
 
   second.set_volume(stray, 0.0)
   second.set_pan(stray, 1.0)
+  second.set_pitch(stray, 2.0)
   second.stop(stray)
   expect next_on_left(edit second, 512) == List.filled(512, i16(19_998))
   expect second.voice_count() == 1 and second.is_playing(own) and first.is_playing(stray)
