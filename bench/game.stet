@@ -16,7 +16,12 @@ const update_time = 1s / updates_per_second
 // A voice that drifts from side to side, and is loudest in the middle.
 type Mover { id: VoiceId, loudest: F64, pan: F64, drift: F64 }
 
+// In a varied game each voice is played at its own pitch, and in a gliding one the movers also get
+// a new pitch at every update.
+pub type Pitches = normal | varied | gliding
+
 pub type Game {
+  pitches: Pitches,
   recordings: List<Sound>,  // From the shortest to the longest.
   rng: random.Rng,
   movers: List<Mover> = [],
@@ -25,7 +30,7 @@ pub type Game {
   updates: Int = 0,
 }
 
-pub fn Game.new() -> Game {
+pub fn Game.new(pitches: Pitches) -> Game {
   var rng = random.new(2027), recordings = List<Sound>(), samples = List<i16>()
   for i in 0..recording_count {
     // Each is 2% longer than the last, from 50 ms to 4 s.
@@ -38,7 +43,7 @@ pub fn Game.new() -> Game {
     recordings.push(Sound(samples))
   }
 
-  Game { recordings, rng }
+  Game { pitches, recordings, rng }
 }
 
 // Makes the calls for a sixtieth of a second.
@@ -47,6 +52,12 @@ pub fn Game.update(edit self, edit speakers: Mixer) {
   @start_loops(edit speakers)
   @start_one_shots(edit speakers)
   for edit mover in @movers { mover.move(edit speakers) }
+  if @pitches is :gliding {
+    for mover in @movers {
+      speakers.set_pitch(mover.id, 1.0 - 0.2 * mover.pan, over: update_time)
+    }
+  }
+
   if @rng.chance(0.05) { @fade_or_stop(edit speakers) }
   @updates += 1
 }
@@ -54,8 +65,8 @@ pub fn Game.update(edit self, edit speakers: Mixer) {
 fn Game.start_loops(edit self, edit speakers: Mixer) {
   if @backdrops.size + @moving_loops.size == loop_count { return }
   at = @rng.between(recording_count / 2, recording_count - 1)
-  (volume, pan) = (0.1 * @rng.float(), @any_pan())
-  id = speakers.play(@recordings[at], volume, pan, looping: true, fade_in: 1s)
+  (volume, pan, pitch) = (0.1 * @rng.float(), @any_pan(), @any_pitch())
+  id = speakers.play(@recordings[at], volume, pan, looping: true, fade_in: 1s, pitch: pitch)
   if @backdrops.size < loop_count / 3 {
     @backdrops.push(id)
   } else {
@@ -72,13 +83,17 @@ fn Game.start_one_shots(edit self, edit speakers: Mixer) {
     reach = if in_burst { 0.6 + 0.4 * @rng.float() } else { @rng.float().powi(4) }
     at = (reach * F64(recording_count)).to_int_clamped(0, recording_count - 1)
     volume = @rng.float().powi(2) * if in_burst { 0.4 } else { 0.1 }
-    pan = @any_pan()
-    id = speakers.play(@recordings[at], volume, pan)
+    (pan, pitch) = (@any_pan(), @any_pitch())
+    id = speakers.play(@recordings[at], volume, pan, pitch: pitch)
     if @movers.size < mover_count { @add_mover(id, volume, pan) }
   }
 }
 
 fn Game.any_pan(edit self) -> F64 { 2.0 * @rng.float() - 1.0 }
+
+fn Game.any_pitch(edit self) -> F64 {
+  if @pitches is :normal { 1.0 } else { 0.8 + 0.4 * @rng.float() }
+}
 
 fn Game.add_mover(edit self, id: VoiceId, loudest: F64, pan: F64) {
   @movers.push(Mover { id, loudest, pan, drift: 0.03 * @any_pan() })

@@ -3,15 +3,18 @@
 
 import cli
 import mixer { Mixer }
-import ./game { Game, sample_rate, updates_per_second }
+import ./game { Game, Pitches, sample_rate, updates_per_second }
 
 // Mixes a stretch of a busy game's audio at each of four block sizes.
 data Options {
-  rounds: u16 = 5,     // how many times to go through the four sizes
-  seconds: u16 = 300,  // the length of each stretch
+  rounds: u16 = 5,             // how many times to go through the four sizes
+  seconds: u16 = 300,          // the length of each stretch
+  pitches: Pitches = :normal,  // whether the voices are pitched
 }
 
-Options is cli.Cli { rounds as "--rounds N", seconds as "--seconds N" }
+Options is cli.Cli {
+  rounds as "--rounds N", seconds as "--seconds N", pitches as "--pitches"
+}
 
 const block_sizes = [128, 256, 480, 1024]
 const frames_per_update = sample_rate / updates_per_second
@@ -50,7 +53,7 @@ fn run_stretch(
 
 fn main() -> u8 {
   options = cli.read<Options>("bench") catch e { return cli.report(e) }
-  var game = Game(), speakers = Mixer(sample_rate), heard = Heard {}
+  var game = Game(options.pitches), speakers = Mixer(sample_rate), heard = Heard {}
   var best = [Duration.from_seconds(Int.max_value()); 4]
   for _ in 0..options.rounds {
     for i, frames in block_sizes {

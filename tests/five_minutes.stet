@@ -7,14 +7,20 @@ import random
 import ./plain { PlainMixer }
 
 const frames_per_ms = 48
+const rates: List<mixer.SampleRate> = [100, 22_050, 44_100, 96_000, 3_000_000]
 
 // A crowd is mixed in several groups, a short loop repeats within a bus, and a small block has a
-// bus of one row. Each of those has its own vector code.
-table Load     | seconds: Int | voices: Size | longest_sound: Size | largest_block: Size {
-  busy         | 300          | 50           | 10_000              | 2500
-  crowd        | 10           | 200          | 10_000              | 2500
-  short_loops  | 10           | 50           | 150                 | 300
-  small_blocks | 5            | 70           | 1000                | 40
+// bus of one row. Each of those has its own vector code. In a pitched load, most voices have a
+// pitch or a rate.
+table Load | seconds: Int | voices: Size | longest_sound: Size | largest_block: Size
+    | pitched: Bool {
+  busy          | 300 | 50  | 10_000 | 2500 | false
+  crowd         | 10  | 200 | 10_000 | 2500 | false
+  short_loops   | 10  | 50  | 150    | 300  | false
+  small_blocks  | 5   | 70  | 1000   | 40   | false
+  pitched_busy  | 60  | 50  | 10_000 | 2500 | true
+  pitched_loops | 10  | 50  | 150    | 300  | true
+  pitched_small | 5   | 70  | 1000   | 40   | true
 }
 
 type Game {
@@ -32,6 +38,14 @@ fn Game.any_volume(edit self) -> F64 { @rng.float().powi(6) }
 
 fn Game.any_pan(edit self) -> F64 { 2.0 * @rng.float() - 1.0 }
 
+fn Game.any_pitch(edit self) -> F64 {
+  if @load.pitched and @rng.chance(0.8) { 0.125 + 7.875 * @rng.float().powi(3) } else { 1.0 }
+}
+
+fn Game.any_rate(edit self) -> mixer.SampleRate? {
+  if @load.pitched and @rng.chance(0.5) { rates[@rng.below(rates.size)] } else { none }
+}
+
 fn Game.any_ms(edit self) -> Int {
   if @rng.chance(0.5) { 0 } else { @rng.below(3000) }
 }
@@ -40,15 +54,24 @@ fn Game.start_voice(edit self) {
   var samples = List<i16>()
   for _ in 0..@rng.below(@load.longest_sound) { samples.push(i16.wrap(@rng.next())) }
   (volume, pan, looping, ms) = (@any_volume(), @any_pan(), @rng.chance(0.5), @any_ms())
+  (pitch, rate) = (@any_pitch(), @any_rate())
   @playing.push(@ids.size)
-  @ids.push(@real.play(Sound(samples), volume, pan, looping, ms * 1ms))
-  @plain.play(samples, volume, pan, looping, if ms > 0 { ms * frames_per_ms } else { none })
+  @ids.push(@real.play(Sound(samples, rate), volume, pan, looping, ms * 1ms, pitch))
+  @plain.play(
+    samples,
+    volume,
+    pan,
+    looping,
+    if ms > 0 { ms * frames_per_ms } else { none },
+    pitch,
+    rate,
+  )
 }
 
 fn Game.change_voice(edit self) {
   at = @playing[@rng.below(@playing.size)]
   (volume, pan, ms) = (@any_volume(), @any_pan(), @any_ms())
-  match @rng.below(9) {
+  match @rng.below(if @load.pitched { 15 } else { 9 }) {
     0 => {
       @real.stop(@ids[at], ms * 1ms)
       @plain.stop(at, ms * frames_per_ms)
@@ -56,6 +79,11 @@ fn Game.change_voice(edit self) {
     1..=4 => {
       @real.set_volume(@ids[at], volume, ms * 1ms)
       @plain.set_volume(at, volume, ms * frames_per_ms)
+    }
+    9..=14 => {
+      pitch = @any_pitch()
+      @real.set_pitch(@ids[at], pitch, ms * 1ms)
+      @plain.set_pitch(at, pitch, ms * frames_per_ms)
     }
     else => {
       @real.set_pan(@ids[at], pan, ms * 1ms)
