@@ -62,6 +62,9 @@ pub inline fn SpeedGlide.is_resting(self) -> Bool { @stride == 0 }
 // The speed of the next frame.
 pub inline fn SpeedGlide.current(self) -> Speed { u32(@value / fine_per_level) }
 
+// No frame is faster than this, until the glide is given a new target.
+pub inline fn SpeedGlide.highest(self) -> Speed { max(@current(), @target) }
+
 // Heads for a new target from the current speed, whether or not the last target was reached.
 pub fn SpeedGlide.glide_to(edit self, target: Speed, frames: Int) {
   claim @model() == (old self).model().aimed_at(target, frames)
