@@ -8,10 +8,16 @@ pub const ticks_per_second = 60
 
 const vehicle_count = 10
 
-// An effect that's started at random, and then left to play.
-type OneShot { variants: List<Sound>, per_second: F64, loudest: F64 }
+// The Doppler effect, for a vehicle at about 30 metres a second.
+const approaching_pitch = 1.1
+const receding_pitch = 0.92
 
-// An engine that crosses from one side to the other, and is loudest in the middle.
+// An effect that's started at random, and then left to play. Its pitch is within `pitch_spread`
+// of 1.
+type OneShot { variants: List<Sound>, per_second: F64, loudest: F64, pitch_spread: F64 = 0.0 }
+
+// An engine that crosses from one side to the other, and is loudest in the middle, where its pitch
+// drops.
 type Vehicle { engine: VoiceId, volume: mixer.Volume, passes_at: Int, leaves_at: Int }
 
 pub type Scene {
@@ -26,7 +32,12 @@ pub type Scene {
 pub fn Scene.new() -> Scene {
   var rng = random.new(2027)
   one_shots: List<OneShot> = [
-    OneShot { variants: variants(edit rng, effects.footstep), per_second: 56.0, loudest: 0.2 },
+    OneShot {
+      variants: variants(edit rng, effects.footstep),
+      per_second: 56.0,
+      loudest: 0.2,
+      pitch_spread: 0.2,
+    },
     OneShot { variants: variants(edit rng, effects.laser), per_second: 22.0, loudest: 0.15 },
     OneShot { variants: variants(edit rng, effects.clang), per_second: 7.0, loudest: 0.15 },
     OneShot { variants: variants(edit rng, effects.explosion), per_second: 2.5, loudest: 0.45 },
@@ -56,13 +67,20 @@ fn Scene.start_one_shots(edit self, edit speakers: Mixer) {
     if not @rng.chance(effect.per_second / F64(ticks_per_second)) { continue }
     sound = effect.variants[@rng.below(effect.variants.size)]
     nearness = @rng.float()  // Cubing this leaves most sounds in the distance.
-    _ = speakers.play(sound, effect.loudest * nearness.powi(3), 2.0 * @rng.float() - 1.0)
+    pitch = 1.0 + effect.pitch_spread * (2.0 * @rng.float() - 1.0)
+    _ = speakers.play(
+      sound,
+      effect.loudest * nearness.powi(3),
+      2.0 * @rng.float() - 1.0,
+      pitch: pitch,
+    )
   }
 }
 
 fn Scene.drive_vehicles(edit self, edit speakers: Mixer) {
   for vehicle in @vehicles {
     if @tick == vehicle.passes_at {
+      speakers.set_pitch(vehicle.engine, receding_pitch, over: 800ms)
       speakers.set_volume(
         vehicle.engine,
         vehicle.volume / 4.0,
@@ -82,7 +100,14 @@ fn Scene.add_vehicle(edit self, edit speakers: Mixer) {
   side = if @rng.chance(0.5) { -1.0 } else { 1.0 }
   volume = 0.02 + 0.12 * @rng.float().powi(2)
   sound = @engines[@rng.below(@engines.size)]
-  engine = speakers.play(sound, volume, side, looping: true, fade_in: time_of(half))
+  engine = speakers.play(
+    sound,
+    volume,
+    side,
+    looping: true,
+    fade_in: time_of(half),
+    pitch: approaching_pitch,
+  )
   speakers.set_pan(engine, -side, over: time_of(2 * half))
   @vehicles.push(Vehicle { engine, volume, passes_at: @tick + half, leaves_at: @tick + 2 * half })
 }
