@@ -63,13 +63,15 @@ pub spec fn Playback.is_valid(self) -> Bool {
 
 pub spec fn Playback.has_more(self) -> Bool { 0 <= @place < @length() }
 
-// What this frame plays. After the last sample comes the first in a loop, and 0 otherwise.
-pub spec fn Playback.value(self) -> Int {
-  if not @has_more() { return 0 }
-  at = @place / 65_536
-  after_last = if @looping { Int(@samples[0]) } else { 0 }
-  next = if at + 1 < @samples.size { Int(@samples[at + 1]) } else { after_last }
-  on_line(@samples[at], next, @place % 65_536)
+pub spec fn Playback.value(self) -> Int { value_at(@samples, @looping, @place) }
+
+// What's played at a place. After the last sample comes the first in a loop, and 0 otherwise.
+pub spec fn value_at(samples: [i16], looping: Bool, place: Int) -> Int {
+  if place < 0 or place >= 65_536 * samples.size { return 0 }
+  at = place / 65_536
+  after_last = if looping { Int(samples[0]) } else { 0 }
+  next = if at + 1 < samples.size { Int(samples[at + 1]) } else { after_last }
+  on_line(samples[at], next, place % 65_536)
 }
 
 // One frame later. At its end, a loop wraps around and any other stays.
@@ -84,6 +86,12 @@ pub spec fn Playback.step(self) -> Playback {
   }
 
   Playback { ..self, place, speed: @speed.step() }
+}
+
+pub spec fn Playback.after(self, frames: Int) -> Playback {
+  decreases frames
+
+  if frames <= 0 { self } else { @after(frames - 1).step() }
 }
 
 pub type Rate = u32 where it > 0
@@ -210,7 +218,7 @@ pub spec data Stereo { left: Int, right: Int }
 pub spec fn Stereo.plus(self, sample: Int, volume: Int, pan: Int) -> Stereo {
   opaque
 
-  claim if volume == 0 { result == @plus_scaled(0, 0, 0) }
+  claim if volume == 0 or sample == 0 { result == @plus_scaled(0, 0, 0) }
 
   gains = gains_at(volume, pan)
   @plus_scaled(sample, gains.left, gains.right)
@@ -234,6 +242,10 @@ spec fn speaker_gain(volume: Int, nearness: Int) -> Int {
 
 // The value that's some 65,536ths of the way from one sample to the next. A half is rounded up.
 pub spec fn on_line(first: Int, second: Int, fraction: Int) -> Int {
+  opaque
+
+  claim if fraction == 0 { result == first }
+
   first + ((second - first) * fraction + 32_768).floor_div(65_536)
 }
 

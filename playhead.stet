@@ -2,7 +2,7 @@
 
 must only panic explicitly
 
-import ./model
+import ./model { Playback, on_line }
 import ./speed { Speed, SpeedGlide }
 
 // The frames in the largest bus.
@@ -15,9 +15,23 @@ pub data Playhead {
   speed: SpeedGlide,
 }
 
+// What the plain mixer has in place of this playhead.
+pub spec fn Playhead.model(self, samples: [i16], looping: Bool) -> Playback {
+  place = min(65_536 * @sample + @fraction, 65_536 * samples.size)
+  Playback { samples, looping, place, speed: @speed.model() }
+}
+
+// These are the plain mixer's values from `start` on, and the playhead is where that has got to.
+pub spec fn Playhead.has_read(self, start: Playback, values: [i16]) -> Bool {
+  @model(start.samples, start.looping) == start.after(values.size)
+    and every i in 0..values.size { values[i] == start.after(i).value() }
+}
+
 // Fills `values` with one value for each frame, and moves on. Those past the end are 0.
 pub fn Playhead.read(edit self, samples: [i16], looping: Bool, edit values: [i16]) {
   require values.size <= longest_read
+  proved require @model(samples, looping).is_valid()
+  claim @has_read((old self).model(samples, looping), values)
 
   top = @speed.highest()
   reach = @reach(values.size, top)
@@ -28,9 +42,9 @@ pub fn Playhead.read(edit self, samples: [i16], looping: Bool, edit values: [i16
   if @sample + reach >= samples.size {
     @read_any(samples, looping, edit values)
   } else if @speed.is_resting() {
-    @read_steady(samples[@sample..], top, edit values)
+    @read_steady(samples, proof_only(looping), top, edit values)
   } else {
-    @read_gliding(samples[@sample..], top, edit values)
+    @read_gliding(samples, proof_only(looping), top, edit values)
   }
 }
 
@@ -41,15 +55,27 @@ inline fn Playhead.reach(self, frames: Size, stride: Speed) -> Int {
   ((@fraction + frames * stride) >> 16) + 1
 }
 
-// `ahead` is the rest of the recording. Its samples have to be fetched one frame at a time, but the
-// arithmetic is vector code.
-simd fn Playhead.read_steady(edit self, ahead: [i16], stride: Speed, edit values: [i16]) {
-  require values.size <= longest_read, @reach(values.size, stride) < ahead.size
+// The samples have to be fetched one frame at a time, but the arithmetic is vector code.
+simd fn Playhead.read_steady(
+  edit self,
+  samples: [i16],
+  looping: ProofOnly<Bool>,
+  stride: Speed,
+  edit values: [i16],
+) {
+  require values.size <= longest_read, @sample + @reach(values.size, stride) < samples.size
   proved require @speed.is_resting() and stride == @speed.target
+  claim @has_read((old self).model(samples, looping), values)
 
+  spec start = @model(samples, looping)
+  ahead = samples[@sample..]
   var pairs = [u32(0); longest_read], moved = Int(@fraction)
   for i in 0..values.size {
     invariant moved == @fraction + i * stride
+    invariant start.after(i) == Playback { ..start, place: 65_536 * @sample + moved }
+    invariant every j in 0..i {
+      pair_value(pairs[j], (@fraction + j * stride) % 65_536) == start.after(j).value()
+    }
 
     pairs[i] = pair_at(ahead, moved >> 16)
     moved += stride
@@ -63,15 +89,27 @@ simd fn Playhead.read_steady(edit self, ahead: [i16], stride: Speed, edit values
 }
 
 // The same, for a speed that's gliding and is never above `top`.
-simd fn Playhead.read_gliding(edit self, ahead: [i16], top: Speed, edit values: [i16]) {
-  require values.size <= longest_read, @reach(values.size, top) < ahead.size
+simd fn Playhead.read_gliding(
+  edit self,
+  samples: [i16],
+  looping: ProofOnly<Bool>,
+  top: Speed,
+  edit values: [i16],
+) {
+  require values.size <= longest_read, @sample + @reach(values.size, top) < samples.size
   require @speed.highest() <= top
+  claim @has_read((old self).model(samples, looping), values)
 
+  spec start = @model(samples, looping)
+  ahead = samples[@sample..]
   var pairs = [u32(0); longest_read], fractions = [u16(0); longest_read]
   var moved = Int(@fraction), glide = @speed
   for i in 0..values.size {
     invariant glide.highest() <= top
     invariant 0 <= moved <= @fraction + i * top
+    invariant start.after(i)
+      == Playback { ..start, place: 65_536 * @sample + moved, speed: glide.model() }
+    invariant every j in 0..i { pair_value(pairs[j], fractions[j]) == start.after(j).value() }
 
     (pairs[i], fractions[i]) = (pair_at(ahead, moved >> 16), u16.wrap(moved))
     moved += glide.current()
@@ -84,13 +122,22 @@ simd fn Playhead.read_gliding(edit self, ahead: [i16], top: Speed, edit values: 
 
 // Looks for the end of the recording at every frame.
 fn Playhead.read_any(edit self, samples: [i16], looping: Bool, edit values: [i16]) {
+  proved require @model(samples, looping).is_valid()
+  claim @has_read((old self).model(samples, looping), values)
+
+  spec start = @model(samples, looping)
   for i in 0..values.size {
+    invariant @model(samples, looping) == start.after(i) and @model(samples, looping).is_valid()
+    invariant every j in 0..i { values[j] == start.after(j).value() }
+
     values[i] = @value(samples, looping)
-    @step(samples.size, looping)
+    @step(samples, looping)
   }
 }
 
 inline fn Playhead.value(self, samples: [i16], looping: Bool) -> i16 {
+  claim result == @model(samples, looping).value()
+
   if @sample + 1 < samples.size {
     between(samples[@sample], samples[@sample + 1], @fraction)
   } else if @sample < samples.size {
@@ -100,13 +147,19 @@ inline fn Playhead.value(self, samples: [i16], looping: Bool) -> i16 {
   }
 }
 
-inline fn Playhead.step(edit self, length: Size, looping: Bool) {
+inline fn Playhead.step(edit self, samples: [i16], looping: Bool) {
+  proved require @model(samples, looping).is_valid()
+  claim @model(samples, looping) == (old self).model(samples, looping).step()
+  claim @model(samples, looping).is_valid()
+
+  length = samples.size
   moved = Int(@fraction) + @speed.current()
   @speed.step()
   next = @sample + (moved >> 16)
   if next < length {
     (@sample, @fraction) = (next, u16.wrap(moved))
   } else if looping and length > 0 {
+    proof model.wrap_keeps_fraction(next, moved % 65_536, length)
     (@sample, @fraction) = (next % length, u16.wrap(moved))
   } else {
     (@sample, @fraction) = (length, 0)
@@ -116,18 +169,25 @@ inline fn Playhead.step(edit self, length: Size, looping: Bool) {
 // A sample in the low half and the next in the high half, which the compiler makes a single load.
 inline fn pair_at(samples: [i16], at: Size) -> u32 {
   proved require at + 1 < samples.size
+  claim i16.wrap(result) == samples[at] and i16.wrap(result >> 16) == samples[at + 1]
 
   u32(u16.wrap(samples[at])) | (u32(u16.wrap(samples[at + 1])) << 16)
 }
 
+spec fn pair_value(pair: u32, fraction: Int) -> Int {
+  on_line(i16.wrap(pair), i16.wrap(pair >> 16), fraction)
+}
+
 inline fn between_pair(pair: u32, fraction: u16) -> i16 {
+  claim result == pair_value(pair, fraction)
+
   between(i16.wrap(pair), i16.wrap(pair >> 16), fraction)
 }
 
 // The value that's some 65,536ths of the way from one sample to the next. A half is rounded up. The
 // rise may need 33 bits, but only its low 32 affect a result that has 16.
 inline fn between(first: i16, second: i16, fraction: u16) -> i16 {
-  claim result == model.on_line(first, second, fraction)
+  claim result == on_line(first, second, fraction)
 
   rise = (i32(second) - i32(first)) *% i32(fraction) +% 0x8000
   i16.wrap(i32(first) + (rise >> 16))

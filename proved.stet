@@ -3,8 +3,9 @@
 // mixer.stet tie to the real one.
 
 import ./bus { frame_of }
-import ./mixer { Mixer, Pan, Sound, VoiceId, Volume, pan_level, volume_level }
-import ./model { PlainVoice, Playback, Stereo, heard, limited, still_playing }
+import ./mixer { Mixer, Pan, Pitch, Sound, VoiceId, Volume, pan_level, volume_level }
+import ./model { PlainVoice, Stereo, heard, limited, still_playing, value_at }
+import ./speed { speed_of }
 
 // Two blocks sound the same as one that's as long as both, and leave the same voices.
 pub fn blocks_make_no_difference(
@@ -27,46 +28,55 @@ pub fn blocks_make_no_difference(
   proof_only(whole == halves and at_once.model() == in_two.model())
 }
 
-// A sound that's played once with no fade-in has every sample added at the given volume, from the
-// first on, whatever else is playing.
+// A sound that's played once with no fade-in has every frame added at the given volume and pitch,
+// from the first on, whatever else is playing. At pitch 1 and the mixer's rate, those are its
+// samples.
 pub fn sound_keeps_its_attack(
   edit speakers: Mixer,
   sound: Sound,
   volume: Volume,
   pan: Pan,
   fade_in: Duration,
+  pitch: Pitch,
   edit out: [i16],
 ) -> ProofOnly<Bool> {
   require out.size % 2 == 0, fade_in <= 0s
   claim result
 
+  rate = sound.sample_rate else speakers.sample_rate
+  stride = speed_of(pitch, rate, speakers.sample_rate)
   spec others = speakers.model()
-  _ = speakers.play(sound, volume, pan, looping: false, fade_in: fade_in)
+  _ = speakers.play(sound, volume, pan, false, fade_in, pitch)
   spec (voices, started) = (speakers.model(), speakers.model()[others.size])
   speakers.mix(edit out)
 
   // The new voice's levels stay at rest as it plays, and it's added last, on top of the others.
-  spec frames = min(out.size / 2, sound.frames)
-  prove every i in 0..frames {
-    started.after(i)
-      == PlainVoice { ..started, playback: Playback { ..started.playback, place: 65_536 * i } }
-  }
-
+  spec (frames, level, position) = (out.size / 2, volume_level(volume), pan_level(pan))
   prove every i in 0..frames {
     heard(voices, i) == started.after(i).added_to(heard(others, i))
   }
 
   prove every i in 0..frames {
-    started.after(i).added_to(heard(others, i))
-      == heard(others, i).plus(sound.samples()[i], started.volume.level(), started.pan.level())
+    if i * stride < 65_536 * sound.frames {
+      started.after(i).added_to(heard(others, i))
+        == heard(others, i).plus(value_at(sound.samples(), false, i * stride), level, position)
+    }
+  } by {
+    model.plays_steadily(started, i)
   }
 
-  proof_only(
-    every i in 0..frames {
+  spec is_heard = every i in 0..frames {
+    if i * stride < 65_536 * sound.frames {
       frame_of(out, i)
-        == heard(others, i).plus(sound.samples()[i], volume_level(volume), pan_level(pan))
+        == heard(others, i).plus(value_at(sound.samples(), false, i * stride), level, position)
     }
-  )
+  }
+
+  spec is_as_recorded = every i in 0..min(frames, sound.frames) {
+    frame_of(out, i) == heard(others, i).plus(sound.samples()[i], level, position)
+  }
+
+  proof_only(is_heard and (pitch != 1.0 or rate != speakers.sample_rate or is_as_recorded))
 }
 
 // A stopped sound has ended once its fade's time has been mixed.

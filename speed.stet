@@ -24,6 +24,7 @@ pub fn speed_of(pitch: Pitch, sound_rate: SampleRate, mixer_rate: SampleRate) ->
 
   claim never panics
   claim (F64(result) - exact.clamp(256.0, 16_777_216.0)).abs() <= 0.500_01
+  claim if pitch == 1.0 and sound_rate == mixer_rate { result == 65_536 }
 
   nearest_speed(pitch * F64(sound_rate) / F64(mixer_rate) * F64(normal_speed))
 }

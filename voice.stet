@@ -253,22 +253,9 @@ pub inline fn Voice.add_to<rows>(edit self, edit out: Bus<rows>, now: Frame, end
   claim @volume.frames_left(end) == (old self).volume.frames_left(end)
   claim if @stopped and end >= (old self).volume.arrives_at { @has_ended(end) }
 
-  // What the plain voice adds to each frame, in terms of the padded recording and the ramps.
-  proof follows_model(self, now, end - now)
-  prove every i in 0..end - now {
-    @model(now).after(i).added_to(out.frame(i))
-      == if @cursor(now) + (if @looping { 0 } else { i }) < @frames() {
-        out.frame(i)
-          .plus(@padded.value[@cursor(now) + i], @volume.level(now + i), @pan.level(now + i))
-      } else {
-        out.frame(i)
-      }
-  } by {
-    adds_as_model(self, now, i, out.frame(i))
-  }
-
   cursor = @cursor(now)
   if cursor < @frames() - rows * lanes and end < @straight_until {
+    proof plays_its_samples(self, out, now, end)
     @add_straight(edit out, @padded.value[cursor..], proof_only(end - now), now)
     return false
   }
@@ -276,6 +263,7 @@ pub inline fn Voice.add_to<rows>(edit self, edit out: Bus<rows>, now: Frame, end
   if @is_pitched() { return @add_pitched(edit out, now, end) }
 
   // The recording or a glide ends about here.
+  proof plays_its_samples(self, out, now, end)
   left = @frames() - cursor
   if left <= 0 { return true }
   samples = @padded.value[cursor..]
@@ -296,9 +284,33 @@ pub inline fn Voice.add_to<rows>(edit self, edit out: Bus<rows>, now: Frame, end
 // Works out a value for each frame, and then adds those as if they were the recording.
 inline fn Voice.add_pitched<rows>(edit self, edit out: Bus<rows>, now: Frame, end: Frame) -> Bool {
   require rows <= most_rows, now <= end <= now + rows * lanes
+  proved require @is_valid_at(now)
+  claim @is_valid_at(end) and @model(end) == (old self).model(now).after(end - now)
+  claim every i in 0..end - now {
+    out.frame(i) == (old self).model(now).after(i).added_to((old out).frame(i))
+  }
+
+  claim if @has_ended(end) and not (old self).has_ended(now) { result }
+  claim every frame in end..=far_future {
+    @volume.value_at(frame) == (old self).volume.value_at(frame)
+      and @pan.value_at(frame) == (old self).pan.value_at(frame)
+  }
+
+  claim @volume.frames_left(end) == (old self).volume.frames_left(end)
+  claim if @stopped and end >= (old self).volume.arrives_at { @has_ended(end) }
+
+  spec playback = @model(now).playback
+  proof levels_follow_model(self, now, end - now)
+  prove every i in 0..end - now {
+    @model(now).after(i).added_to(out.frame(i))
+      == out.frame(i).plus(playback.after(i).value(), @volume.level(now + i), @pan.level(now + i))
+  } by {
+    adds_value(self, now, i, out.frame(i))
+  }
 
   var values = [i16(0); rows * lanes]
   @resample(edit values[..end - now], now, end)
+  prove every i in 0..end - now { values[i] == playback.after(i).value() }
   if @is_resting() {
     out.add_steady(values, @left_gain, @right_gain)
   } else {
@@ -312,6 +324,13 @@ inline fn Voice.add_pitched<rows>(edit self, edit out: Bus<rows>, now: Frame, en
 }
 
 inline fn Voice.resample(edit self, edit values: [i16], now: Frame, end: Frame) {
+  spec start = (old self).model(now).playback
+
+  proved require @is_valid_at(now) and values.size == end - now
+  claim every i in 0..values.size { values[i] == start.after(i).value() }
+  claim @model(end).playback == start.after(end - now) and @model(end).playback.is_valid()
+
+  proof model.playback_stays_valid(start, end - now)
   var head = Playhead { sample: min(@cursor(now), @frames()), fraction: @fraction, speed: @speed }
   head.read(@padded.value[..@frames()], @looping, edit values)
   (@offset, @fraction, @speed) = (head.sample - end, head.fraction, head.speed)

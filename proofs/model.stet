@@ -130,3 +130,57 @@ pub proof fn gain_is_smooth(volume: Int, near: Int, next_volume: Int, next_near:
   prove (next_share - share).abs() <= 256 and 0 <= share <= 32_766
   prove (next_volume * next_share - volume * share).abs() <= 384 * 32_766
 }
+
+pub proof fn wrap_keeps_fraction(sample: Int, fraction: Int, size: Int) {
+  require sample >= 0, 0 <= fraction < 65_536, size > 0
+  claim (65_536 * sample + fraction) % (65_536 * size) == 65_536 * (sample % size) + fraction
+
+  is_remainder(
+    65_536 * sample + fraction,
+    65_536 * size,
+    sample / size,
+    65_536 * (sample % size) + fraction,
+  )
+}
+
+proof fn is_remainder(n: Int, size: Int, turns: Int, left: Int) {
+  require n == turns * size + left, 0 <= left < size, turns >= 0
+  claim n % size == left
+}
+
+pub proof fn playback_stays_valid(playback: Playback, frames: Int) {
+  require playback.is_valid()
+  claim playback.after(frames).is_valid()
+  decreases frames
+
+  if frames > 0 { playback_stays_valid(playback, frames - 1) }
+}
+
+pub proof fn parts_move_apart(voice: PlainVoice, frames: Int) {
+  claim voice.after(frames) == PlainVoice {
+    ..voice,
+    playback: voice.playback.after(frames),
+    volume: voice.volume.after(frames),
+    pan: voice.pan.after(frames),
+  }
+
+  decreases frames
+
+  if frames > 0 { parts_move_apart(voice, frames - 1) }
+}
+
+// While nothing is gliding, a voice only changes its place.
+pub proof fn plays_steadily(voice: PlainVoice, frames: Int) {
+  spec place = voice.playback.place + frames * voice.playback.speed.level()
+
+  require voice.is_valid(), frames >= 0
+  require voice.volume.speed == 0, voice.pan.speed == 0, voice.playback.speed.speed == 0
+
+  claim if place < voice.playback.length() {
+    voice.after(frames) == PlainVoice { ..voice, playback: Playback { ..voice.playback, place } }
+  }
+
+  decreases frames
+
+  if frames > 0 { plays_steadily(voice, frames - 1) }
+}

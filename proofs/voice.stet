@@ -2,33 +2,36 @@
 
 part of voice
 
-// The plain voice's place in its recording, `frames` after `now`.
+// The plain voice's place in its recording, `frames` after `now`, if it isn't pitched.
 spec fn Voice.place_after(self, now: Frame, frames: Size) -> Int {
   place = @cursor(now) + frames
   if @looping and @frames() > 0 { place % @frames() } else { min(place, @frames()) }
 }
 
-proof fn follows_model(voice: Voice, now: Frame, frames: Frame) {
-  require voice.is_valid_at(now), not voice.is_pitched()
+// A voice's volume, position and playback each go their own way.
+proof fn levels_follow_model(voice: Voice, now: Frame, frames: Frame) {
+  require voice.is_valid_at(now)
   claim voice.volume.is_valid_at(now + frames) and voice.pan.is_valid_at(now + frames)
   claim voice.model(now).after(frames) == PlainVoice {
     ..voice.model(now),
-    playback: Playback {
-      ..voice.model(now).playback,
-      place: 65_536 * voice.place_after(now, frames),
-    },
+    playback: voice.model(now).playback.after(frames),
     volume: voice.volume.model(now + frames),
     pan: voice.pan.model(now + frames),
   }
 
-  decreases frames
-
   ramp.follows_model(voice.volume, now, now + frames)
   ramp.follows_model(voice.pan, now, now + frames)
+  model.parts_move_apart(voice.model(now), frames)
+}
+
+proof fn follows_model(voice: Voice, now: Frame, frames: Frame) {
+  require voice.is_valid_at(now), not voice.is_pitched()
+  claim voice.model(now).playback.after(frames)
+    == Playback { ..voice.model(now).playback, place: 65_536 * voice.place_after(now, frames) }
+  decreases frames
+
   if frames > 0 {
     follows_model(voice, now, frames - 1)
-    ramp.follows_model(voice.volume, now + frames - 1, now + frames)
-    ramp.follows_model(voice.pan, now + frames - 1, now + frames)
     if voice.frames() > 0 {
       next_remainder(voice.cursor(now) + frames - 1, voice.frames())
     }
@@ -65,8 +68,56 @@ proof fn adds_as_model(voice: Voice, now: Frame, i: Frame, sum: Stereo) {
       sum
     }
 
+  levels_follow_model(voice, now, i)
   follows_model(voice, now, i)
   if voice.cursor(now) < voice.frames() {
     padding_repeats(voice.padded.value, voice.cursor(now) + i)
   }
+}
+
+// What the plain voice does over a bus, in terms of the padded recording and the ramps.
+proof fn plays_its_samples<rows>(voice: Voice, out: Bus<rows>, now: Frame, end: Frame) {
+  require voice.is_valid_at(now), not voice.is_pitched()
+  require rows <= most_rows, now <= end <= now + rows * lanes
+  claim voice.volume.is_valid_at(end) and voice.pan.is_valid_at(end)
+  claim voice.model(now).after(end - now) == PlainVoice {
+    ..voice.model(now),
+    playback: Playback {
+      ..voice.model(now).playback,
+      place: 65_536 * voice.place_after(now, end - now),
+    },
+    volume: voice.volume.model(end),
+    pan: voice.pan.model(end),
+  }
+
+  claim every i in 0..end - now {
+    voice.model(now).after(i).added_to(out.frame(i))
+      == if voice.cursor(now) + (if voice.looping { 0 } else { i }) < voice.frames() {
+        out.frame(i).plus(
+          voice.padded.value[voice.cursor(now) + i],
+          voice.volume.level(now + i),
+          voice.pan.level(now + i),
+        )
+      } else {
+        out.frame(i)
+      }
+  } by {
+    adds_as_model(voice, now, i, out.frame(i))
+  }
+
+  levels_follow_model(voice, now, end - now)
+  follows_model(voice, now, end - now)
+}
+
+// A pitched voice is still mixed after its end, but with values of 0, which add nothing either.
+proof fn adds_value(voice: Voice, now: Frame, i: Frame, sum: Stereo) {
+  require voice.is_valid_at(now)
+  require sum.left == limited(sum.left), sum.right == limited(sum.right)
+  claim voice.model(now).after(i).added_to(sum) == sum.plus(
+    voice.model(now).playback.after(i).value(),
+    voice.volume.level(now + i),
+    voice.pan.level(now + i),
+  )
+
+  levels_follow_model(voice, now, i)
 }
