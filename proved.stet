@@ -1,10 +1,10 @@
-// Rules 2 to 7 of NOTES.md, as a listener would put them. Each function makes the real calls on any
+// Rules 2 to 8 of NOTES.md, as a listener would put them. Each function makes the real calls on any
 // mixer, and is only here to be proved. Each lemma is about the plain mixer, which the claims in
 // mixer.stet tie to the real one.
 
 import ./bus { frame_of }
 import ./mixer { Mixer, Pan, Pitch, Sound, VoiceId, Volume, pan_level, volume_level }
-import ./model { PlainVoice, Stereo, heard, limited, still_playing, value_at }
+import ./model { Glide, PlainVoice, Stereo, heard, limited, still_playing, value_at }
 import ./speed { speed_of }
 
 // Two blocks sound the same as one that's as long as both, and leave the same voices.
@@ -130,10 +130,17 @@ pub fn stop_all_brings_silence(
 }
 
 // Nothing that's asked of a stopped voice puts off its end, and each frame brings that closer.
-pub proof fn stop_is_never_put_off(voice: PlainVoice, level: Int, frames: Int, left: Int) {
+pub proof fn stop_is_never_put_off(
+  voice: PlainVoice,
+  level: Int,
+  stride: Int,
+  frames: Int,
+  left: Int,
+) {
   require voice.is_valid(), voice.ends_within(left), 0 <= level <= 32_766
   claim voice.with_volume(level, frames).ends_within(left)
   claim voice.with_pan(level, frames).ends_within(left)
+  claim voice.with_speed(stride, frames).ends_within(left)
   claim voice.with_stop(frames).ends_within(left)
   claim voice.step().ends_within(max(left - 1, 0))
   claim if left == 0 { not voice.is_playing() }
@@ -145,6 +152,7 @@ pub fn ended_id_does_nothing(
   id: VoiceId,
   volume: Volume,
   pan: Pan,
+  pitch: Pitch,
   over: Duration,
 ) -> ProofOnly<Bool> {
   claim result
@@ -153,6 +161,7 @@ pub fn ended_id_does_nothing(
   spec before = speakers.model()
   speakers.set_volume(id, volume, over)
   speakers.set_pan(id, pan, over)
+  speakers.set_pitch(id, pitch, over)
   speakers.stop(id, over)
 
   proof model.same_are_playing(before, speakers.model())
@@ -170,22 +179,27 @@ pub fn other_mixers_id_does_nothing(
   looping: Bool,
   volumes: [Volume; 2],
   pans: [Pan; 2],
+  pitches: [Pitch; 2],
   times: [Duration; 2],
 ) -> ProofOnly<Bool> {
   require other.tag != speakers.tag
   claim result
 
-  stray = other.play(sound, volumes[0], pans[0], looping, times[0])
+  stray = other.play(sound, volumes[0], pans[0], looping, times[0], pitches[0])
   spec before = speakers
   speakers.set_volume(stray, volumes[1], times[1])
   spec after_volume = speakers
   speakers.set_pan(stray, pans[1], times[1])
   spec after_pan = speakers
+  speakers.set_pitch(stray, pitches[1], times[1])
+  spec after_pitch = speakers
   speakers.stop(stray, times[1])
-  spec is_untouched =
-    identical(after_volume, before) and identical(after_pan, before) and identical(speakers, before)
+  spec is_untouched = identical(after_volume, before)
+    and identical(after_pan, before)
+    and identical(after_pitch, before)
+    and identical(speakers, before)
   is_reported = speakers.is_playing(stray)
-  own = speakers.play(sound, volumes[1], pans[1], looping, times[1])
+  own = speakers.play(sound, volumes[1], pans[1], looping, times[1], pitches[1])
 
   proof_only(is_untouched and not is_reported and own != stray)
 }
@@ -197,6 +211,7 @@ pub proof fn gains_never_jump(voice: PlainVoice, level: Int, frames: Int) {
   claim (voice.step().gains().right - voice.gains().right).abs() <= 390
   claim voice.with_volume(level, frames).gains() == voice.gains()
   claim voice.with_pan(level, frames).gains() == voice.gains()
+  claim voice.with_speed(level, frames).gains() == voice.gains()
   claim voice.with_stop(frames).gains() == voice.gains()
 
   (volume, pan, next) = (voice.volume.level(), voice.pan.level(), voice.step())
@@ -219,4 +234,67 @@ pub proof fn sum_never_wraps(voice: PlainVoice, sum: Stereo) {
     sum.left >= voice.added_to(sum).left >= -32_768
       and sum.right >= voice.added_to(sum).right >= -32_768
   }
+}
+
+// However long a voice plays, it has moved by the sum of its frames' speeds, less any whole turns
+// of a loop. None of those speeds is below 1/256 or above 256.
+pub proof fn sound_never_drifts(voice: PlainVoice, frames: Int) {
+  spec (start, later) = (voice.playback, voice.after(frames).playback)
+  spec distance = total_speed(start.speed, frames)
+
+  require voice.is_valid(), voice.is_playing(), frames >= 0
+
+  claim later.speed == start.speed.after(frames)
+  claim later.samples == start.samples and later.looping == start.looping
+  claim 256 <= later.speed.level() <= 256 * 65_536 and distance >= 256 * frames
+  claim if start.looping { later.place == (start.place + distance) % start.length() }
+  claim if not start.looping { later.place == min(start.place + distance, start.length()) }
+
+  decreases frames
+
+  model.stays_valid(voice, frames)
+  if frames > 0 {
+    sound_never_drifts(voice, frames - 1)
+    model.wraps_add_up(
+      start.place + total_speed(start.speed, frames - 1),
+      start.speed.after(frames - 1).level(),
+      start.length(),
+    )
+  }
+}
+
+pub spec fn total_speed(glide: Glide, frames: Int) -> Int {
+  decreases frames
+
+  if frames <= 0 {
+    0
+  } else {
+    total_speed(glide, frames - 1) + glide.after(frames - 1).level()
+  }
+}
+
+// No call moves a voice's place, or changes the speed that it has reached.
+pub proof fn calls_never_skip(voice: PlainVoice, level: Int, frames: Int) {
+  claim voice.with_volume(level, frames).playback == voice.playback
+  claim voice.with_pan(level, frames).playback == voice.playback
+  claim voice.with_stop(frames).playback == voice.playback
+  claim voice.with_speed(level, frames).playback.place == voice.playback.place
+  claim voice.with_speed(level, frames).playback.speed.value == voice.playback.speed.value
+}
+
+// After a change in pitch, each frame takes the speed at most a 256th of the way, rounded up. It
+// never turns back or overshoots, and it has arrived once the time (or 256 frames) is up.
+pub proof fn speed_only_glides(voice: PlainVoice, level: Int, frames: Int, elapsed: Int) {
+  spec (changed, goal) = (voice.with_speed(level, frames), 65_536 * level)
+  spec before = changed.after(elapsed).playback.speed.value
+  spec after = changed.after(elapsed + 1).playback.speed.value
+
+  require elapsed >= 0
+
+  claim before <= after <= goal or goal <= after <= before
+  claim 256 * (after - before).abs() < (goal - voice.playback.speed.value).abs() + 256
+  claim if elapsed >= max(frames, 256) { before == goal }
+
+  model.parts_move_apart(changed, elapsed)
+  model.speed_closes_in(changed.playback, elapsed)
 }

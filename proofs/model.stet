@@ -184,3 +184,25 @@ pub proof fn plays_steadily(voice: PlainVoice, frames: Int) {
 
   if frames > 0 { plays_steadily(voice, frames - 1) }
 }
+
+pub proof fn wraps_add_up(first: Int, second: Int, size: Int) {
+  require first >= 0, second >= 0, size > 0
+  claim (first % size + second) % size == (first + second) % size
+
+  rest = first % size + second
+  is_remainder(first + second, size, first / size + rest / size, rest % size)
+}
+
+pub proof fn speed_closes_in(playback: Playback, frames: Int) {
+  spec (start, later) = (playback.speed, playback.after(frames).speed)
+
+  require start.speed >= 0, frames >= 0
+
+  claim later.goal == start.goal
+    and later.distance() == max(start.distance() - frames * start.speed, 0)
+  claim later.speed == start.speed or (later.speed == 0 and later.distance() == 0)
+
+  decreases frames
+
+  if frames > 0 { speed_closes_in(playback, frames - 1) }
+}
