@@ -289,6 +289,7 @@ fn Mixer.mix_pass(edit self, edit out: [i16]) {
       }
     }
 
+    // The sweep will start at or before the first voice that has ended.
     invariant every i in 0..(sweep_from else @voices.size) {
       i >= @voices.size or not @voices[i].has_ended(if i < first { now + frames } else { now })
     }

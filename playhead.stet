@@ -128,7 +128,6 @@ fn Playhead.read_any(edit self, samples: [i16], looping: Bool, edit values: [i16
   spec start = @model(samples, looping)
   for i in 0..values.size {
     invariant @model(samples, looping) == start.after(i) and @model(samples, looping).is_valid()
-    invariant every j in 0..i { values[j] == start.after(j).value() }
 
     values[i] = @value(samples, looping)
     @step(samples, looping)
@@ -159,7 +158,6 @@ inline fn Playhead.step(edit self, samples: [i16], looping: Bool) {
   if next < length {
     (@sample, @fraction) = (next, u16.wrap(moved))
   } else if looping and length > 0 {
-    proof model.wrap_keeps_fraction(next, moved % 65_536, length)
     (@sample, @fraction) = (next % length, u16.wrap(moved))
   } else {
     (@sample, @fraction) = (length, 0)

@@ -253,14 +253,7 @@ pub proof fn sound_never_drifts(voice: PlainVoice, frames: Int) {
   decreases frames
 
   model.stays_valid(voice, frames)
-  if frames > 0 {
-    sound_never_drifts(voice, frames - 1)
-    model.wraps_add_up(
-      start.place + total_speed(start.speed, frames - 1),
-      start.speed.after(frames - 1).level(),
-      start.length(),
-    )
-  }
+  if frames > 0 { sound_never_drifts(voice, frames - 1) }
 }
 
 pub spec fn total_speed(glide: Glide, frames: Int) -> Int {

@@ -330,6 +330,7 @@ inline fn Voice.resample(edit self, edit values: [i16], now: Frame, end: Frame) 
   claim every i in 0..values.size { values[i] == start.after(i).value() }
   claim @model(end).playback == start.after(end - now) and @model(end).playback.is_valid()
 
+  // The plain mixer's place stays in the recording, so this one does.
   proof model.playback_stays_valid(start, end - now)
   var head = Playhead { sample: min(@cursor(now), @frames()), fraction: @fraction, speed: @speed }
   head.read(@padded.value[..@frames()], @looping, edit values)

@@ -131,23 +131,6 @@ pub proof fn gain_is_smooth(volume: Int, near: Int, next_volume: Int, next_near:
   prove (next_volume * next_share - volume * share).abs() <= 384 * 32_766
 }
 
-pub proof fn wrap_keeps_fraction(sample: Int, fraction: Int, size: Int) {
-  require sample >= 0, 0 <= fraction < 65_536, size > 0
-  claim (65_536 * sample + fraction) % (65_536 * size) == 65_536 * (sample % size) + fraction
-
-  is_remainder(
-    65_536 * sample + fraction,
-    65_536 * size,
-    sample / size,
-    65_536 * (sample % size) + fraction,
-  )
-}
-
-proof fn is_remainder(n: Int, size: Int, turns: Int, left: Int) {
-  require n == turns * size + left, 0 <= left < size, turns >= 0
-  claim n % size == left
-}
-
 pub proof fn playback_stays_valid(playback: Playback, frames: Int) {
   require playback.is_valid()
   claim playback.after(frames).is_valid()
@@ -183,14 +166,6 @@ pub proof fn plays_steadily(voice: PlainVoice, frames: Int) {
   decreases frames
 
   if frames > 0 { plays_steadily(voice, frames - 1) }
-}
-
-pub proof fn wraps_add_up(first: Int, second: Int, size: Int) {
-  require first >= 0, second >= 0, size > 0
-  claim (first % size + second) % size == (first + second) % size
-
-  rest = first % size + second
-  is_remainder(first + second, size, first / size + rest / size, rest % size)
 }
 
 pub proof fn speed_closes_in(playback: Playback, frames: Int) {

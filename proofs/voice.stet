@@ -20,7 +20,7 @@ proof fn levels_follow_model(voice: Voice, now: Frame, frames: Frame) {
   }
 
   ramp.follows_model(voice.volume, now, now + frames)
-  ramp.follows_model(voice.pan, now, now + frames)
+  ramp.follows_model(voice.pan, now, now + frames)  // A position is a ramp too.
   model.parts_move_apart(voice.model(now), frames)
 }
 
