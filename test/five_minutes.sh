@@ -6,7 +6,12 @@ folder=$(mktemp -d)
 trap 'rm -r "$folder"' EXIT
 
 stet build tests/five_minutes.stet -o "$folder/widest"
-"$folder/widest"
-
 stet build tests/five_minutes.stet --no-avx512 -o "$folder/narrower"
-"$folder/narrower"
+
+# The plain mixer is slow, so the two run side by side.
+"$folder/widest" &
+widest=$!
+status=0
+"$folder/narrower" || status=$?
+wait "$widest"
+exit "$status"
