@@ -70,7 +70,7 @@ It makes up footsteps, lasers, clangs, engines and explosions, and keeps about f
 
 That plays a busy game: about fifty voices from 200 recordings, with twenty of them moving. On the same core, five minutes take about 85 ms with AVX-512 and 120 ms with AVX2, in blocks of anything from 128 to 1,024 frames. That includes the game's calls. bench/unusual.stet times other loads, such as blocks of one frame and thousands of voices.
 
-With `--pitches varied` every voice is pitched, and **five minutes of fifty pitched voices take about 0.9 s** with AVX-512 and 1.2 s with AVX2, which is 0.3% or 0.4% of a core. With `--pitches gliding`, twenty of them are also always changing pitch, and it takes about 1.2 s and 1.5 s. A recording at another rate than the mixer's costs the same as a pitched one. A pitched loop that wraps around every 128 frames or sooner costs about three times as much, since it's read without vector code.
+With `--pitches varied` every voice is pitched, and **five minutes of fifty pitched voices take about 1 s** with AVX-512 and 1.2 s with AVX2, which is 0.3% or 0.4% of a core. With `--pitches gliding`, twenty of them are also always changing pitch, and it takes about 1.2 s and 1.5 s. A recording at another rate than the mixer's costs the same as a pitched one. A pitched loop that wraps around every 128 frames or sooner costs about three times as much, since it's read without vector code.
 
 The mixer works on 128 frames at a time, which stay in registers while the voices are added. A sound takes two bytes for each sample and about 300 more, a voice takes 88, and a mixer about 1 KB.
 

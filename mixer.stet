@@ -12,8 +12,7 @@ import ./ramp { Frame, Level, Ramp, full, last_frame }
 import ./speed { speed_of }
 import ./voice { Voice }
 
-// A mono recording, made by `Sound(samples, sample_rate)`. Any number of voices can play it at
-// once.
+// A mono recording, made by `Sound(samples, sample_rate)`. Many voices can play it at once.
 pub type Sound = voice.Sound
 
 // A factor for a sound's samples, from silent at 0 to as recorded at 1.
@@ -22,8 +21,7 @@ pub type Volume = F64 where 0.0 <= it <= 1.0
 // A position, from the left speaker at -1 to the right one at 1.
 pub type Pan = F64 where -1.0 <= it <= 1.0
 
-// A factor for how fast a sound plays, from 0.125 to 8. At 2, it's an octave higher and half as
-// long.
+// How fast a sound plays, from 0.125 to 8. At 2, it's an octave higher and half as long.
 pub type Pitch = speed.Pitch
 
 // A mixer's frames in a second, or a recording's samples, as a u32 above 0. A frame is one sample
