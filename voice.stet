@@ -4,7 +4,6 @@ must only panic explicitly
 
 part proofs/voice
 
-import hint
 import ./bus { Bus, lanes }
 import ./gain { speaker_gains }
 import ./model { PlainVoice, Playback, Stereo, limited }
@@ -261,10 +260,7 @@ pub inline fn Voice.add_to<rows>(edit self, edit out: Bus<rows>, now: Frame, end
     return false
   }
 
-  if @is_pitched() {
-    hint.cold_path()  // Without this, voices that aren't pitched took 2 or 3% longer.
-    return @add_pitched(edit out, now, end)
-  }
+  if @is_pitched() { return @add_pitched(edit out, now, end) }
 
   // The recording or a glide ends about here.
   proof plays_its_samples(self, out, now, end)
