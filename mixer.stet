@@ -137,7 +137,7 @@ pub fn Mixer.play(
 }
 
 // Glides from the voice's current volume to a new one, replacing any fade that's under way. It
-// does nothing to a voice that has been stopped.
+// does nothing to a voice that has been stopped, and only chooses what a paused one will resume to.
 pub fn Mixer.set_volume(edit self, id: VoiceId, volume: Volume, over: Duration = 0s) {
   claim @model()
     == (old self).model_with(id, was => was.with_volume(volume_level(volume), @frames_for(over)))
@@ -145,7 +145,7 @@ pub fn Mixer.set_volume(edit self, id: VoiceId, volume: Volume, over: Duration =
   claim @now == old @now
   claim levels_are_kept(old @voices, @voices, @now) and others_are_kept(old @voices, @voices, id)
   claim every playing in @voices {
-    if id.tag == @tag and playing.serial == id.serial and not playing.stopped {
+    if id.tag == @tag and playing.serial == id.serial and not (playing.stopped or playing.paused) {
       playing.volume.target == volume_level(volume) and @is_on_time(playing.volume, over)
     }
   }
@@ -188,7 +188,7 @@ pub fn Mixer.set_pitch(edit self, id: VoiceId, pitch: Pitch, over: Duration = 0s
 }
 
 // Fades the voice out from its current volume, and then ends it. Stopping it again can bring the
-// end forward, but can't put it off.
+// end forward, but can't put it off. A paused voice ends no later than it would have been held.
 pub fn Mixer.stop(edit self, id: VoiceId, over: Duration = 0s) {
   claim @model() == (old self).model_with(id, was => was.with_stop(@frames_for(over)))
   claim never panics
@@ -218,7 +218,31 @@ pub fn Mixer.stop_all(edit self, over: Duration = 0s) {
   for edit playing in @voices { playing.stop(@now, frames) }
 }
 
-// A voice that has been stopped is still playing until it has faded out.
+// Fades the voice out from its current volume, and then holds it at its place. It does nothing to a
+// voice that's paused already. To a stopped voice, it's like a second stop.
+pub fn Mixer.pause(edit self, id: VoiceId, over: Duration = 0s) {
+  claim @model() == (old self).model_with(id, was => was.with_pause(@frames_for(over)))
+  claim never panics
+  claim @now == old @now
+  claim levels_are_kept(old @voices, @voices, @now) and others_are_kept(old @voices, @voices, id)
+
+  at = @find_and_remember(id) else return
+  @voices[at].pause(@now, @frames_in(over))
+}
+
+// Lets a paused voice move again, and glides to the volume that it was last played at or set to. A
+// stopped voice goes on fading out.
+pub fn Mixer.resume(edit self, id: VoiceId, over: Duration = 0s) {
+  claim @model() == (old self).model_with(id, was => was.with_resume(@frames_for(over)))
+  claim never panics
+  claim @now == old @now
+  claim levels_are_kept(old @voices, @voices, @now) and others_are_kept(old @voices, @voices, id)
+
+  at = @find_and_remember(id) else return
+  @voices[at].resume(@now, @frames_in(over))
+}
+
+// A voice that has been stopped is still playing until it has faded out. A held one is playing too.
 pub fn Mixer.is_playing(self, id: VoiceId) -> Bool {
   claim result
     == (id.tag == @tag and @model().any(plain => plain.serial == id.serial and plain.is_playing()))

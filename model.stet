@@ -94,6 +94,11 @@ pub spec fn Playback.after(self, frames: Int) -> Playback {
   if frames <= 0 { self } else { @after(frames - 1).step() }
 }
 
+// The place stays where it is, and the speed goes on gliding.
+pub spec fn Playback.held_for(self, frames: Int) -> Playback {
+  Playback { ..self, speed: @speed.after(frames) }
+}
+
 pub type Rate = u32 where it > 0
 
 pub spec data PlainVoice {
@@ -101,6 +106,8 @@ pub spec data PlainVoice {
   sound_rate: Rate,  // It only serves to turn a pitch into a speed.
   playback: Playback,
   stopped: Bool,
+  paused: Bool,
+  chosen_volume: Int,  // The level that it was last played at or set to.
   volume: Glide,
   pan: Glide,
 }
@@ -121,6 +128,8 @@ pub spec fn PlainVoice.started(
     sound_rate,
     playback: Playback { samples, looping, place: 0, speed: Glide.resting_at(speed) },
     stopped: false,
+    paused: false,
+    chosen_volume: volume,
     volume: if not looping and fade_frames is none {
       Glide.resting_at(volume)
     } else {
@@ -134,13 +143,17 @@ pub spec fn PlainVoice.started(
 pub spec fn PlainVoice.is_valid(self) -> Bool {
   @volume.is_valid()
     and @pan.is_valid()
-    and (not @stopped or @volume.goal == 0)
+    and (not (@stopped or @paused) or @volume.goal == 0)
+    and 0 <= @chosen_volume <= 32_766
     and @playback.is_valid()
 }
 
 pub spec fn PlainVoice.is_playing(self) -> Bool {
   @playback.has_more() and not (@stopped and @volume.value == 0)
 }
+
+// It's paused, and its fade is over.
+pub spec fn PlainVoice.is_held(self) -> Bool { @paused and @volume.value == 0 }
 
 // It's stopped, and its fade is over in at most this many frames.
 pub spec fn PlainVoice.ends_within(self, frames: Int) -> Bool {
@@ -150,8 +163,10 @@ pub spec fn PlainVoice.ends_within(self, frames: Int) -> Bool {
 pub spec fn PlainVoice.with_volume(self, level: Int, frames: Int) -> PlainVoice {
   if @stopped {
     self
+  } else if @paused {
+    PlainVoice { ..self, chosen_volume: level }
   } else {
-    PlainVoice { ..self, volume: @volume.aimed_at(level, frames) }
+    PlainVoice { ..self, chosen_volume: level, volume: @volume.aimed_at(level, frames) }
   }
 }
 
@@ -164,18 +179,33 @@ pub spec fn PlainVoice.with_speed(self, level: Int, frames: Int) -> PlainVoice {
   PlainVoice { ..self, playback: Playback { ..@playback, speed } }
 }
 
-// A second stop only counts if it ends sooner.
+// If a stop or a pause is fading the voice out already, a new fade only counts if it ends sooner.
+spec fn PlainVoice.fade_out(self, frames: Int) -> Glide {
+  fade = @volume.aimed_at(0, frames)
+  if (@stopped or @paused) and @volume.frames_left() <= fade.frames_left() { @volume } else { fade }
+}
+
 pub spec fn PlainVoice.with_stop(self, frames: Int) -> PlainVoice {
   claim result.ends_within(max(frames, 256)) and result.serial == @serial
 
-  fade_out = @volume.aimed_at(0, frames)
-  if @stopped and @volume.frames_left() <= fade_out.frames_left() { return self }
-  PlainVoice { ..self, stopped: true, volume: fade_out }
+  PlainVoice { ..self, stopped: true, volume: @fade_out(frames) }
+}
+
+pub spec fn PlainVoice.with_pause(self, frames: Int) -> PlainVoice {
+  if @paused { return self }
+  PlainVoice { ..self, paused: true, volume: @fade_out(frames) }
+}
+
+pub spec fn PlainVoice.with_resume(self, frames: Int) -> PlainVoice {
+  if not @paused { return self }
+  volume = if @stopped { @volume } else { @volume.aimed_at(@chosen_volume, frames) }
+  PlainVoice { ..self, paused: false, volume }
 }
 
 // The same voice, one frame later.
 pub spec fn PlainVoice.step(self) -> PlainVoice {
-  PlainVoice { ..self, playback: @playback.step(), volume: @volume.step(), pan: @pan.step() }
+  playback = if @is_held() { @playback.held_for(1) } else { @playback.step() }
+  PlainVoice { ..self, playback, volume: @volume.step(), pan: @pan.step() }
 }
 
 pub spec fn PlainVoice.after(self, frames: Int) -> PlainVoice {

@@ -96,3 +96,15 @@ pub inline fn SpeedGlide.step(edit self) {
     (@value, @stride) = (goal, 0)
   }
 }
+
+// Moves on by several frames.
+pub fn SpeedGlide.advance(edit self, frames: Size) {
+  claim @model() == (old self).model().after(frames)
+
+  if @is_resting() { return }
+  for done in 0..frames {
+    invariant @model() == (old self).model().after(done)
+
+    @step()
+  }
+}

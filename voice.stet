@@ -53,17 +53,19 @@ pub type Voice {
   speed: SpeedGlide,
   looping: Bool,
   pub readonly stopped: Bool = false,  // A stopped voice plays on until it has faded out.
+  pub readonly paused: Bool = false,  // So does a paused one, which is then held at its place.
+  chosen_volume: Level,  // What it was last played at or set to, and so what it resumes to.
   pub readonly volume: Ramp,
   pub readonly pan: Ramp,
 
   // `plan` works these out from the ramps. The gains are only kept while both are at rest. A
-  // pitched voice is never straight, so that the others needn't test for it on their usual path.
+  // pitched or paused voice is never straight, so the others' usual path needn't test for those.
   straight_until: u32 = 0,
   left_gain: i16 = 0,
   right_gain: i16 = 0,
 }
   claim @padded.size >= padding and is_padded(@padded.value)
-  claim if @stopped { @volume.target == 0 }
+  claim if @stopped or @paused { @volume.target == 0 }
 
   // Nothing takes back a stop, or puts off the end of its fade.
   claim every method {
@@ -83,7 +85,7 @@ pub spec fn Voice.is_valid_at(self, now: Frame) -> Bool {
 
 spec fn Voice.is_planned(self) -> Bool {
   @straight_until
-      == (if @is_pitched() { 0 } else { min(@volume.straight_until(), @pan.straight_until()) })
+      == (if @needs_playhead() { 0 } else { min(@volume.straight_until(), @pan.straight_until()) })
     and (not @is_resting()
       or (@left_gain, @right_gain) == speaker_gains(@volume.target, @pan.target))
 }
@@ -102,6 +104,8 @@ pub spec fn Voice.model(self, now: Frame) -> PlainVoice {
       speed: @speed.model(),
     },
     stopped: @stopped,
+    paused: @paused,
+    chosen_volume: @chosen_volume,
     volume: @volume.model(now),
     pan: @pan.model(now),
   }
@@ -143,6 +147,7 @@ pub fn Voice.new(
     offset: -now,
     speed: SpeedGlide.resting_at(speed),
     looping,
+    chosen_volume: volume,
     volume: Ramp.resting_at(if fades_in { 0 } else { volume }),
     pan: Ramp.resting_at(pan),
   }
@@ -169,6 +174,8 @@ pub fn Voice.set_volume(edit self, volume: Level, now: Frame, frames: Int) {
   claim @is_valid_at(now) and @model(now) == (old self).model(now).with_volume(volume, frames)
 
   if @stopped { return }
+  @chosen_volume = volume
+  if @paused { return }
   @volume.glide_to(volume, now, frames)
   @plan()
 }
@@ -194,13 +201,40 @@ pub fn Voice.stop(edit self, now: Frame, frames: Int) {
   claim @is_valid_at(now) and @model(now) == (old self).model(now).with_stop(frames)
   claim @stopped and @volume.frames_left(now) <= max(frames, 256)
 
-  var fade_out = @volume
-  fade_out.glide_to(0, now, frames)
-  proof ramp.arrives_with_model(fade_out, now)
-
-  if not @stopped or fade_out.arrives_at < @volume.arrives_at { @volume = fade_out }
+  @volume = @fade_out(now, frames)
   @stopped = true
   @plan()
+}
+
+pub fn Voice.pause(edit self, now: Frame, frames: Int) {
+  proved require @is_valid_at(now)
+  claim @is_valid_at(now) and @model(now) == (old self).model(now).with_pause(frames)
+
+  if @paused { return }
+  @volume = @fade_out(now, frames)
+  @paused = true
+  @plan()
+}
+
+pub fn Voice.resume(edit self, now: Frame, frames: Int) {
+  proved require @is_valid_at(now)
+  claim @is_valid_at(now) and @model(now) == (old self).model(now).with_resume(frames)
+
+  if not @paused { return }
+  @paused = false
+  if not @stopped { @volume.glide_to(@chosen_volume, now, frames) }
+  @plan()
+}
+
+// The fade for a stop or a pause. It never puts off the silence that an earlier one asked for.
+fn Voice.fade_out(self, now: Frame, frames: Int) -> Ramp {
+  proved require @is_valid_at(now)
+
+  var fade = @volume
+  fade.glide_to(0, now, frames)
+  proof ramp.arrives_with_model(fade, now)
+
+  if (@stopped or @paused) and @volume.arrives_at <= fade.arrives_at { @volume } else { fade }
 }
 
 // Renumbers the frames, so that `now` becomes frame 0.
@@ -222,8 +256,16 @@ fn Voice.is_pitched(self) -> Bool {
   not @speed.is_resting() or @speed.target != normal_speed or @fraction != 0
 }
 
+// The clock can only give a voice's place if that moves by one sample in every frame.
+fn Voice.needs_playhead(self) -> Bool { @is_pitched() or @paused }
+
+// How many of the frames from `now` to `end` come before the voice is held.
+fn Voice.moving_frames(self, now: Frame, end: Frame) -> Int {
+  if @paused { min(@volume.frames_left(now), end - now) } else { end - now }
+}
+
 inline fn Voice.plan(edit self) {
-  @straight_until = if @is_pitched() {
+  @straight_until = if @needs_playhead() {
     0
   } else {
     min(@volume.straight_until(), @pan.straight_until())
@@ -260,7 +302,7 @@ pub inline fn Voice.add_to<rows>(edit self, edit out: Bus<rows>, now: Frame, end
     return false
   }
 
-  if @is_pitched() { return @add_pitched(edit out, now, end) }
+  if @needs_playhead() { return @add_resampled(edit out, now, end) }
 
   // The recording or a glide ends about here.
   proof plays_its_samples(self, out, now, end)
@@ -282,7 +324,12 @@ pub inline fn Voice.add_to<rows>(edit self, edit out: Bus<rows>, now: Frame, end
 }
 
 // Works out a value for each frame, and then adds those as if they were the recording.
-inline fn Voice.add_pitched<rows>(edit self, edit out: Bus<rows>, now: Frame, end: Frame) -> Bool {
+inline fn Voice.add_resampled<rows>(
+  edit self,
+  edit out: Bus<rows>,
+  now: Frame,
+  end: Frame,
+) -> Bool {
   require rows <= most_rows, now <= end <= now + rows * lanes
   proved require @is_valid_at(now)
   claim @is_valid_at(end) and @model(end) == (old self).model(now).after(end - now)
@@ -323,17 +370,22 @@ inline fn Voice.add_pitched<rows>(edit self, edit out: Bus<rows>, now: Frame, en
   @has_ended(end)
 }
 
+// It leaves out the values of any frames in which the voice is held, since its volume is 0 then.
 inline fn Voice.resample(edit self, edit values: [i16], now: Frame, end: Frame) {
   spec start = (old self).model(now).playback
+  spec moved = (old self).moving_frames(now, end)
 
   proved require @is_valid_at(now) and values.size == end - now
-  claim every i in 0..values.size { values[i] == start.after(i).value() }
-  claim @model(end).playback == start.after(end - now) and @model(end).playback.is_valid()
+  claim every i in 0..moved { values[i] == start.after(i).value() }
+  claim @model(end).playback == start.after(moved).held_for(end - now - moved)
+  claim @model(end).playback.is_valid()
 
   // The plain mixer's place stays in the recording, so this one does.
   proof model.playback_stays_valid(start, end - now)
   var head = Playhead { sample: min(@cursor(now), @frames()), fraction: @fraction, speed: @speed }
-  head.read(@padded.value[..@frames()], @looping, edit values)
+  moving = @moving_frames(now, end)
+  head.read(@padded.value[..@frames()], @looping, edit values[..moving])
+  head.speed.advance(values.size - moving)
   (@offset, @fraction, @speed) = (head.sample - end, head.fraction, head.speed)
 }
 

@@ -23,6 +23,8 @@ type Step =
   | set_pitch(pick: u8, pitch: Pitch, over: Frames)
   | stop(pick: u8, over: Frames)
   | stop_all(over: Frames)
+  | pause(pick: u8, over: Frames)
+  | resume(pick: u8, over: Frames)
   | mix(Frames)
 
 // At this rate, a millisecond is one frame.
@@ -89,6 +91,14 @@ fn Pair.run(edit self, step: Step) {
     :stop_all(over) => {
       @real.stop_all(over * 1ms)
       for at in 0..@ids.size { @plain.stop(at, over) }
+    }
+    :pause(pick, over) => if @picked(pick) is some(at) {
+      @real.pause(@ids[at], over * 1ms)
+      @plain.pause(at, over)
+    }
+    :resume(pick, over) => if @picked(pick) is some(at) {
+      @real.resume(@ids[at], over * 1ms)
+      @plain.resume(at, over)
     }
     :mix(frames) => {
       var out = List.filled(2 * frames, i16(-1))
@@ -233,4 +243,41 @@ test "a glide between the limits of speed gives the plain mixer's output" {
   pair.run(:mix(300))
   pair.run(:set_pitch(0, 125, 333))
   pair.run(:mix(400))
+}
+
+test "any three calls on a voice that's pausing or held give the plain mixer's output" {
+  calls: List<Step> = [
+    :pause(0, 0),
+    :pause(0, 600),
+    :resume(0, 300),
+    :stop(0, 0),
+    :stop(0, 500),
+    :set_volume(0, 0, 0),
+    :set_volume(0, 40, 400),
+    :set_pitch(0, 1300, 350),
+  ]
+
+  var pair = Pair { rng: random.new(1) }
+  pair.run(:play(1100, 90, 30, false, 0))
+  pair.run(:pause(0, 400))
+  pair.run(:mix(each(30, 410)))
+  for _ in 0..3 {
+    pair.run(calls[each(0..calls.size)])
+    pair.run(:mix(40))
+  }
+
+  pair.run(:mix(300))
+  pair.run(:resume(0, 0))
+  pair.run(:mix(300))
+}
+
+test "a voice is paused, held and resumed while the mixer's clock restarts" {
+  var pair = Pair { rng: random.new(1) }
+  pair.run(:play_pitched(each(3, 777), 50, true, 0, each(1000, 1234)))
+  for _ in 0..29 { pair.run(:mix(1100)) }
+  pair.run(:pause(0, each(0, 1100)))
+  pair.run(:set_pan(0, 0, 1100))
+  pair.run(:mix(each(700, 1100)))
+  pair.run(:resume(0, 500))
+  pair.run(:mix(700))
 }

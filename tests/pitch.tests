@@ -3,10 +3,10 @@
 import mixer { Mixer, Sound, VoiceId }
 import ./playing { flat, next_on_left }
 
-fn slope() -> List<i16> { List.filled_by(1000, i => i16(4 * i)) }
+pub fn slope() -> List<i16> { List.filled_by(1000, i => i16(4 * i)) }
 
 // Returns the left speaker's next samples, the last of which has to be the voice's last.
-fn play_out(edit speakers: Mixer, voice: VoiceId, frames: Size) -> List<i16> {
+pub fn play_out(edit speakers: Mixer, voice: VoiceId, frames: Size) -> List<i16> {
   most = next_on_left(edit speakers, frames - 1)
   expect speakers.is_playing(voice)
   last = next_on_left(edit speakers, 1)

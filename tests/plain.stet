@@ -35,6 +35,8 @@ type PlainVoice {
   speed: Glide,
   looping: Bool,
   stopped: Bool = false,
+  paused: Bool = false,
+  last_volume: F64,
   volume: Glide,
   pan: Glide,
 }
@@ -85,13 +87,16 @@ pub fn PlainMixer.play(
     rate,
     speed: Glide { now: speed, goal: speed, speed: 0 },
     looping,
+    last_volume: volume,
     volume: level,
     pan: Glide { now: position, goal: position, speed: 0 },
   })
 }
 
 pub fn PlainMixer.set_volume(edit self, voice: Size, volume: F64, frames: Int) {
-  if not @voices[voice].stopped { @voices[voice].volume.aim(volume, frames) }
+  edit chosen = @voices[voice]
+  chosen.last_volume = volume
+  if not chosen.stopped and not chosen.paused { chosen.volume.aim(volume, frames) }
 }
 
 pub fn PlainMixer.set_pan(edit self, voice: Size, pan: F64, frames: Int) {
@@ -103,15 +108,29 @@ pub fn PlainMixer.set_pitch(edit self, voice: Size, pitch: F64, frames: Int) {
   @voices[voice].speed.aim_at(goal, frames)
 }
 
-pub fn PlainMixer.stop(edit self, voice: Size, frames: Int) {
-  edit chosen = @voices[voice]
-  before = chosen.volume
-  chosen.volume.aim(0.0, frames)
-  if chosen.stopped and before.frames_to_silence() <= chosen.volume.frames_to_silence() {
-    chosen.volume = before
+fn PlainVoice.fade_out(edit self, frames: Int) {
+  before = @volume
+  @volume.aim(0.0, frames)
+  if (@stopped or @paused) and before.frames_to_silence() <= @volume.frames_to_silence() {
+    @volume = before
   }
+}
 
-  chosen.stopped = true
+pub fn PlainMixer.stop(edit self, voice: Size, frames: Int) {
+  @voices[voice].fade_out(frames)
+  @voices[voice].stopped = true
+}
+
+pub fn PlainMixer.pause(edit self, voice: Size, frames: Int) {
+  if @voices[voice].paused { return }
+  @voices[voice].fade_out(frames)
+  @voices[voice].paused = true
+}
+
+pub fn PlainMixer.resume(edit self, voice: Size, frames: Int) {
+  if not @voices[voice].paused { return }
+  @voices[voice].paused = false
+  @set_volume(voice, @voices[voice].last_volume, frames)
 }
 
 pub fn PlainMixer.is_playing(self, voice: Size) -> Bool { @voices[voice].is_playing() }
@@ -135,7 +154,8 @@ pub fn PlainMixer.mix(edit self, frames: Int) -> List<i16> {
       q = 32_766 - p
       left = limited(left + times(sample, times(volume, q + times(p, q))))
       right = limited(right + times(sample, times(volume, p + times(p, q))))
-      voice.place += voice.speed.now / 65_536
+      is_held = voice.paused and voice.volume.now == 0
+      if not is_held { voice.place += voice.speed.now / 65_536 }
       voice.speed.step()
       voice.volume.step()
       voice.pan.step()

@@ -5,7 +5,7 @@ import mixer { Mixer, Sound }
 // The output of a constant sound shows its gain.
 fn constant(sample: i16, frames: Size = 100) -> Sound { Sound(List.filled(frames, sample)) }
 
-fn next_frames(edit speakers: Mixer, frames: Size) -> List<(i16, i16)> {
+pub fn next_frames(edit speakers: Mixer, frames: Size) -> List<(i16, i16)> {
   var out = List.filled(2 * frames, i16(-1))
   speakers.mix(edit out)
   List.filled_by(frames, i => (out[2 * i], out[2 * i + 1]))

@@ -2,7 +2,7 @@
 
 import mixer { Mixer, Sound, VoiceId }
 
-type Change = silence | full_volume | far_left | far_right | lower_pitch | stop
+type Change = silence | full_volume | far_left | far_right | lower_pitch | stop | pause | resume
 
 // `over` is in tenths of a millisecond.
 data Move { change: Change, over: u8, frames_before: u8 }
@@ -16,6 +16,8 @@ fn make(edit speakers: Mixer, voice: VoiceId, move: Move) {
     :far_right => speakers.set_pan(voice, 1.0, over)
     :lower_pitch => speakers.set_pitch(voice, 0.7, over)
     :stop => speakers.stop(voice, over)
+    :pause => speakers.pause(voice, over)
+    :resume => speakers.resume(voice, over)
   }
 }
 

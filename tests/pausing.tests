@@ -1,0 +1,133 @@
+// What a game hears when it pauses and resumes, in samples that were worked out by hand.
+
+import mixer { Mixer, Sound }
+import ./pitch { play_out, slope }
+import ./playing { flat, next_frames, next_on_left }
+
+fn left_in_blocks(edit speakers: Mixer, frames: Size, block: Size) -> List<i16> {
+  var out = List<i16>()
+  for done in 0..frames by block {
+    out += next_on_left(edit speakers, min(block, frames - done))
+  }
+
+  out
+}
+
+test "a paused sound fades out, is held and carries on from there, in blocks of any size" {
+  var speakers = Mixer()
+  block = each(1, 7, 128, 100_000)
+  voice = speakers.play(Sound(slope()), pan: -1.0)
+  var out = left_in_blocks(edit speakers, 100, block)
+  speakers.pause(voice)
+  out += left_in_blocks(edit speakers, 99_900, block)
+  expect [out[100], out[228], out[355]] == [400, 456, 6] and out[356..].all(sample => sample == 0)
+  expect speakers.is_playing(voice) and speakers.voice_count() == 1
+
+  speakers.resume(voice)
+  out += left_in_blocks(edit speakers, 643, block)
+  expect [out[100_000], out[100_128], out[100_256]] == [0, 968, 2448]
+  _ = play_out(edit speakers, voice, 1)
+}
+
+test "a held sound keeps the fraction of its place" {
+  var speakers = Mixer()
+  voice = speakers.play(Sound(slope()), pan: -1.0, pitch: 1.25)
+  _ = next_on_left(edit speakers, 1)
+  speakers.pause(voice)
+  _ = next_on_left(edit speakers, 999)
+  speakers.resume(voice)
+  expect next_on_left(edit speakers, 258)[256..] == [2565, 2570]
+}
+
+test "a sound that's resumed before it's held glides back up, and loses no time" {
+  var speakers = Mixer()
+  voice = speakers.play(Sound(slope()), pan: -1.0)
+  speakers.pause(voice)
+  var out = next_on_left(edit speakers, 128)
+  speakers.resume(voice)
+  out += play_out(edit speakers, voice, 872)
+  expect [out[128], out[256], out[384]] == [256, 768, 1536]
+}
+
+test "a paused voice's new volume waits for the resume, and a repeated call does nothing" {
+  var speakers = Mixer()
+  voice = speakers.play(flat(), pan: -1.0)
+  speakers.pause(voice, over: 1s)
+  var out = next_on_left(edit speakers, 12_000)
+  speakers.pause(voice)
+  speakers.set_volume(voice, 0.5, over: each(0s, 1h))
+  out += next_on_left(edit speakers, 88_000)
+  expect [out[0], out[24_000], out[48_000], out[99_999]] == [19_998, 9998, 0, 0]
+
+  speakers.resume(voice, over: 1s)
+  out += next_on_left(edit speakers, 12_000)
+  speakers.resume(voice)
+  out += next_on_left(edit speakers, 36_001)
+  expect [out[124_000], out[148_000]] == [4999, 9999]
+}
+
+test "a held voice's position and pitch keep gliding" {
+  var speakers = Mixer()
+  voice = speakers.play(Sound(slope()), pan: -1.0)
+  speakers.pause(voice)
+  _ = next_on_left(edit speakers, 300)
+  speakers.set_pan(voice, 1.0)
+  speakers.set_pitch(voice, 2.0)
+  _ = next_on_left(edit speakers, 700)
+  speakers.resume(voice)
+  expect next_frames(edit speakers, 258)[256..] == [(0, 3072), (0, 3080)]
+}
+
+test "a silent voice is held at once, and resumes to the volume that it was fading in to" {
+  var speakers = Mixer()
+  voice = speakers.play(Sound(slope()), pan: -1.0, looping: true, fade_in: 10s)
+  speakers.pause(voice)
+  var out = next_on_left(edit speakers, 500)
+  expect out.all(sample => sample == 0) and speakers.is_playing(voice)
+  speakers.resume(voice)
+  out += next_on_left(edit speakers, 1002)
+  expect [out[756], out[1499], out[1500], out[1501]] == [1024, 3996, 0, 4]
+}
+
+test "a sound that runs out as it's pausing ends for good, and another mixer's id can't pause it" {
+  var speakers = Mixer(), other = Mixer(tag: 1)
+  voice = speakers.play(Sound(slope()), pan: -1.0)
+  if each(false, true) { speakers.pause(other.play(flat())) }
+  _ = next_on_left(edit speakers, 900)
+  speakers.pause(voice)
+  expect play_out(edit speakers, voice, 100)[0] == 3600
+  speakers.resume(voice)
+  expect not speakers.is_playing(voice) and speakers.voice_count() == 0
+}
+
+test "another mixer's id resumes nothing" {
+  var speakers = Mixer(), other = Mixer(tag: 1)
+  voice = speakers.play(flat(), pan: -1.0)
+  speakers.pause(voice)
+  speakers.resume(other.play(flat()))
+  expect next_on_left(edit speakers, 257)[256] == 0
+}
+
+test "a held voice ends as soon as it's stopped, and can't be resumed" {
+  var speakers = Mixer()
+  voice = speakers.play(flat(), pan: -1.0)
+  speakers.pause(voice)
+  _ = next_on_left(edit speakers, 256)
+  if each(false, true) { speakers.stop_all(over: 1s) } else { speakers.stop(voice, over: 1s) }
+  expect not speakers.is_playing(voice)
+  speakers.resume(voice)
+  expect speakers.voice_count() == 0 and next_on_left(edit speakers, 300).all(sample => sample == 0)
+}
+
+test "a voice that's paused and stopped ends with the quicker fade, even if it's resumed" {
+  var speakers = Mixer()
+  voice = speakers.play(flat(), pan: -1.0)
+  (pause_time, stop_time) = each((0s, 1s), (1s, 0s), (0s, 0s))
+  pauses_first = each(false, true)
+  if pauses_first { speakers.pause(voice, pause_time) }
+  speakers.stop(voice, stop_time)
+  if not pauses_first { speakers.pause(voice, pause_time) }
+  if each(false, true) { speakers.resume(voice) }
+  out = play_out(edit speakers, voice, 256)
+  expect [out[0], out[128]] == [19_998, 9999]
+}
