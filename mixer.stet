@@ -242,6 +242,28 @@ pub fn Mixer.resume(edit self, id: VoiceId, over: Duration = 0s) {
   @voices[at].resume(@now, @frames_in(over))
 }
 
+// Pauses every voice, as `pause` does. A sound that's played afterwards plays as usual.
+pub fn Mixer.pause_all(edit self, over: Duration = 0s) {
+  claim @model() == (old self).model().map(was => was.with_pause(@frames_for(over)))
+  claim never panics
+  claim @now == old @now
+  claim levels_are_kept(old @voices, @voices, @now)
+
+  frames = @frames_in(over)
+  for edit playing in @voices { playing.pause(@now, frames) }
+}
+
+// Resumes every paused voice, as `resume` does, however it came to be paused.
+pub fn Mixer.resume_all(edit self, over: Duration = 0s) {
+  claim @model() == (old self).model().map(was => was.with_resume(@frames_for(over)))
+  claim never panics
+  claim @now == old @now
+  claim levels_are_kept(old @voices, @voices, @now)
+
+  frames = @frames_in(over)
+  for edit playing in @voices { playing.resume(@now, frames) }
+}
+
 // A voice that has been stopped is still playing until it has faded out. A held one is playing too.
 pub fn Mixer.is_playing(self, id: VoiceId) -> Bool {
   claim result

@@ -25,6 +25,8 @@ type Step =
   | stop_all(over: Frames)
   | pause(pick: u8, over: Frames)
   | resume(pick: u8, over: Frames)
+  | pause_all(over: Frames)
+  | resume_all(over: Frames)
   | mix(Frames)
 
 // At this rate, a millisecond is one frame.
@@ -99,6 +101,14 @@ fn Pair.run(edit self, step: Step) {
     :resume(pick, over) => if @picked(pick) is some(at) {
       @real.resume(@ids[at], over * 1ms)
       @plain.resume(at, over)
+    }
+    :pause_all(over) => {
+      @real.pause_all(over * 1ms)
+      for at in 0..@ids.size { @plain.pause(at, over) }
+    }
+    :resume_all(over) => {
+      @real.resume_all(over * 1ms)
+      for at in 0..@ids.size { @plain.resume(at, over) }
     }
     :mix(frames) => {
       var out = List.filled(2 * frames, i16(-1))
@@ -280,4 +290,18 @@ test "a voice is paused, held and resumed while the mixer's clock restarts" {
   pair.run(:mix(each(700, 1100)))
   pair.run(:resume(0, 500))
   pair.run(:mix(700))
+}
+
+test "a busy crowd that's paused and resumed gives the plain mixer's output" {
+  var pair = Pair { rng: random.new(each(1, 2, 3)) }
+  for round in 0..12 {
+    while pair.real.voice_count() < 70 {
+      pair.run(:play(pair.rng.below(1101), pair.rng.below(60), 40, pair.rng.chance(0.7), 0))
+    }
+
+    over = pair.rng.below(500)
+    pair.run(if round % 3 == 2 { :resume_all(over) } else { :pause_all(over) })
+    for _ in 0..20 { pair.run(pair.random_change()) }
+    pair.run(:mix(pair.rng.below(500)))
+  }
 }

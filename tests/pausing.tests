@@ -131,3 +131,28 @@ test "a voice that's paused and stopped ends with the quicker fade, even if it's
   out = play_out(edit speakers, voice, 256)
   expect [out[0], out[128]] == [19_998, 9999]
 }
+
+test "pausing all holds each voice, but not one that's played afterwards" {
+  var speakers = Mixer()
+  _ = speakers.play(Sound(slope()), pan: -1.0)
+  _ = speakers.play(flat(), pan: 1.0)
+  speakers.pause_all()
+  var out = next_frames(edit speakers, 2000)
+  _ = speakers.play(Sound([1000, 2000, 3000]), pan: -1.0)
+  out += next_frames(edit speakers, 1000)
+  expect out[1999..2004] == [(0, 0), (1000, 0), (2000, 0), (3000, 0), (0, 0)]
+  expect speakers.voice_count() == 2
+  speakers.resume_all()
+  expect next_frames(edit speakers, 257)[256] == (2048, 19_998)
+}
+
+test "a held voice keeps its turn in the sum" {
+  var speakers = Mixer()
+  first = speakers.play(Sound([30_000; 1000]), pan: -1.0)
+  _ = speakers.play(Sound([30_000; 1000]), pan: -1.0)
+  _ = speakers.play(Sound([-20_000; 1000]), pan: -1.0)
+  speakers.pause(first)
+  expect next_on_left(edit speakers, 300)[299] == 29_996 - 19_998
+  speakers.resume_all()
+  expect next_on_left(edit speakers, 257)[256] == 32_767 - 19_998
+}
