@@ -11,16 +11,18 @@ const rates: List<mixer.SampleRate> = [100, 22_050, 44_100, 96_000, 3_000_000]
 
 // A crowd is mixed in several groups, a short loop repeats within a bus, and a small block has a
 // bus of one row. Each of those has its own vector code. In a pitched load, most voices have a
-// pitch or a rate.
-table Load | seconds: Int | voices: Size | longest_sound: Size | largest_block: Size
-    | pitched: Bool {
-  busy          | 300 | 50  | 10_000 | 2500 | false
-  crowd         | 10  | 200 | 10_000 | 2500 | false
-  short_loops   | 10  | 50  | 150    | 300  | false
-  small_blocks  | 5   | 70  | 1000   | 40   | false
-  pitched_busy  | 60  | 50  | 10_000 | 2500 | true
-  pitched_loops | 10  | 50  | 150    | 300  | true
-  pitched_small | 5   | 70  | 1000   | 40   | true
+// pitch or a rate. In one with pauses, voices are paused and resumed as they play.
+table Load | seconds: Int | voices: Size | longest_sound: Size | largest_block: Size | pitched: Bool
+    | pauses: Bool {
+  busy          | 300 | 50  | 10_000 | 2500 | false | false
+  crowd         | 10  | 200 | 10_000 | 2500 | false | false
+  short_loops   | 10  | 50  | 150    | 300  | false | false
+  small_blocks  | 5   | 70  | 1000   | 40   | false | false
+  pitched_busy  | 60  | 50  | 10_000 | 2500 | true  | false
+  pitched_loops | 10  | 50  | 150    | 300  | true  | false
+  pitched_small | 5   | 70  | 1000   | 40   | true  | false
+  pausing_busy  | 30  | 50  | 10_000 | 2500 | false | true
+  pausing_small | 5   | 70  | 1000   | 150  | true  | true
 }
 
 type Game {
@@ -92,12 +94,24 @@ fn Game.change_voice(edit self) {
   }
 }
 
+fn Game.pause_or_resume(edit self) {
+  (at, ms) = (@playing[@rng.below(@playing.size)], @any_ms())
+  if @rng.chance(0.5) {
+    @real.pause(@ids[at], ms * 1ms)
+    @plain.pause(at, ms * frames_per_ms)
+  } else {
+    @real.resume(@ids[at], ms * 1ms)
+    @plain.resume(at, ms * frames_per_ms)
+  }
+}
+
 fn agrees(load: Load) -> Bool {
   var game = Game { load }, done = 0, real_time = 0s, plain_time = 0s
   while done < load.seconds * 1000 * frames_per_ms {
     game.playing.retain(at => game.plain.is_playing(at))
     while game.playing.size < load.voices { game.start_voice() }
     game.change_voice()
+    if load.pauses { game.pause_or_resume() }
 
     frames = game.rng.below(load.largest_block)
     var out = List.filled(2 * frames, i16(-1))
