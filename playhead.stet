@@ -48,6 +48,25 @@ pub fn Playhead.read(edit self, samples: [i16], looping: Bool, edit values: [i16
   }
 }
 
+// Reads just the first `moving` values. For the other frames, only the speed changes.
+pub fn Playhead.read_and_hold(
+  edit self,
+  samples: [i16],
+  looping: Bool,
+  moving: Size,
+  edit values: [i16],
+) {
+  spec start = (old self).model(samples, looping)
+
+  require moving <= values.size <= longest_read
+  proved require @model(samples, looping).is_valid()
+  claim every i in 0..moving { values[i] == start.after(i).value() }
+  claim @model(samples, looping) == start.after(moving).held_for(values.size - moving)
+
+  @read(samples, looping, edit values[..moving])
+  @speed.advance(values.size - moving)
+}
+
 // The distance from this sample to the one that will be next, after some frames at a steady speed.
 inline fn Playhead.reach(self, frames: Size, stride: Speed) -> Int {
   require frames <= longest_read

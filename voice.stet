@@ -383,9 +383,12 @@ inline fn Voice.resample(edit self, edit values: [i16], now: Frame, end: Frame) 
   // The plain mixer's place stays in the recording, so this one does.
   proof model.playback_stays_valid(start, end - now)
   var head = Playhead { sample: min(@cursor(now), @frames()), fraction: @fraction, speed: @speed }
-  moving = @moving_frames(now, end)
-  head.read(@padded.value[..@frames()], @looping, edit values[..moving])
-  head.speed.advance(values.size - moving)
+  if @paused {
+    head.read_and_hold(@padded.value[..@frames()], @looping, @moving_frames(now, end), edit values)
+  } else {
+    head.read(@padded.value[..@frames()], @looping, edit values)
+  }
+
   (@offset, @fraction, @speed) = (head.sample - end, head.fraction, head.speed)
 }
 
