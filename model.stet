@@ -180,7 +180,7 @@ pub spec fn PlainVoice.with_speed(self, level: Int, frames: Int) -> PlainVoice {
 }
 
 // If a stop or a pause is fading the voice out already, a new fade only counts if it ends sooner.
-spec fn PlainVoice.fade_out(self, frames: Int) -> Glide {
+pub spec fn PlainVoice.fade_out(self, frames: Int) -> Glide {
   fade = @volume.aimed_at(0, frames)
   if (@stopped or @paused) and @volume.frames_left() <= fade.frames_left() { @volume } else { fade }
 }
@@ -212,6 +212,11 @@ pub spec fn PlainVoice.after(self, frames: Int) -> PlainVoice {
   decreases frames
 
   if frames <= 0 { self } else { @after(frames - 1).step() }
+}
+
+// How many of the next frames come before the voice is held.
+pub spec fn PlainVoice.moving_frames(self, frames: Int) -> Int {
+  if @paused { min(@volume.frames_left(), frames) } else { frames }
 }
 
 pub spec fn PlainVoice.gains(self) -> Stereo { gains_at(@volume.level(), @pan.level()) }

@@ -236,23 +236,29 @@ pub proof fn sum_never_wraps(voice: PlainVoice, sum: Stereo) {
   }
 }
 
-// However long a voice plays, it has moved by the sum of its frames' speeds, less any whole turns
-// of a loop. None of those speeds is below 1/256 or above 256.
+// However long a voice plays, it has moved by the sum of its frames' speeds until it's held, less
+// any whole turns of a loop. None of those speeds is below 1/256 or above 256.
 pub proof fn sound_never_drifts(voice: PlainVoice, frames: Int) {
   spec (start, later) = (voice.playback, voice.after(frames).playback)
-  spec distance = total_speed(start.speed, frames)
+  spec moving = voice.moving_frames(frames)
+  spec distance = total_speed(start.speed, moving)
 
   require voice.is_valid(), voice.is_playing(), frames >= 0
 
+  // A frame is only left out of the sum if the voice is both paused and silent in it.
+  claim voice.moving_frames(frames + 1)
+    == moving + if voice.after(frames).is_held() { 0 } else { 1 }
   claim later.speed == start.speed.after(frames)
   claim later.samples == start.samples and later.looping == start.looping
-  claim 256 <= later.speed.level() <= 256 * 65_536 and distance >= 256 * frames
+  claim 256 <= later.speed.level() <= 256 * 65_536 and distance >= 256 * moving
   claim if start.looping { later.place == (start.place + distance) % start.length() }
   claim if not start.looping { later.place == min(start.place + distance, start.length()) }
 
   decreases frames
 
   model.stays_valid(voice, frames)
+  model.parts_move_apart(voice, frames)
+  if voice.paused { model.fade_counts_down(voice.volume, frames) }
   if frames > 0 { sound_never_drifts(voice, frames - 1) }
 }
 
@@ -288,6 +294,6 @@ pub proof fn speed_only_glides(voice: PlainVoice, level: Int, frames: Int, elaps
   claim 256 * (after - before).abs() < (goal - voice.playback.speed.value).abs() + 256
   claim if elapsed >= max(frames, 256) { before == goal }
 
-  model.parts_move_apart(changed, elapsed)
+  model.speed_ignores_pauses(changed, elapsed)
   model.speed_closes_in(changed.playback, elapsed)
 }

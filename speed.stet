@@ -101,6 +101,7 @@ pub inline fn SpeedGlide.step(edit self) {
 pub fn SpeedGlide.advance(edit self, frames: Size) {
   claim @model() == (old self).model().after(frames)
 
+  proof model.rest_is_kept(@model(), frames)
   if @is_resting() { return }
   for done in 0..frames {
     invariant @model() == (old self).model().after(done)

@@ -229,10 +229,12 @@ pub fn Voice.resume(edit self, now: Frame, frames: Int) {
 // The fade for a stop or a pause. It never puts off the silence that an earlier one asked for.
 fn Voice.fade_out(self, now: Frame, frames: Int) -> Ramp {
   proved require @is_valid_at(now)
+  claim result.is_valid_at(now) and result.model(now) == @model(now).fade_out(frames)
 
   var fade = @volume
   fade.glide_to(0, now, frames)
   proof ramp.arrives_with_model(fade, now)
+  proof ramp.arrives_with_model(@volume, now)
 
   if (@stopped or @paused) and @volume.arrives_at <= fade.arrives_at { @volume } else { fade }
 }
@@ -259,9 +261,9 @@ fn Voice.is_pitched(self) -> Bool {
 // The clock can only give a voice's place if that moves by one sample in every frame.
 fn Voice.needs_playhead(self) -> Bool { @is_pitched() or @paused }
 
-// How many of the frames from `now` to `end` come before the voice is held.
-fn Voice.moving_frames(self, now: Frame, end: Frame) -> Int {
-  if @paused { min(@volume.frames_left(now), end - now) } else { end - now }
+// How many of the next frames come before the voice is held.
+fn Voice.moving_frames(self, now: Frame, frames: Size) -> Size {
+  if @paused { min(@volume.frames_left(now), frames) } else { frames }
 }
 
 inline fn Voice.plan(edit self) {
@@ -346,18 +348,16 @@ inline fn Voice.add_resampled<rows>(
   claim @volume.frames_left(end) == (old self).volume.frames_left(end)
   claim if @stopped and end >= (old self).volume.arrives_at { @has_ended(end) }
 
-  spec playback = @model(now).playback
   proof levels_follow_model(self, now, end - now)
-  prove every i in 0..end - now {
-    @model(now).after(i).added_to(out.frame(i))
-      == out.frame(i).plus(playback.after(i).value(), @volume.level(now + i), @pan.level(now + i))
-  } by {
-    adds_value(self, now, i, out.frame(i))
-  }
-
   var values = [i16(0); rows * lanes]
   @resample(edit values[..end - now], now, end)
-  prove every i in 0..end - now { values[i] == playback.after(i).value() }
+  prove every i in 0..end - now {
+    (old self).model(now).after(i).added_to(out.frame(i))
+      == out.frame(i).plus(values[i], @volume.level(now + i), @pan.level(now + i))
+  } by {
+    adds_value(old self, now, i, values[i], out.frame(i))
+  }
+
   if @is_resting() {
     out.add_steady(values, @left_gain, @right_gain)
   } else {
@@ -373,7 +373,7 @@ inline fn Voice.add_resampled<rows>(
 // It leaves out the values of any frames in which the voice is held, since its volume is 0 then.
 inline fn Voice.resample(edit self, edit values: [i16], now: Frame, end: Frame) {
   spec start = (old self).model(now).playback
-  spec moved = (old self).moving_frames(now, end)
+  spec moved = (old self).moving_frames(now, values.size)
 
   proved require @is_valid_at(now) and values.size == end - now
   claim every i in 0..moved { values[i] == start.after(i).value() }
@@ -381,10 +381,11 @@ inline fn Voice.resample(edit self, edit values: [i16], now: Frame, end: Frame) 
   claim @model(end).playback.is_valid()
 
   // The plain mixer's place stays in the recording, so this one does.
-  proof model.playback_stays_valid(start, end - now)
+  proof model.playback_stays_valid(start, moved)
   var head = Playhead { sample: min(@cursor(now), @frames()), fraction: @fraction, speed: @speed }
   if @paused {
-    head.read_and_hold(@padded.value[..@frames()], @looping, @moving_frames(now, end), edit values)
+    moving = @moving_frames(now, values.size)
+    head.read_and_hold(@padded.value[..@frames()], @looping, moving, edit values)
   } else {
     head.read(@padded.value[..@frames()], @looping, edit values)
   }

@@ -139,24 +139,57 @@ pub proof fn playback_stays_valid(playback: Playback, frames: Int) {
   if frames > 0 { playback_stays_valid(playback, frames - 1) }
 }
 
+pub proof fn rest_is_kept(glide: Glide, frames: Int) {
+  claim if glide.speed == 0 and glide.value == glide.goal { glide.after(frames) == glide }
+  decreases frames
+
+  if frames > 0 { rest_is_kept(glide, frames - 1) }
+}
+
+pub proof fn fade_counts_down(fade: Glide, frames: Int) {
+  require fade.is_valid(), fade.goal == 0, frames >= 0
+  claim fade.after(frames).is_valid() and fade.after(frames).goal == 0
+  claim fade.after(frames).frames_left() == max(fade.frames_left() - frames, 0)
+  claim (fade.after(frames).value == 0) == (frames >= fade.frames_left())
+  decreases frames
+
+  if frames > 0 { fade_counts_down(fade, frames - 1) }
+}
+
+// A voice's playback moves until the voice is held, and then waits.
+pub spec fn PlainVoice.playback_after(self, frames: Int) -> Playback {
+  @playback.after(@moving_frames(frames)).held_for(frames - @moving_frames(frames))
+}
+
 pub proof fn parts_move_apart(voice: PlainVoice, frames: Int) {
+  require voice.is_valid(), frames >= 0
   claim voice.after(frames) == PlainVoice {
     ..voice,
-    playback: voice.playback.after(frames),
+    playback: voice.playback_after(frames),
     volume: voice.volume.after(frames),
     pan: voice.pan.after(frames),
   }
 
   decreases frames
 
-  if frames > 0 { parts_move_apart(voice, frames - 1) }
+  if frames > 0 {
+    parts_move_apart(voice, frames - 1)
+    if voice.paused { fade_counts_down(voice.volume, frames - 1) }
+  }
+}
+
+pub proof fn speed_ignores_pauses(voice: PlainVoice, frames: Int) {
+  claim voice.after(frames).playback.speed == voice.playback.after(frames).speed
+  decreases frames
+
+  if frames > 0 { speed_ignores_pauses(voice, frames - 1) }
 }
 
 // While nothing is gliding, a voice only changes its place.
 pub proof fn plays_steadily(voice: PlainVoice, frames: Int) {
   spec place = voice.playback.place + frames * voice.playback.speed.level()
 
-  require voice.is_valid(), frames >= 0
+  require voice.is_valid(), not voice.paused, frames >= 0
   require voice.volume.speed == 0, voice.pan.speed == 0, voice.playback.speed.speed == 0
 
   claim if place < voice.playback.length() {

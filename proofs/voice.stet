@@ -8,17 +8,21 @@ spec fn Voice.place_after(self, now: Frame, frames: Size) -> Int {
   if @looping and @frames() > 0 { place % @frames() } else { min(place, @frames()) }
 }
 
-// A voice's volume, position and playback each go their own way.
+// A voice's volume and position follow their ramps, and its playback moves until it's held.
 proof fn levels_follow_model(voice: Voice, now: Frame, frames: Frame) {
+  spec moving = voice.moving_frames(now, frames)
+
   require voice.is_valid_at(now)
+
   claim voice.volume.is_valid_at(now + frames) and voice.pan.is_valid_at(now + frames)
   claim voice.model(now).after(frames) == PlainVoice {
     ..voice.model(now),
-    playback: voice.model(now).playback.after(frames),
+    playback: voice.model(now).playback.after(moving).held_for(frames - moving),
     volume: voice.volume.model(now + frames),
     pan: voice.pan.model(now + frames),
   }
 
+  ramp.arrives_with_model(voice.volume, now)
   ramp.follows_model(voice.volume, now, now + frames)
   ramp.follows_model(voice.pan, now, now + frames)  // A position is a ramp too.
   model.parts_move_apart(voice.model(now), frames)
@@ -55,7 +59,7 @@ proof fn padding_repeats(padded: [i16], at: Int) {
 
 // A voice that has faded out is still mixed, but at volume 0, which adds nothing.
 proof fn adds_as_model(voice: Voice, now: Frame, i: Frame, sum: Stereo) {
-  require voice.is_valid_at(now), not voice.is_pitched(), i < padding
+  require voice.is_valid_at(now), not voice.needs_playhead(), i < padding
   require sum.left == limited(sum.left), sum.right == limited(sum.right)
   claim voice.model(now).after(i).added_to(sum)
     == if voice.cursor(now) + (if voice.looping { 0 } else { i }) < voice.frames() {
@@ -77,7 +81,7 @@ proof fn adds_as_model(voice: Voice, now: Frame, i: Frame, sum: Stereo) {
 
 // What the plain voice does over a bus, in terms of the padded recording and the ramps.
 proof fn plays_its_samples<rows>(voice: Voice, out: Bus<rows>, now: Frame, end: Frame) {
-  require voice.is_valid_at(now), not voice.is_pitched()
+  require voice.is_valid_at(now), not voice.needs_playhead()
   require rows <= most_rows, now <= end <= now + rows * lanes
   claim voice.volume.is_valid_at(end) and voice.pan.is_valid_at(end)
   claim voice.model(now).after(end - now) == PlainVoice {
@@ -109,15 +113,15 @@ proof fn plays_its_samples<rows>(voice: Voice, out: Bus<rows>, now: Frame, end: 
   follows_model(voice, now, end - now)
 }
 
-// A pitched voice is still mixed after its end, but with values of 0, which add nothing either.
-proof fn adds_value(voice: Voice, now: Frame, i: Frame, sum: Stereo) {
+// A pitched voice is still mixed after its end, but with values of 0, which add nothing either. A
+// held one is at volume 0, so its value doesn't matter.
+proof fn adds_value(voice: Voice, now: Frame, i: Frame, value: Int, sum: Stereo) {
   require voice.is_valid_at(now)
+  require value == voice.model(now).playback.after(i).value()
+    or (voice.paused and i >= voice.volume.frames_left(now))
   require sum.left == limited(sum.left), sum.right == limited(sum.right)
-  claim voice.model(now).after(i).added_to(sum) == sum.plus(
-    voice.model(now).playback.after(i).value(),
-    voice.volume.level(now + i),
-    voice.pan.level(now + i),
-  )
+  claim voice.model(now).after(i).added_to(sum)
+    == sum.plus(value, voice.volume.level(now + i), voice.pan.level(now + i))
 
   levels_follow_model(voice, now, i)
 }
