@@ -143,7 +143,7 @@ pub spec fn PlainVoice.started(
 pub spec fn PlainVoice.is_valid(self) -> Bool {
   @volume.is_valid()
     and @pan.is_valid()
-    and (not (@stopped or @paused) or @volume.goal == 0)
+    and @volume.goal == (if @stopped or @paused { 0 } else { 65_536 * @chosen_volume })
     and 0 <= @chosen_volume <= 32_766
     and @playback.is_valid()
 }

@@ -1,4 +1,4 @@
-// Rules 2 to 8 of NOTES.md, as a listener would put them. Each function makes the real calls on any
+// Rules 2 to 9 of NOTES.md, as a listener would put them. Each function makes the real calls on any
 // mixer, and is only here to be proved. Each lemma is about the plain mixer, which the claims in
 // mixer.stet tie to the real one.
 
@@ -142,6 +142,8 @@ pub proof fn stop_is_never_put_off(
   claim voice.with_pan(level, frames).ends_within(left)
   claim voice.with_speed(stride, frames).ends_within(left)
   claim voice.with_stop(frames).ends_within(left)
+  claim voice.with_pause(frames).ends_within(left)
+  claim voice.with_resume(frames).ends_within(left)
   claim voice.step().ends_within(max(left - 1, 0))
   claim if left == 0 { not voice.is_playing() }
 }
@@ -163,6 +165,25 @@ pub fn ended_id_does_nothing(
   speakers.set_pan(id, pan, over)
   speakers.set_pitch(id, pitch, over)
   speakers.stop(id, over)
+
+  proof model.same_are_playing(before, speakers.model())
+  proof_only(
+    still_playing(speakers.model()) == still_playing(before) and not speakers.is_playing(id)
+  )
+}
+
+// The same goes for a pause or a resume.
+pub fn ended_id_pauses_nothing(
+  edit speakers: Mixer,
+  id: VoiceId,
+  resumes: Bool,
+  over: Duration,
+) -> ProofOnly<Bool> {
+  claim result
+
+  if speakers.is_playing(id) { return proof_only(true) }
+  spec before = speakers.model()
+  if resumes { speakers.resume(id, over) } else { speakers.pause(id, over) }
 
   proof model.same_are_playing(before, speakers.model())
   proof_only(
@@ -193,10 +214,16 @@ pub fn other_mixers_id_does_nothing(
   spec after_pan = speakers
   speakers.set_pitch(stray, pitches[1], times[1])
   spec after_pitch = speakers
+  speakers.pause(stray, times[1])
+  spec after_pause = speakers
+  speakers.resume(stray, times[1])
+  spec after_resume = speakers
   speakers.stop(stray, times[1])
   spec is_untouched = identical(after_volume, before)
     and identical(after_pan, before)
     and identical(after_pitch, before)
+    and identical(after_pause, before)
+    and identical(after_resume, before)
     and identical(speakers, before)
   is_reported = speakers.is_playing(stray)
   own = speakers.play(sound, volumes[1], pans[1], looping, times[1], pitches[1])
@@ -213,6 +240,8 @@ pub proof fn gains_never_jump(voice: PlainVoice, level: Int, frames: Int) {
   claim voice.with_pan(level, frames).gains() == voice.gains()
   claim voice.with_speed(level, frames).gains() == voice.gains()
   claim voice.with_stop(frames).gains() == voice.gains()
+  claim voice.with_pause(frames).gains() == voice.gains()
+  claim voice.with_resume(frames).gains() == voice.gains()
 
   (volume, pan, next) = (voice.volume.level(), voice.pan.level(), voice.step())
   model.gain_is_smooth(volume, pan, next.volume.level(), next.pan.level())
@@ -277,6 +306,8 @@ pub proof fn calls_never_skip(voice: PlainVoice, level: Int, frames: Int) {
   claim voice.with_volume(level, frames).playback == voice.playback
   claim voice.with_pan(level, frames).playback == voice.playback
   claim voice.with_stop(frames).playback == voice.playback
+  claim voice.with_pause(frames).playback == voice.playback
+  claim voice.with_resume(frames).playback == voice.playback
   claim voice.with_speed(level, frames).playback.place == voice.playback.place
   claim voice.with_speed(level, frames).playback.speed.value == voice.playback.speed.value
 }
@@ -296,4 +327,75 @@ pub proof fn speed_only_glides(voice: PlainVoice, level: Int, frames: Int, elaps
 
   model.speed_ignores_pauses(changed, elapsed)
   model.speed_closes_in(changed.playback, elapsed)
+}
+
+// A voice is held once its pause's time (or 256 frames) is up, and at once if it was silent.
+pub proof fn pause_is_on_time(voice: PlainVoice, frames: Int, elapsed: Int) {
+  require voice.is_valid(), not voice.paused, elapsed >= 0
+  claim if elapsed >= max(frames, 256) or voice.volume.value == 0 {
+    voice.with_pause(frames).after(elapsed).is_held()
+  }
+
+  model.parts_move_apart(voice.with_pause(frames), elapsed)
+  model.fade_counts_down(voice.with_pause(frames).volume, elapsed)
+}
+
+// Nothing but a resume undoes a pause, or puts off its silence.
+pub proof fn pause_is_never_put_off(voice: PlainVoice, level: Int, frames: Int) {
+  require voice.is_valid(), voice.paused
+  claim is_held_no_later(voice.with_volume(level, frames), voice)
+  claim is_held_no_later(voice.with_pan(level, frames), voice)
+  claim is_held_no_later(voice.with_speed(level, frames), voice)
+  claim is_held_no_later(voice.with_stop(frames), voice)
+  claim voice.with_pause(frames) == voice
+}
+
+pub spec fn is_held_no_later(changed: PlainVoice, voice: PlainVoice) -> Bool {
+  changed.paused
+    and changed.volume.goal == 0
+    and changed.volume.frames_left() <= voice.volume.frames_left()
+}
+
+// However long a voice is held, it adds nothing and doesn't end. Once it's resumed, its first frame
+// plays the very place that it was held at, and moves it on as usual.
+pub proof fn sound_resumes_where_it_was_held(
+  voice: PlainVoice,
+  waited: Int,
+  frames: Int,
+  sum: Stereo,
+) {
+  spec later = voice.after(waited)
+  spec resumed = later.with_resume(frames)
+
+  require voice.is_valid(), voice.is_playing(), voice.is_held(), waited >= 0
+  require sum.left == limited(sum.left), sum.right == limited(sum.right)
+
+  claim later.is_held() and later.is_playing() and later.added_to(sum) == sum
+  claim resumed.is_playing() and resumed.playback.place == voice.playback.place
+  claim resumed.playback.value() == voice.playback.value()
+  claim resumed.step().playback == resumed.playback.step()
+
+  model.parts_move_apart(voice, waited)
+  model.fade_counts_down(voice.volume, waited)
+}
+
+// A pause never loses a voice's volume. Within its time (or 256 frames), the resume gets to the one
+// that the voice was at or heading for, or to one that was set in between.
+pub proof fn sound_resumes_to_its_volume(
+  voice: PlainVoice,
+  fade_out: Int,
+  waited: Int,
+  level: Int,
+  fade_in: Int,
+) {
+  spec later = voice.with_pause(fade_out).after(waited)
+
+  require voice.is_valid(), not voice.paused, not voice.stopped, waited >= 0
+
+  claim later.with_resume(fade_in).volume.goal == voice.volume.goal
+  claim later.with_resume(fade_in).volume.frames_left() <= max(fade_in, 256)
+  claim later.with_volume(level, 0).with_resume(fade_in).volume
+    == later.volume.aimed_at(level, fade_in)
+
+  model.parts_move_apart(voice.with_pause(fade_out), waited)
 }

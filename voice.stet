@@ -65,7 +65,7 @@ pub type Voice {
   right_gain: i16 = 0,
 }
   claim @padded.size >= padding and is_padded(@padded.value)
-  claim if @stopped or @paused { @volume.target == 0 }
+  claim @volume.target == if @stopped or @paused { 0 } else { @chosen_volume }
 
   // Nothing takes back a stop, or puts off the end of its fade.
   claim every method {
