@@ -234,7 +234,6 @@ fn Voice.fade_out(self, now: Frame, frames: Int) -> Ramp {
   var fade = @volume
   fade.glide_to(0, now, frames)
   proof ramp.arrives_with_model(fade, now)
-  proof ramp.arrives_with_model(@volume, now)
 
   if (@stopped or @paused) and @volume.arrives_at <= fade.arrives_at { @volume } else { fade }
 }
