@@ -1,6 +1,6 @@
 # mixer
 
-A Stet package that mixes a game's sound effects into 16-bit stereo. A sound keeps its attack, changes of volume, position and pitch always glide so that they don't click, and a mix that's too loud holds at the limit. Recordings can be made at any rate. The ramps and the sums use vector instructions.
+A Stet package that mixes a game's sound effects into 16-bit stereo. A sound keeps its attack, changes of volume, position and pitch always glide so that they don't click, and a mix that's too loud holds at the limit. Recordings can be made at any rate, and a sound can be paused and resumed from the same place. The ramps and the sums use vector instructions.
 
 Add it to a project with `stet add PATH/TO/THIS/FOLDER game/mixer`, and then:
 
@@ -37,14 +37,20 @@ fn main() {
 | `set_pan(id, pan, over)` | Glides to a position from -1 (left) to 1 (right). |
 | `set_pitch(id, pitch, over)` | Glides to a pitch from 0.125 to 8. At 2, a sound is an octave higher and half as long. |
 | `stop(id, over)`, `stop_all(over)` | Fades out, and then ends the voice. |
-| `is_playing(id)`, `voice_count()` | Say what's playing, which includes voices that are silent or fading out. |
+| `pause(id, over)`, `pause_all(over)` | Fades out, and then *holds* the voice: it's silent, and its place doesn't move. |
+| `resume(id, over)`, `resume_all(over)` | Lets a paused voice move again, and glides to the volume that it was last played at or set to. |
+| `is_playing(id)`, `voice_count()` | Say what's playing, which includes voices that are silent, held or fading out. |
 | `mix(edit block)` | Overwrites a block of any even size with the next frames. |
 
 - A change starts at the next frame that's mixed. Its time can be left out, and any time shorter than 256 frames (5.3 ms at 48 kHz) counts as 256.
 - A glide is never late. A slow one arrives early, and more so if the change is small. At 48 kHz, a one-minute fade to silence takes 59.97 s from full volume and 56 s from 0.01, and a ten-minute one takes 596 s and 448 s.
 - A sound that plays once has its volume from its first frame, if its `fade_in` is left out, zero or negative. A change or a stop before the next block glides from that volume.
 - Any `fade_in` above zero glides up from silence, with 256 frames as the shortest time. A loop always does, since loops are often cut in mid-wave.
-- A voice that's stopped while it's silent ends at once, however long its fade. That includes a loop or a fade-in that hasn't been mixed yet.
+- A voice that's stopped while it's silent ends at once, however long its fade. That includes a loop or a fade-in that hasn't been mixed yet, and a held voice.
+- A paused sound moves on as it fades, and ends if its recording runs out. One that's at volume 0 is held at once. A held voice keeps its turn in the sum, and its position and pitch can still be changed, and keep gliding.
+- On a paused voice, even before it's held, `set_volume` only chooses the volume that it'll resume to, and its time is ignored.
+- Pausing a paused voice does nothing, and so does resuming one that isn't paused. `pause_all` doesn't affect a sound that's played afterwards. `resume_all` also resumes voices that were paused one by one.
+- **A pause doesn't save a stopped voice.** One that's both paused and stopped, in either order, follows whichever fade reaches silence sooner, and ends there, even if it's resumed.
 - A voice's *speed* is its pitch times the recording's rate, divided by the mixer's. It goes to the nearest 65,536th, and is held between 1/256 and 256. Each frame plays the value at the voice's *place* in its recording, which then moves on by the speed.
 - Between two samples, that value is on the straight line from one to the next, rounded to the nearest, with a half going up. After the last sample comes the first in a loop, and 0 otherwise. A loop keeps its remainder when it wraps around, and any other sound ends when its place reaches its length.
 - **Nothing filters out the aliasing at high speeds.** Above a speed of 1, whatever is raised past half the mixer's rate comes back as other, lower tones. Filter a bright recording first, if you'll play it fast.
@@ -53,7 +59,7 @@ fn main() {
 - A recording isn't faded at its own end, even during a stop. One that starts or ends loudly clicks, and that's for its author to trim.
 - Each speaker gets 1 - d² of a sound, where d goes from 0 beside it to 1 beside the other. That's 75% each in the middle, and keeps the power within 0.6 dB.
 - Once a voice has ended, calls with its id do nothing.
-- Given an id from a mixer with a different tag, `set_volume`, `set_pan`, `set_pitch` and `stop` do nothing, and `is_playing` is false. Ids from such mixers are never equal.
+- Given an id from a mixer with a different tag, `set_volume`, `set_pan`, `set_pitch`, `stop`, `pause` and `resume` do nothing, and `is_playing` is false. Ids from such mixers are never equal.
 - **Give each mixer its own tag.** Mixers with the same tag can't tell their ids apart, so one's id may change the other's voice. That includes two that were given no tag, and a mixer and its copy.
 - A volume, a position, a pitch or a rate that's out of range panics, as does a block of odd size. Clamp a number that you compute, or test it with `mixer.Volume.of(x)`, `mixer.Pan.of(x)`, `mixer.Pitch.of(x)` or `mixer.SampleRate.of(x)`.
 - `mix` frees a sound when its last voice ends, unless you still hold the `Sound`. On an audio thread, hold on to it.
@@ -72,27 +78,30 @@ That plays a busy game: about fifty voices from 200 recordings, with twenty of t
 
 With `--pitches varied` every voice is pitched, and **five minutes of fifty pitched voices take about 1 s** with AVX-512 and 1.2 s with AVX2, which is 0.3% or 0.4% of a core. With `--pitches gliding`, twenty of them are also always changing pitch, and it takes about 1.2 s and 1.5 s. A recording at another rate than the mixer's costs the same as a pitched one. A pitched loop that wraps around every 128 frames or sooner costs about three times as much, since it's read without vector code.
 
-The mixer works on 128 frames at a time, which stay in registers while the voices are added. A sound takes two bytes for each sample and about 300 more, a voice takes 88, and a mixer about 1 KB.
+While a voice fades out for a pause, it costs as much as a pitched one. Once it's held, it costs about a quarter of that.
+
+The mixer works on 128 frames at a time, which stay in registers while the voices are added. A sound takes two bytes for each sample and about 300 more, a voice takes 96, and a mixer about 1 KB.
 
 ## What's proved
 model.stet is a plain mixer, which works one frame at a time in numbers that can't wrap. mixer.stet's claims say that each call does just what it does, and proved.stet has the rules that follow. They hold for any sounds, any calls and any number of voices, as long as no id goes to another mixer with the same tag.
 
-- **The output is exactly the plain mixer's,** with the voices added oldest first. That covers every pitch and rate, the vector code, loops, and the restarting of the mixer's clock. `mix` moves each voice on by exactly the frames that it wrote, and keeps just those that are still playing.
-- **Each call sets the levels that it was given.** `play` starts at the recording's first sample, with the volume, position, speed and looping that it was given. A loop or a fade-in glides up to that volume from silence. `set_volume`, `set_pan`, `set_pitch` and the stops glide in a straight line, and arrive within their time (or 256 frames), though a slow glide is early. A stopped voice ignores `set_volume`. A time is rounded down to whole frames. A volume or a position goes to the nearest of 32,767 levels, or to either of two if it's almost exactly between them. A speed goes to the nearest 65,536th within its limits, in the same way. `is_playing` and `voice_count` agree with the plain mixer.
+- **The output is exactly the plain mixer's,** with the voices added oldest first. That covers every pitch and rate, pauses, the vector code, loops, and the restarting of the mixer's clock. `mix` moves each voice on by exactly the frames that it wrote, and keeps just those that are still playing.
+- **Each call sets the levels that it was given.** `play` starts at the recording's first sample, with the volume, position, speed and looping that it was given. A loop or a fade-in glides up to that volume from silence. `set_volume`, `set_pan`, `set_pitch`, the stops, the pauses and the resumes glide in a straight line, and arrive within their time (or 256 frames), though a slow glide is early. A stopped voice ignores `set_volume`, and `resume` leaves its fade alone. A paused voice keeps `set_volume`'s level for its resume. Repeating a pause or a resume does nothing. A time is rounded down to whole frames. A volume or a position goes to the nearest of 32,767 levels, or to either of two if it's almost exactly between them. A speed goes to the nearest 65,536th within its limits, in the same way. `is_playing` and `voice_count` agree with the plain mixer.
 - **A sound keeps its attack.** One that's played once with no fade-in has each of its frames added at the given volume, position and pitch, from the first, until it's changed. At pitch 1 and the mixer's rate, those are its own samples.
-- **A sound never skips, stalls or drifts.** Over any number of frames, its place moves by exactly the sum of their speeds, less whole turns of a loop, until it ends. No frame's speed is below 1/256. No call moves its place, or changes the speed that it has reached. After `set_pitch`, a frame takes the speed at most a 256th of the way (rounded up), and it never turns back or overshoots.
+- **A sound never skips, stalls or drifts, unless it's held.** Over any number of frames, its place moves by exactly the sum of their speeds, less whole turns of a loop, until it ends or is both paused and silent. Its speed goes on gliding even then. No frame's speed is below 1/256. No call moves its place, or changes the speed that it has reached. After `set_pitch`, a frame takes the speed at most a 256th of the way (rounded up), and it never turns back or overshoots.
+- **A paused sound is held on time, and resumes from exactly there.** Unless it has ended, it's held once its fade's time (or 256 frames) has been mixed, and at once if it was silent. Only a resume puts that off. However long it's held, it adds nothing to the sum, and doesn't end unless it's stopped. Its first frame after a resume plays the place that it was held at, fraction included. It glides back to the volume that it was at or heading for, or to one that was set while it was paused.
 - **Volume and position never jump.** Once `play` has returned, no call changes the level that a voice has reached, a glide never turns back or overshoots, and a frame moves a voice's gain for either speaker by at most 1.2% of full scale. That's about gains: a recording may have jumps of its own, as at its start or its end.
 - **Adding a voice never wraps around.** Each addition gives the exact total, or the limit if that's too loud, and never moves the sum against the sign of its sample. That's about each addition, and not the total of all the voices.
 - **The size of the blocks makes no difference.** Cutting a block in two, anywhere, gives the same samples and leaves the same voices.
 - **A stopped sound ends on time.** It has ended once its fade's time (or 256 frames) has been mixed, and after `stop_all` the output is silent from then until something else is played. No later call puts that off, or brings it back.
 - **A call with an id changes no other voice.** An id is never reused, and one whose voice has ended changes nothing that's playing.
-- **An id does nothing in a mixer with a different tag.** `set_volume`, `set_pan`, `set_pitch` and `stop` leave that mixer just as it was, `is_playing` is false, and the id is equal to none that the mixer gives. A mixer's tag never changes.
-- **`set_volume`, `set_pan`, `set_pitch`, `stop`, `stop_all` and `mix` never panic** on arguments that are in range, and a glide always starts from a level that's in range. `mix` always finishes, and never allocates.
+- **An id does nothing in a mixer with a different tag.** `set_volume`, `set_pan`, `set_pitch`, `stop`, `pause` and `resume` leave that mixer just as it was, `is_playing` is false, and the id is equal to none that the mixer gives. A mixer's tag never changes.
+- **`set_volume`, `set_pan`, `set_pitch`, `stop`, `stop_all`, `pause`, `pause_all`, `resume`, `resume_all` and `mix` never panic** on arguments that are in range, and a glide always starts from a level that's in range. `mix` always finishes, and never allocates.
 
 The proofs are about the source, and not the machine code. They take model.stet's word for the panning curve, for the line between two samples and for how a product is rounded. `Sound` and `play` allocate, and aren't claimed never to panic, though their indexes and sums are proved safe, apart from the count of ids.
 
 ## What's only tested
-- That the optimized build gives the same output, with and without AVX-512. It's compared with a second plain mixer (tests/plain.stet) on five minutes of fifty voices, where the package is about 100 times as fast, and on crowds, short loops, small blocks and pitched voices. The SSE code has only been through that comparison by hand, before there was pitch, and the arm64 code hasn't been run.
+- That the optimized build gives the same output, with and without AVX-512. It's compared with a second plain mixer (tests/plain.stet) on five minutes of fifty voices, where the package is about 100 times as fast, and on crowds, short loops, small blocks, pitched voices and pauses. The SSE code has only been through that comparison by hand, before there was pitch, and the arm64 code hasn't been run.
 - That model.stet is the mixer that this page describes. The package is also compared with tests/plain.stet on generated calls, and with samples that were worked out by hand.
 - The values of arguments that are left out.
 - The shape and the power of the panning curve, at every position.

@@ -48,7 +48,7 @@ pub type Voice {
   pub readonly serial: Int,
   padded: Frozen<List<i16>>,
   pub readonly sound_rate: SampleRate,
-  offset: Offset,  // Frame f plays sample f + offset. Each bus moves this, if the voice is pitched.
+  offset: Offset,     // Frame f plays sample f + offset. Each bus moves this, if pitched or paused.
   fraction: u16 = 0,  // The 65,536ths of the way to the next sample.
   speed: SpeedGlide,
   looping: Bool,
@@ -324,7 +324,8 @@ pub inline fn Voice.add_to<rows>(edit self, edit out: Bus<rows>, now: Frame, end
   @has_ended(end)
 }
 
-// Works out a value for each frame, and then adds those as if they were the recording.
+// Works out a value for each frame of a pitched or paused voice, and then adds those as if they
+// were the recording.
 inline fn Voice.add_resampled<rows>(
   edit self,
   edit out: Bus<rows>,
