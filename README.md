@@ -83,17 +83,22 @@ While a voice fades out for a pause, it costs as much as a pitched one. Once it'
 The mixer works on 128 frames at a time, which stay in registers while the voices are added. A sound takes two bytes for each sample and about 300 more, a voice takes 96, and a mixer about 1 KB.
 
 ## What's proved
-model.stet is a plain mixer, which works one frame at a time in numbers that can't wrap. mixer.stet's claims say that each call does just what it does, and proved.stet has the rules that follow. They hold for any sounds, any calls and any number of voices, as long as no id goes to another mixer with the same tag.
+model.stet is a plain mixer, which works one frame at a time in numbers that can't wrap. mixer.stet's claims say that each call does just what that plain mixer does, and proved.stet has the rules that follow. They hold for any sounds, any calls and any number of voices, as long as no id goes to another mixer with the same tag.
 
-- **The output is exactly the plain mixer's,** with the voices added oldest first. That covers every pitch and rate, pauses, the vector code, loops, and the restarting of the mixer's clock. `mix` moves each voice on by exactly the frames that it wrote, and keeps just those that are still playing.
-- **Each call sets the levels that it was given.** `play` starts at the recording's first sample, with the volume, position, speed and looping that it was given. A loop or a fade-in glides up to that volume from silence. `set_volume`, `set_pan`, `set_pitch`, the stops, the pauses and the resumes glide in a straight line, and arrive within their time (or 256 frames), though a slow glide is early. A stopped voice ignores `set_volume`, and `resume` leaves its fade alone. A paused voice keeps `set_volume`'s level for its resume. Repeating a pause or a resume does nothing. A time is rounded down to whole frames. A volume or a position goes to the nearest of 32,767 levels, or to either of two if it's almost exactly between them. A speed goes to the nearest 65,536th within its limits, in the same way. `is_playing` and `voice_count` agree with the plain mixer.
+In these rules, a glide's *time* is the one that you gave, rounded down to whole frames, and at least 256. A volume or a position goes to the nearest of 32,767 levels, and a speed to the nearest 65,536th within its limits. One that's almost exactly between two may go to either.
+
+- **The output is exactly the plain mixer's,** with the voices added oldest first. That covers every pitch and rate, pauses, the vector code, loops, and the restarting of the mixer's clock. `mix` moves each voice on by exactly the frames that it wrote, and keeps just those that are still playing. `is_playing` and `voice_count` agree with the plain mixer too.
+- **`play` starts the sound that you asked for,** at its first sample, with the given volume, position, speed and looping. A loop or a fade-in glides up to that volume from silence.
+- **A change arrives at the level that you asked for,** in a straight line and within its time, though a slow glide is early. But a stopped voice ignores `set_volume`, and a paused one keeps that volume for its resume.
 - **A sound keeps its attack.** One that's played once with no fade-in has each of its frames added at the given volume, position and pitch, from the first, until it's changed. At pitch 1 and the mixer's rate, those are its own samples.
-- **A sound never skips, stalls or drifts, unless it's held.** Over any number of frames, its place moves by exactly the sum of their speeds, less whole turns of a loop, until it ends or is both paused and silent. Its speed goes on gliding even then. No frame's speed is below 1/256. No call moves its place, or changes the speed that it has reached. After `set_pitch`, a frame takes the speed at most a 256th of the way (rounded up), and it never turns back or overshoots.
-- **A paused sound is held on time, and resumes from exactly there.** Unless it has ended, it's held once its fade's time (or 256 frames) has been mixed, and at once if it was silent. Only a resume puts that off. However long it's held, it adds nothing to the sum, and doesn't end unless it's stopped. Its first frame after a resume plays the place that it was held at, fraction included. It glides back to the volume that it was at or heading for, or to one that was set while it was paused.
+- **A sound never skips, stalls or drifts, unless it's held.** Until it ends or is held, its place moves by exactly the sum of its frames' speeds, less whole turns of a loop. No frame's speed is below 1/256, and no call moves its place.
+- **A speed only changes by gliding,** and goes on gliding while the voice is held. After `set_pitch`, a frame takes it at most a 256th of the way (rounded up), and it never turns back or overshoots.
+- **A paused sound is held within the pause's time,** and at once if its volume is 0, unless it ends or is resumed first. Repeating a pause or a resume does nothing, even with a shorter time. However long a sound is held, it adds nothing to the sum, and doesn't end unless it's stopped.
+- **A held sound resumes from exactly where it was held,** fraction included. That's where its fade ended, and not where you paused it. It glides to the volume that it was last played at or set to, within the resume's time, so a slow fade that the pause interrupted doesn't carry on. A sound that was also stopped, before or after the pause, doesn't come back.
 - **Volume and position never jump.** Once `play` has returned, no call changes the level that a voice has reached, a glide never turns back or overshoots, and a frame moves a voice's gain for either speaker by at most 1.2% of full scale. That's about gains: a recording may have jumps of its own, as at its start or its end.
 - **Adding a voice never wraps around.** Each addition gives the exact total, or the limit if that's too loud, and never moves the sum against the sign of its sample. That's about each addition, and not the total of all the voices.
 - **The size of the blocks makes no difference.** Cutting a block in two, anywhere, gives the same samples and leaves the same voices.
-- **A stopped sound ends on time.** It has ended once its fade's time (or 256 frames) has been mixed, and after `stop_all` the output is silent from then until something else is played. No later call puts that off, or brings it back.
+- **A stopped sound never ends late.** It has ended once the stop's time has been mixed, and after `stop_all` the output is silent from then until something else is played. No later call puts that off or brings it back, but a pause or another stop can end it sooner.
 - **A call with an id changes no other voice.** An id is never reused, and one whose voice has ended changes nothing that's playing.
 - **An id does nothing in a mixer with a different tag.** `set_volume`, `set_pan`, `set_pitch`, `stop`, `pause` and `resume` leave that mixer just as it was, `is_playing` is false, and the id is equal to none that the mixer gives. A mixer's tag never changes.
 - **`set_volume`, `set_pan`, `set_pitch`, `stop`, `stop_all`, `pause`, `pause_all`, `resume`, `resume_all` and `mix` never panic** on arguments that are in range, and a glide always starts from a level that's in range. `mix` always finishes, and never allocates.
