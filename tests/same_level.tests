@@ -1,0 +1,66 @@
+// What a game hears when it asks for the level that a sound is already heading for.
+
+import mixer { Mixer, Sound }
+import ./pitch { slope }
+import ./playing { flat, next_frames, next_on_left }
+
+const tick = 800  // The frames in a sixtieth of a second.
+
+test "a fade that's asked for on every tick is on time" {
+  var speakers = Mixer(), out = List<i16>()
+  voice = speakers.play(flat(), pan: -1.0)
+  for _ in 0..=60 {
+    speakers.set_volume(voice, 0.0, over: 1s)
+    out += next_on_left(edit speakers, tick)
+  }
+
+  expect [out[0], out[24_000], out[48_000]] == [19_998, 9998, 0]
+}
+
+test "a pan that's asked for on every tick is on time" {
+  var speakers = Mixer(), out = List<(i16, i16)>()
+  voice = speakers.play(flat(), pan: -1.0)
+  for _ in 0..=60 {
+    speakers.set_pan(voice, 1.0, over: 1s)
+    out += next_frames(edit speakers, tick)
+  }
+
+  expect [out[24_000], out[48_000]] == [(14_998, 14_998), (0, 19_998)]
+}
+
+test "a pitch that's asked for on every tick sounds as if it were asked for once" {
+  var speakers = Mixer(), out = List<i16>()
+  voice = speakers.play(Sound(slope()), pan: -1.0, looping: true)
+  var once = copy speakers
+  once.set_pitch(voice, 2.0, over: 1s)
+  for _ in 0..=60 {
+    speakers.set_pitch(voice, 2.0, over: 1s)
+    out += next_on_left(edit speakers, tick)
+  }
+
+  expect [out[48_100], out[48_101]] == [797, 805]
+  expect out == next_on_left(edit once, out.size)
+}
+
+test "a quicker fade to the same volume takes over" {
+  var speakers = Mixer()
+  voice = speakers.play(flat(), pan: -1.0)
+  speakers.set_volume(voice, 0.0, over: 1s)
+  var out = next_on_left(edit speakers, 24_000)
+  speakers.set_volume(voice, 0.0)
+  out += next_on_left(edit speakers, 257)
+  expect [out[24_128], out[24_256]] == [4999, 0]
+}
+
+// 0.99999 goes to the same level as 1.
+test "setting the same volume doesn't slow a fade-in or a resume" {
+  var speakers = Mixer()
+  voice = speakers.play(flat(), pan: -1.0, looping: true)
+  if each(false, true) {
+    speakers.pause(voice)
+    speakers.resume(voice)
+  }
+
+  speakers.set_volume(voice, each(1.0, 0.99999), over: 1s)
+  expect next_on_left(edit speakers, 257)[256] == 19_998
+}
