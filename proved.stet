@@ -399,3 +399,28 @@ pub proof fn sound_resumes_to_its_volume(
 
   model.parts_move_apart(voice.with_pause(fade_out), waited)
 }
+
+// Setting the volume, position or speed that a voice is heading for never makes it arrive later.
+pub proof fn same_level_is_never_later(voice: PlainVoice, level: Int, frames: Int, elapsed: Int) {
+  spec volume = voice.with_volume(level, frames).volume
+  spec pan = voice.with_pan(level, frames).pan
+  spec stride = voice.with_speed(level, frames).playback.speed
+
+  require voice.is_valid(), elapsed >= 0
+
+  claim if has_arrived(voice.volume, level, elapsed) { has_arrived(volume, level, elapsed) }
+  claim if has_arrived(voice.pan, level, elapsed) { has_arrived(pan, level, elapsed) }
+  claim if has_arrived(voice.playback.speed, level, elapsed) { has_arrived(stride, level, elapsed) }
+
+  model.arrives_when_due(voice.volume, elapsed)
+  model.arrives_when_due(volume, elapsed)
+  model.arrives_when_due(voice.pan, elapsed)
+  model.arrives_when_due(pan, elapsed)
+  model.arrives_when_due(voice.playback.speed, elapsed)
+  model.arrives_when_due(stride, elapsed)
+}
+
+// The glide is heading for this level, and is there in this many frames.
+pub spec fn has_arrived(glide: Glide, level: Int, elapsed: Int) -> Bool {
+  glide.goal == 65_536 * level and glide.after(elapsed).value == glide.goal
+}

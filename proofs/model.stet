@@ -146,6 +146,21 @@ pub proof fn rest_is_kept(glide: Glide, frames: Int) {
   if frames > 0 { rest_is_kept(glide, frames - 1) }
 }
 
+pub proof fn arrives_when_due(glide: Glide, frames: Int) {
+  spec later = glide.after(frames)
+
+  require glide.speed > 0 or (glide.speed == 0 and glide.value == glide.goal), frames >= 0
+
+  claim later.goal == glide.goal
+    and later.distance() == max(glide.distance() - frames * glide.speed, 0)
+  claim later.speed == glide.speed or (later.speed == 0 and later.distance() == 0)
+  claim (later.value == glide.goal) == (frames >= glide.frames_left())
+
+  decreases frames
+
+  if frames > 0 { arrives_when_due(glide, frames - 1) }
+}
+
 pub proof fn fade_counts_down(fade: Glide, frames: Int) {
   require fade.is_valid(), fade.goal == 0, frames >= 0
   claim fade.after(frames).is_valid() and fade.after(frames).goal == 0
