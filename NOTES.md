@@ -13,9 +13,10 @@
 7. A sound that I play once with no fade-in is heard at my volume from its first sample.
 8. A sound never skips, stalls or drifts: each frame moves it on by exactly its speed, and its speed only changes by gliding. The one exception is a *held* sound, which is one that I've paused and that has faded to silence. Its place doesn't move.
 9. A sound that I resume carries on from exactly where it was held, fraction included, however long that lasted.
+10. Setting the level that a sound is already heading for never makes it arrive later.
 
 ## Other rules
-- Changes of volume, position and pitch on the same voice are independent. A new one replaces only its own kind.
+- Changes of volume, position and pitch on the same voice are independent. A new one can only replace its own kind.
 - A stopped voice ignores `set_volume`, but its position and pitch can still be changed. Stopping it again can only bring its end forward.
 - A voice that's both paused and stopped, in either order, follows whichever fade reaches silence sooner, and ends there. So stopping a held voice ends it at once. Resuming a stopped voice leaves its fade as it is.
 - A voice at volume 0 keeps moving through its sound at its speed, unless it's paused. Its pitch keeps gliding either way.

@@ -136,8 +136,9 @@ pub fn Mixer.play(
   VoiceId { tag: @tag, serial }
 }
 
-// Glides from the voice's current volume to a new one, replacing any fade that's under way. It
-// does nothing to a voice that has been stopped, and only chooses what a paused one will resume to.
+// Glides from the voice's current volume to a new one. That replaces any fade that's under way,
+// unless it's to the same volume and arrives no later. It does nothing to a voice that has been
+// stopped, and only chooses what a paused one will resume to.
 pub fn Mixer.set_volume(edit self, id: VoiceId, volume: Volume, over: Duration = 0s) {
   claim @model()
     == (old self).model_with(id, was => was.with_volume(volume_level(volume), @frames_for(over)))
@@ -154,7 +155,8 @@ pub fn Mixer.set_volume(edit self, id: VoiceId, volume: Volume, over: Duration =
   @voices[at].set_volume(volume_level(volume), @now, @frames_in(over))
 }
 
-// Glides from the voice's current position to a new one. That doesn't disturb a fade.
+// Glides from the voice's current position to a new one, unless it's already due there no later.
+// That doesn't disturb a fade.
 pub fn Mixer.set_pan(edit self, id: VoiceId, pan: Pan, over: Duration = 0s) {
   claim @model()
     == (old self).model_with(id, was => was.with_pan(pan_level(pan), @frames_for(over)))
@@ -171,8 +173,8 @@ pub fn Mixer.set_pan(edit self, id: VoiceId, pan: Pan, over: Duration = 0s) {
   @voices[at].set_pan(pan_level(pan), @now, @frames_in(over))
 }
 
-// Glides from the voice's current pitch to a new one, even if it has been stopped. That doesn't
-// disturb a fade or a pan.
+// Glides from the voice's current pitch to a new one, unless it's already due there no later. That
+// works on a stopped voice too, and doesn't disturb a fade or a pan.
 pub fn Mixer.set_pitch(edit self, id: VoiceId, pitch: Pitch, over: Duration = 0s) {
   claim @model() == (old self).model_with(
     id,

@@ -30,6 +30,14 @@ pub spec fn Glide.aimed_at(self, level: Int, frames: Int) -> Glide {
   Glide { value: @value, goal, speed: divided_up((goal - @value).abs(), max(frames, 256)) }
 }
 
+// The same, unless this glide is for that level already, and gets there no later.
+pub spec fn Glide.heading_for(self, level: Int, frames: Int) -> Glide {
+  claim result.frames_left() <= max(frames, 256)
+
+  fresh = @aimed_at(level, frames)
+  if @goal == fresh.goal and @frames_left() <= fresh.frames_left() { self } else { fresh }
+}
+
 // The number of frames that are played before the first one at the goal.
 pub spec fn Glide.frames_left(self) -> Int {
   if @speed <= 0 { 0 } else { divided_up(@distance(), @speed) }
@@ -166,16 +174,16 @@ pub spec fn PlainVoice.with_volume(self, level: Int, frames: Int) -> PlainVoice 
   } else if @paused {
     PlainVoice { ..self, chosen_volume: level }
   } else {
-    PlainVoice { ..self, chosen_volume: level, volume: @volume.aimed_at(level, frames) }
+    PlainVoice { ..self, chosen_volume: level, volume: @volume.heading_for(level, frames) }
   }
 }
 
 pub spec fn PlainVoice.with_pan(self, level: Int, frames: Int) -> PlainVoice {
-  PlainVoice { ..self, pan: @pan.aimed_at(level, frames) }
+  PlainVoice { ..self, pan: @pan.heading_for(level, frames) }
 }
 
 pub spec fn PlainVoice.with_speed(self, level: Int, frames: Int) -> PlainVoice {
-  speed = @playback.speed.aimed_at(level, frames)
+  speed = @playback.speed.heading_for(level, frames)
   PlainVoice { ..self, playback: Playback { ..@playback, speed } }
 }
 

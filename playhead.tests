@@ -21,7 +21,7 @@ test "the quick reads agree with the careful one, right up to the end of a recor
   looping: Bool,
 ) {
   var glide = SpeedGlide.resting_at(from)
-  if to is some(target) { glide.glide_to(target, 0) }
+  if to is some(target) { glide.head_for(target, 0) }
   for _ in 0..200 { glide.step() }
 
   reach = (fraction + frames * glide.highest()) >> 16

@@ -312,21 +312,23 @@ pub proof fn calls_never_skip(voice: PlainVoice, level: Int, frames: Int) {
   claim voice.with_speed(level, frames).playback.speed.value == voice.playback.speed.value
 }
 
-// After a change in pitch, each frame takes the speed at most a 256th of the way, rounded up. It
-// never turns back or overshoots, and it has arrived once the time (or 256 frames) is up.
+// After a change in pitch, each frame takes the speed at most a 256th of the way, rounded up,
+// unless the call left the voice as it was. It never turns back or overshoots, and it has arrived
+// once the time (or 256 frames) is up.
 pub proof fn speed_only_glides(voice: PlainVoice, level: Int, frames: Int, elapsed: Int) {
   spec (changed, goal) = (voice.with_speed(level, frames), 65_536 * level)
   spec before = changed.after(elapsed).playback.speed.value
   spec after = changed.after(elapsed + 1).playback.speed.value
 
-  require elapsed >= 0
+  require voice.is_valid(), elapsed >= 0
 
   claim before <= after <= goal or goal <= after <= before
-  claim 256 * (after - before).abs() < (goal - voice.playback.speed.value).abs() + 256
+  claim changed == voice
+    or 256 * (after - before).abs() < (goal - voice.playback.speed.value).abs() + 256
   claim if elapsed >= max(frames, 256) { before == goal }
 
   model.speed_ignores_pauses(changed, elapsed)
-  model.speed_closes_in(changed.playback, elapsed)
+  model.arrives_when_due(changed.playback.speed, elapsed)
 }
 
 // A voice is held once its pause's time (or 256 frames) is up, and at once if it was silent.

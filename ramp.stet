@@ -122,6 +122,23 @@ pub inline fn Ramp.glide_to(edit self, target: Level, now: Frame, frames: Int) {
   }
 }
 
+// Glides to a target, unless the ramp is on its way there already, and will arrive no later.
+pub inline fn Ramp.head_for(edit self, target: Level, now: Frame, frames: Int) {
+  proved require @is_valid_at(now)
+  claim @is_valid_at(now) and @model(now) == (old self).model(now).heading_for(target, frames)
+  claim @value_at(now) == (old self).value_at(now) and @target == target
+  claim @frames_left(now) <= max(frames, 256)
+
+  var fresh = self
+  fresh.glide_to(target, now, frames)
+  proof {
+    arrives_with_model(self, now)
+    arrives_with_model(fresh, now)
+  }
+
+  if target != @target or fresh.arrives_at < @arrives_at { self = fresh }
+}
+
 // Rounding the speed up means that a glide may be a little early, but is never late. A glide with
 // more frames than the widest gap has the lowest speed, however many more.
 inline fn speed_for(distance: u32, frames: Int) -> u32 {

@@ -60,3 +60,14 @@ test "restarting the clock changes no value" (from: Level, to: Level, start: Sta
     expect restarted.value_at(frame) == ramp.value_at(start + 300 + frame)
   }
 }
+
+// From frame 576 on, the new glide would have a smaller step.
+test "a glide to the same target is kept if the new one would tie with it" {
+  var ramp = Ramp.resting_at(full)
+  ramp.glide_to(0, 0, 1000)
+  under_way = ramp
+  for now in 0..700 {
+    ramp.head_for(0, now, 1000 - now)
+    expect ramp == under_way
+  }
+}

@@ -66,12 +66,21 @@ pub inline fn SpeedGlide.current(self) -> Speed { u32(@value / fine_per_level) }
 // No frame is faster than this, until the glide is given a new target.
 pub inline fn SpeedGlide.highest(self) -> Speed { max(@current(), @target) }
 
-// Heads for a new target from the current speed, whether or not the last target was reached.
-pub fn SpeedGlide.glide_to(edit self, target: Speed, frames: Int) {
-  claim @model() == (old self).model().aimed_at(target, frames)
+// Glides to a target from the current speed, unless it's on its way there already, and will arrive
+// no later.
+pub fn SpeedGlide.head_for(edit self, target: Speed, frames: Int) {
+  claim @model() == (old self).model().heading_for(target, frames)
 
   distance = (fine(target) - @value).abs()
-  self = SpeedGlide { value: @value, stride: stride_for(distance, frames), target }
+  fresh = SpeedGlide { value: @value, stride: stride_for(distance, frames), target }
+  if target != @target or fresh.frames_left() < @frames_left() { self = fresh }
+}
+
+// The number of frames that are played before the first one at the target.
+fn SpeedGlide.frames_left(self) -> Int {
+  claim result == @model().frames_left()
+
+  if @is_resting() { 0 } else { (fine(@target) - @value).abs().ceil_div(@stride) }
 }
 
 // Rounding up means that a glide may be a little early, but is never late.

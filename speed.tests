@@ -13,7 +13,7 @@ test "a glide never turns back or overshoots, and is never late" (
   frames: i16,
 ) {
   var glide = SpeedGlide.resting_at(from)
-  glide.glide_to(to, frames / 32)
+  glide.head_for(to, frames / 32)
   expect glide.current() == from
   for _ in 0..max(frames / 32, 256) {
     before = glide.current()
@@ -27,6 +27,6 @@ test "a glide never turns back or overshoots, and is never late" (
 test "the widest glide moves, however long or short its time" {
   (frames, stride) = each((Int.min_value(), 0xffff_0000), (Int.max_value(), 1))
   var glide = SpeedGlide.resting_at(slowest)
-  glide.glide_to(fastest, frames)
+  glide.head_for(fastest, frames)
   expect glide.stride == stride
 }

@@ -176,7 +176,7 @@ pub fn Voice.set_volume(edit self, volume: Level, now: Frame, frames: Int) {
   if @stopped { return }
   @chosen_volume = volume
   if @paused { return }
-  @volume.glide_to(volume, now, frames)
+  @volume.head_for(volume, now, frames)
   @plan()
 }
 
@@ -184,7 +184,7 @@ pub fn Voice.set_pan(edit self, pan: Level, now: Frame, frames: Int) {
   proved require @is_valid_at(now)
   claim @is_valid_at(now) and @model(now) == (old self).model(now).with_pan(pan, frames)
 
-  @pan.glide_to(pan, now, frames)
+  @pan.head_for(pan, now, frames)
   @plan()
 }
 
@@ -192,7 +192,7 @@ pub fn Voice.set_speed(edit self, speed: Speed, now: ProofOnly<Frame>, frames: I
   proved require @is_valid_at(now)
   claim @is_valid_at(now) and @model(now) == (old self).model(now).with_speed(speed, frames)
 
-  @speed.glide_to(speed, frames)
+  @speed.head_for(speed, frames)
   @plan()
 }
 

@@ -194,7 +194,7 @@ pub proof fn parts_move_apart(voice: PlainVoice, frames: Int) {
 }
 
 pub proof fn speed_ignores_pauses(voice: PlainVoice, frames: Int) {
-  claim voice.after(frames).playback.speed == voice.playback.after(frames).speed
+  claim voice.after(frames).playback.speed == voice.playback.speed.after(frames)
   decreases frames
 
   if frames > 0 { speed_ignores_pauses(voice, frames - 1) }
@@ -214,18 +214,4 @@ pub proof fn plays_steadily(voice: PlainVoice, frames: Int) {
   decreases frames
 
   if frames > 0 { plays_steadily(voice, frames - 1) }
-}
-
-pub proof fn speed_closes_in(playback: Playback, frames: Int) {
-  spec (start, later) = (playback.speed, playback.after(frames).speed)
-
-  require start.speed >= 0, frames >= 0
-
-  claim later.goal == start.goal
-    and later.distance() == max(start.distance() - frames * start.speed, 0)
-  claim later.speed == start.speed or (later.speed == 0 and later.distance() == 0)
-
-  decreases frames
-
-  if frames > 0 { speed_closes_in(playback, frames - 1) }
 }

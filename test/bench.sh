@@ -8,4 +8,4 @@ trap 'rm -r "$folder"' EXIT
 stet build bench/main.stet -o "$folder/bench"
 "$folder/bench" --rounds 1 >"$folder/report"
 cat "$folder/report"
-grep -qx '50.1 voices on average, 100 at most, checksum 1350074849' "$folder/report"
+grep -qx '50.1 voices on average, 100 at most, checksum 3572330815' "$folder/report"

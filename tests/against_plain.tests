@@ -305,3 +305,18 @@ test "a busy crowd that's paused and resumed gives the plain mixer's output" {
     pair.run(:mix(pair.rng.below(500)))
   }
 }
+
+// After 100 frames, a glide of 400 ties with a new one of 300.
+test "asking twice for one level gives the plain mixer's output" {
+  var pair = Pair { rng: random.new(1) }
+  pair.run(:play(777, 80, 30, true, 400))
+  percent = each(0, 80)
+  for over in [each(0, 400), each(0, 299, 300, 301, 1100)] {
+    pair.run(:set_volume(0, percent, over))
+    pair.run(:set_pan(0, percent, over))
+    pair.run(:set_pitch(0, 1000 + percent, over))
+    pair.run(:mix(100))
+  }
+
+  pair.run(:mix(1100))
+}

@@ -9,19 +9,24 @@ fn fine(fraction: F64) -> Int {
   65_536 * ((fraction * 32_766.0).round().to_int() else panic("a fraction is finite"))
 }
 
-fn Glide.aim(edit self, fraction: F64, frames: Int) { @aim_at(fine(fraction), frames) }
-
-fn Glide.aim_at(edit self, goal: Int, frames: Int) {
+fn Glide.aim(edit self, goal: Int, frames: Int) {
   @goal = goal
   @speed = (@goal - @now).abs().ceil_div(max(frames, 256))
+}
+
+// Of two glides to one goal, the sooner is followed, and the one under way if they tie.
+fn Glide.ask_for(edit self, goal: Int, frames: Int) {
+  under_way = self
+  @aim(goal, frames)
+  if under_way.goal == goal and under_way.frames_to_go() <= @frames_to_go() { self = under_way }
 }
 
 fn Glide.step(edit self) {
   @now = if @now < @goal { min(@now + @speed, @goal) } else { max(@now - @speed, @goal) }
 }
 
-fn Glide.frames_to_silence(self) -> Int {
-  if @now == 0 { 0 } else { @now.ceil_div(@speed) }
+fn Glide.frames_to_go(self) -> Int {
+  if @now == @goal { 0 } else { (@goal - @now).abs().ceil_div(@speed) }
 }
 
 fn times(value: Int, gain: Int) -> Int { (value * gain + 16_384).floor_div(32_768) }
@@ -77,7 +82,7 @@ pub fn PlainMixer.play(
 ) {
   first = if not looping and fade_frames is none { fine(volume) } else { 0 }
   var level = Glide { now: first, goal: first, speed: 0 }
-  level.aim(volume, fade_frames else 0)
+  level.aim(fine(volume), fade_frames else 0)
   rate = sound_rate else @rate
   speed = 65_536 * speed_of(pitch, rate, @rate)
   position = fine((pan + 1.0) / 2.0)
@@ -96,24 +101,22 @@ pub fn PlainMixer.play(
 pub fn PlainMixer.set_volume(edit self, voice: Size, volume: F64, frames: Int) {
   edit chosen = @voices[voice]
   chosen.last_volume = volume
-  if not chosen.stopped and not chosen.paused { chosen.volume.aim(volume, frames) }
+  if not chosen.stopped and not chosen.paused { chosen.volume.ask_for(fine(volume), frames) }
 }
 
 pub fn PlainMixer.set_pan(edit self, voice: Size, pan: F64, frames: Int) {
-  @voices[voice].pan.aim((pan + 1.0) / 2.0, frames)
+  @voices[voice].pan.ask_for(fine((pan + 1.0) / 2.0), frames)
 }
 
 pub fn PlainMixer.set_pitch(edit self, voice: Size, pitch: F64, frames: Int) {
   goal = 65_536 * speed_of(pitch, @voices[voice].rate, @rate)
-  @voices[voice].speed.aim_at(goal, frames)
+  @voices[voice].speed.ask_for(goal, frames)
 }
 
 fn PlainVoice.fade_out(edit self, frames: Int) {
   before = @volume
-  @volume.aim(0.0, frames)
-  if (@stopped or @paused) and before.frames_to_silence() <= @volume.frames_to_silence() {
-    @volume = before
-  }
+  @volume.aim(0, frames)
+  if (@stopped or @paused) and before.frames_to_go() <= @volume.frames_to_go() { @volume = before }
 }
 
 pub fn PlainMixer.stop(edit self, voice: Size, frames: Int) {
@@ -128,9 +131,10 @@ pub fn PlainMixer.pause(edit self, voice: Size, frames: Int) {
 }
 
 pub fn PlainMixer.resume(edit self, voice: Size, frames: Int) {
-  if not @voices[voice].paused { return }
-  @voices[voice].paused = false
-  @set_volume(voice, @voices[voice].last_volume, frames)
+  edit chosen = @voices[voice]
+  if not chosen.paused { return }
+  chosen.paused = false
+  if not chosen.stopped { chosen.volume.aim(fine(chosen.last_volume), frames) }
 }
 
 pub fn PlainMixer.is_playing(self, voice: Size) -> Bool { @voices[voice].is_playing() }
