@@ -156,3 +156,32 @@ test "a held voice keeps its turn in the sum" {
   speakers.resume_all()
   expect next_on_left(edit speakers, 257)[256] == 32_767 - 19_998
 }
+
+test "resuming all leaves a voice that was paused by its id, before or after pausing all" {
+  var speakers = Mixer()
+  radio = speakers.play(flat(), pan: -1.0)
+  _ = speakers.play(flat(), pan: 1.0)
+  radio_is_first = each(true, false)
+  if radio_is_first { speakers.pause(radio) } else { speakers.pause_all() }
+  _ = next_frames(edit speakers, 1000)
+  if radio_is_first { speakers.pause_all() } else { speakers.pause(radio) }
+  _ = next_frames(edit speakers, 1000)
+  speakers.resume_all()
+  expect next_frames(edit speakers, 1000)[256] == (0, 19_998)
+  speakers.resume(radio)
+  expect next_frames(edit speakers, 257)[256] == (19_998, 19_998)
+}
+
+test "resuming by id undoes both kinds of pause" {
+  var speakers = Mixer()
+  voice = speakers.play(flat(), pan: -1.0)
+  speakers.pause(voice)
+  _ = next_on_left(edit speakers, 1000)
+  speakers.pause_all()
+  speakers.resume(voice)
+  expect next_on_left(edit speakers, 300)[256] == 19_998
+  speakers.pause_all()
+  _ = next_on_left(edit speakers, 700)
+  speakers.resume_all()
+  expect next_on_left(edit speakers, 257)[256] == 19_998
+}
