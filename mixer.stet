@@ -220,50 +220,53 @@ pub fn Mixer.stop_all(edit self, over: Duration = 0s) {
   for edit playing in @voices { playing.stop(@now, frames) }
 }
 
-// Fades the voice out from its current volume, and then holds it at its place. It does nothing to a
-// voice that's paused already. To a stopped voice, it's like a second stop.
+// Fades the voice out from its current volume, and then holds it at its place until it's resumed by
+// its id. A voice that's paused already keeps its fade. To a stopped voice, it's like a second
+// stop.
 pub fn Mixer.pause(edit self, id: VoiceId, over: Duration = 0s) {
-  claim @model() == (old self).model_with(id, was => was.with_pause(@frames_for(over)))
+  claim @model() == (old self).model_with(id, was => was.with_pause(@frames_for(over), by_id: true))
   claim never panics
   claim @now == old @now
   claim levels_are_kept(old @voices, @voices, @now) and others_are_kept(old @voices, @voices, id)
 
   at = @find_and_remember(id) else return
-  @voices[at].pause(@now, @frames_in(over))
+  @voices[at].pause(@now, @frames_in(over), by_id: true)
 }
 
-// Lets a paused voice move again, and glides to the volume that it was last played at or set to. A
-// stopped voice goes on fading out.
+// Lets a voice move again, however it was paused, and glides to the volume that it was last played
+// at or set to. A stopped voice goes on fading out.
 pub fn Mixer.resume(edit self, id: VoiceId, over: Duration = 0s) {
-  claim @model() == (old self).model_with(id, was => was.with_resume(@frames_for(over)))
+  claim @model()
+    == (old self).model_with(id, was => was.with_resume(@frames_for(over), by_id: true))
   claim never panics
   claim @now == old @now
   claim levels_are_kept(old @voices, @voices, @now) and others_are_kept(old @voices, @voices, id)
 
   at = @find_and_remember(id) else return
-  @voices[at].resume(@now, @frames_in(over))
+  @voices[at].resume(@now, @frames_in(over), by_id: true)
 }
 
-// Pauses every voice, as `pause` does. A sound that's played afterwards plays as usual.
+// Pauses every voice, as `pause` does, but `resume_all` can undo this. A sound that's played
+// afterwards plays as usual.
 pub fn Mixer.pause_all(edit self, over: Duration = 0s) {
-  claim @model() == (old self).model().map(was => was.with_pause(@frames_for(over)))
+  claim @model() == (old self).model().map(was => was.with_pause(@frames_for(over), by_id: false))
   claim never panics
   claim @now == old @now
   claim levels_are_kept(old @voices, @voices, @now)
 
   frames = @frames_in(over)
-  for edit playing in @voices { playing.pause(@now, frames) }
+  for edit playing in @voices { playing.pause(@now, frames, by_id: false) }
 }
 
-// Resumes every paused voice, as `resume` does, however it came to be paused.
+// Resumes every paused voice, as `resume` does, apart from those that were paused by their ids.
 pub fn Mixer.resume_all(edit self, over: Duration = 0s) {
-  claim @model() == (old self).model().map(was => was.with_resume(@frames_for(over)))
+  claim @model() == (old self).model().map(was => was.with_resume(@frames_for(over), by_id: false))
   claim never panics
   claim @now == old @now
   claim levels_are_kept(old @voices, @voices, @now)
 
   frames = @frames_in(over)
-  for edit playing in @voices { playing.resume(@now, frames) }
+  for edit playing in @voices { playing.resume(@now, frames, by_id: false) }
 }
 
 // A voice that has been stopped is still playing until it has faded out. A held one is playing too.

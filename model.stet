@@ -115,6 +115,7 @@ pub spec data PlainVoice {
   playback: Playback,
   stopped: Bool,
   paused: Bool,
+  paused_by_id: Bool,  // And not just by pausing all.
   chosen_volume: Int,  // The level that it was last played at or set to.
   volume: Glide,
   pan: Glide,
@@ -137,6 +138,7 @@ pub spec fn PlainVoice.started(
     playback: Playback { samples, looping, place: 0, speed: Glide.resting_at(speed) },
     stopped: false,
     paused: false,
+    paused_by_id: false,
     chosen_volume: volume,
     volume: if not looping and fade_frames is none {
       Glide.resting_at(volume)
@@ -152,6 +154,7 @@ pub spec fn PlainVoice.is_valid(self) -> Bool {
   @volume.is_valid()
     and @pan.is_valid()
     and @volume.goal == (if @stopped or @paused { 0 } else { 65_536 * @chosen_volume })
+    and (@paused or not @paused_by_id)
     and 0 <= @chosen_volume <= 32_766
     and @playback.is_valid()
 }
@@ -199,15 +202,15 @@ pub spec fn PlainVoice.with_stop(self, frames: Int) -> PlainVoice {
   PlainVoice { ..self, stopped: true, volume: @fade_out(frames) }
 }
 
-pub spec fn PlainVoice.with_pause(self, frames: Int) -> PlainVoice {
-  if @paused { return self }
-  PlainVoice { ..self, paused: true, volume: @fade_out(frames) }
+pub spec fn PlainVoice.with_pause(self, frames: Int, by_id: Bool) -> PlainVoice {
+  volume = if @paused { @volume } else { @fade_out(frames) }
+  PlainVoice { ..self, paused: true, paused_by_id: @paused_by_id or by_id, volume }
 }
 
-pub spec fn PlainVoice.with_resume(self, frames: Int) -> PlainVoice {
-  if not @paused { return self }
+pub spec fn PlainVoice.with_resume(self, frames: Int, by_id: Bool) -> PlainVoice {
+  if not @paused or (@paused_by_id and not by_id) { return self }
   volume = if @stopped { @volume } else { @volume.aimed_at(@chosen_volume, frames) }
-  PlainVoice { ..self, paused: false, volume }
+  PlainVoice { ..self, paused: false, paused_by_id: false, volume }
 }
 
 // The same voice, one frame later.

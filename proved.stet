@@ -1,6 +1,6 @@
-// Rules 2 to 9 of NOTES.md, as a listener would put them. Each function makes the real calls on any
-// mixer, and is only here to be proved. Each lemma is about the plain mixer, which the claims in
-// mixer.stet tie to the real one.
+// Rules 2 to 11 of NOTES.md, as a listener would put them. Each function makes the real calls on
+// any mixer, and is only here to be proved. Each lemma is about the plain mixer, which the claims
+// in mixer.stet tie to the real one.
 
 import ./bus { frame_of }
 import ./mixer { Mixer, Pan, Pitch, Sound, VoiceId, Volume, pan_level, volume_level }
@@ -135,6 +135,7 @@ pub proof fn stop_is_never_put_off(
   level: Int,
   stride: Int,
   frames: Int,
+  by_id: Bool,
   left: Int,
 ) {
   require voice.is_valid(), voice.ends_within(left), 0 <= level <= 32_766
@@ -142,8 +143,8 @@ pub proof fn stop_is_never_put_off(
   claim voice.with_pan(level, frames).ends_within(left)
   claim voice.with_speed(stride, frames).ends_within(left)
   claim voice.with_stop(frames).ends_within(left)
-  claim voice.with_pause(frames).ends_within(left)
-  claim voice.with_resume(frames).ends_within(left)
+  claim voice.with_pause(frames, by_id).ends_within(left)
+  claim voice.with_resume(frames, by_id).ends_within(left)
   claim voice.step().ends_within(max(left - 1, 0))
   claim if left == 0 { not voice.is_playing() }
 }
@@ -232,7 +233,7 @@ pub fn other_mixers_id_does_nothing(
 }
 
 // A frame moves a speaker's gain by at most 390 of 32,768, or 1.2%, and a call doesn't move it.
-pub proof fn gains_never_jump(voice: PlainVoice, level: Int, frames: Int) {
+pub proof fn gains_never_jump(voice: PlainVoice, level: Int, frames: Int, by_id: Bool) {
   require voice.is_valid()
   claim (voice.step().gains().left - voice.gains().left).abs() <= 390
   claim (voice.step().gains().right - voice.gains().right).abs() <= 390
@@ -240,8 +241,8 @@ pub proof fn gains_never_jump(voice: PlainVoice, level: Int, frames: Int) {
   claim voice.with_pan(level, frames).gains() == voice.gains()
   claim voice.with_speed(level, frames).gains() == voice.gains()
   claim voice.with_stop(frames).gains() == voice.gains()
-  claim voice.with_pause(frames).gains() == voice.gains()
-  claim voice.with_resume(frames).gains() == voice.gains()
+  claim voice.with_pause(frames, by_id).gains() == voice.gains()
+  claim voice.with_resume(frames, by_id).gains() == voice.gains()
 
   (volume, pan, next) = (voice.volume.level(), voice.pan.level(), voice.step())
   model.gain_is_smooth(volume, pan, next.volume.level(), next.pan.level())
@@ -302,12 +303,12 @@ pub spec fn total_speed(glide: Glide, frames: Int) -> Int {
 }
 
 // No call moves a voice's place, or changes the speed that it has reached.
-pub proof fn calls_never_skip(voice: PlainVoice, level: Int, frames: Int) {
+pub proof fn calls_never_skip(voice: PlainVoice, level: Int, frames: Int, by_id: Bool) {
   claim voice.with_volume(level, frames).playback == voice.playback
   claim voice.with_pan(level, frames).playback == voice.playback
   claim voice.with_stop(frames).playback == voice.playback
-  claim voice.with_pause(frames).playback == voice.playback
-  claim voice.with_resume(frames).playback == voice.playback
+  claim voice.with_pause(frames, by_id).playback == voice.playback
+  claim voice.with_resume(frames, by_id).playback == voice.playback
   claim voice.with_speed(level, frames).playback.place == voice.playback.place
   claim voice.with_speed(level, frames).playback.speed.value == voice.playback.speed.value
 }
@@ -332,24 +333,24 @@ pub proof fn speed_only_glides(voice: PlainVoice, level: Int, frames: Int, elaps
 }
 
 // A voice is held once its pause's time (or 256 frames) is up, and at once if it was silent.
-pub proof fn pause_is_on_time(voice: PlainVoice, frames: Int, elapsed: Int) {
+pub proof fn pause_is_on_time(voice: PlainVoice, frames: Int, by_id: Bool, elapsed: Int) {
   require voice.is_valid(), not voice.paused, elapsed >= 0
   claim if elapsed >= max(frames, 256) or voice.volume.value == 0 {
-    voice.with_pause(frames).after(elapsed).is_held()
+    voice.with_pause(frames, by_id).after(elapsed).is_held()
   }
 
-  model.parts_move_apart(voice.with_pause(frames), elapsed)
-  model.fade_counts_down(voice.with_pause(frames).volume, elapsed)
+  model.parts_move_apart(voice.with_pause(frames, by_id), elapsed)
+  model.fade_counts_down(voice.with_pause(frames, by_id).volume, elapsed)
 }
 
 // Nothing but a resume undoes a pause, or puts off its silence.
-pub proof fn pause_is_never_put_off(voice: PlainVoice, level: Int, frames: Int) {
+pub proof fn pause_is_never_put_off(voice: PlainVoice, level: Int, frames: Int, by_id: Bool) {
   require voice.is_valid(), voice.paused
   claim is_held_no_later(voice.with_volume(level, frames), voice)
   claim is_held_no_later(voice.with_pan(level, frames), voice)
   claim is_held_no_later(voice.with_speed(level, frames), voice)
   claim is_held_no_later(voice.with_stop(frames), voice)
-  claim voice.with_pause(frames) == voice
+  claim voice.with_pause(frames, by_id).volume == voice.volume
 }
 
 pub spec fn is_held_no_later(changed: PlainVoice, voice: PlainVoice) -> Bool {
@@ -358,18 +359,47 @@ pub spec fn is_held_no_later(changed: PlainVoice, voice: PlainVoice) -> Bool {
     and changed.volume.frames_left() <= voice.volume.frames_left()
 }
 
+// A voice that's paused by its id, before or after pausing all, stays so until it's resumed by its
+// id.
+pub proof fn own_pause_is_kept(voice: PlainVoice, level: Int, frames: Int, by_id: Bool) {
+  claim has_own_pause(voice.with_pause(frames, by_id: true))
+  claim if has_own_pause(voice) {
+    has_own_pause(voice.with_volume(level, frames))
+      and has_own_pause(voice.with_pan(level, frames))
+      and has_own_pause(voice.with_speed(level, frames))
+      and has_own_pause(voice.with_stop(frames))
+      and has_own_pause(voice.with_pause(frames, by_id))
+      and voice.with_resume(frames, by_id: false) == voice
+      and has_own_pause(voice.step())
+  }
+}
+
+pub spec fn has_own_pause(voice: PlainVoice) -> Bool { voice.paused and voice.paused_by_id }
+
+// Resuming by id wakes any voice, and leaves no pause behind to outlast the next pause menu.
+pub proof fn resume_by_id_undoes_both_pauses(voice: PlainVoice, times: [Int; 3]) {
+  spec resumed = voice.with_resume(times[0], by_id: true)
+
+  require voice.is_valid()
+
+  claim not resumed.paused
+  claim not resumed.with_pause(times[1], by_id: false).with_resume(times[2], by_id: false).paused
+}
+
 // However long a voice is held, it adds nothing and doesn't end. Once it's resumed, its first frame
 // plays the very place that it was held at, and moves it on as usual.
 pub proof fn sound_resumes_where_it_was_held(
   voice: PlainVoice,
   waited: Int,
   frames: Int,
+  by_id: Bool,
   sum: Stereo,
 ) {
   spec later = voice.after(waited)
-  spec resumed = later.with_resume(frames)
+  spec resumed = later.with_resume(frames, by_id)
 
   require voice.is_valid(), voice.is_playing(), voice.is_held(), waited >= 0
+  require by_id or not voice.paused_by_id
   require sum.left == limited(sum.left), sum.right == limited(sum.right)
 
   claim later.is_held() and later.is_playing() and later.added_to(sum) == sum
@@ -386,20 +416,23 @@ pub proof fn sound_resumes_where_it_was_held(
 pub proof fn sound_resumes_to_its_volume(
   voice: PlainVoice,
   fade_out: Int,
+  pauses_by_id: Bool,
   waited: Int,
   level: Int,
   fade_in: Int,
+  by_id: Bool,
 ) {
-  spec later = voice.with_pause(fade_out).after(waited)
+  spec later = voice.with_pause(fade_out, pauses_by_id).after(waited)
 
   require voice.is_valid(), not voice.paused, not voice.stopped, waited >= 0
+  require by_id or not pauses_by_id
 
-  claim later.with_resume(fade_in).volume.goal == voice.volume.goal
-  claim later.with_resume(fade_in).volume.frames_left() <= max(fade_in, 256)
-  claim later.with_volume(level, 0).with_resume(fade_in).volume
+  claim later.with_resume(fade_in, by_id).volume.goal == voice.volume.goal
+  claim later.with_resume(fade_in, by_id).volume.frames_left() <= max(fade_in, 256)
+  claim later.with_volume(level, 0).with_resume(fade_in, by_id).volume
     == later.volume.aimed_at(level, fade_in)
 
-  model.parts_move_apart(voice.with_pause(fade_out), waited)
+  model.parts_move_apart(voice.with_pause(fade_out, pauses_by_id), waited)
 }
 
 // Setting the volume, position or speed that a voice is heading for never makes it arrive later.

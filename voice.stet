@@ -54,6 +54,7 @@ pub type Voice {
   looping: Bool,
   pub readonly stopped: Bool = false,  // A stopped voice plays on until it has faded out.
   pub readonly paused: Bool = false,  // So does a paused one, which is then held at its place.
+  paused_by_id: Bool = false,  // If so, resuming all leaves it paused.
   chosen_volume: Level,  // What it was last played at or set to, and so what it resumes to.
   pub readonly volume: Ramp,
   pub readonly pan: Ramp,
@@ -66,6 +67,7 @@ pub type Voice {
 }
   claim @padded.size >= padding and is_padded(@padded.value)
   claim @volume.target == if @stopped or @paused { 0 } else { @chosen_volume }
+  claim if @paused_by_id { @paused }
 
   // Nothing takes back a stop, or puts off the end of its fade.
   claim every method {
@@ -105,6 +107,7 @@ pub spec fn Voice.model(self, now: Frame) -> PlainVoice {
     },
     stopped: @stopped,
     paused: @paused,
+    paused_by_id: @paused_by_id,
     chosen_volume: @chosen_volume,
     volume: @volume.model(now),
     pan: @pan.model(now),
@@ -206,22 +209,21 @@ pub fn Voice.stop(edit self, now: Frame, frames: Int) {
   @plan()
 }
 
-pub fn Voice.pause(edit self, now: Frame, frames: Int) {
+pub fn Voice.pause(edit self, now: Frame, frames: Int, by_id: Bool) {
   proved require @is_valid_at(now)
-  claim @is_valid_at(now) and @model(now) == (old self).model(now).with_pause(frames)
+  claim @is_valid_at(now) and @model(now) == (old self).model(now).with_pause(frames, by_id)
 
-  if @paused { return }
-  @volume = @fade_out(now, frames)
-  @paused = true
+  if not @paused { @volume = @fade_out(now, frames) }
+  (@paused, @paused_by_id) = (true, @paused_by_id or by_id)
   @plan()
 }
 
-pub fn Voice.resume(edit self, now: Frame, frames: Int) {
+pub fn Voice.resume(edit self, now: Frame, frames: Int, by_id: Bool) {
   proved require @is_valid_at(now)
-  claim @is_valid_at(now) and @model(now) == (old self).model(now).with_resume(frames)
+  claim @is_valid_at(now) and @model(now) == (old self).model(now).with_resume(frames, by_id)
 
-  if not @paused { return }
-  @paused = false
+  if not @paused or (@paused_by_id and not by_id) { return }
+  (@paused, @paused_by_id) = (false, false)
   if not @stopped { @volume.glide_to(@chosen_volume, now, frames) }
   @plan()
 }

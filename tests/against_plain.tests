@@ -104,11 +104,11 @@ fn Pair.run(edit self, step: Step) {
     }
     :pause_all(over) => {
       @real.pause_all(over * 1ms)
-      for at in 0..@ids.size { @plain.pause(at, over) }
+      @plain.pause_all(over)
     }
     :resume_all(over) => {
       @real.resume_all(over * 1ms)
-      for at in 0..@ids.size { @plain.resume(at, over) }
+      @plain.resume_all(over)
     }
     :mix(frames) => {
       var out = List.filled(2 * frames, i16(-1))
@@ -259,7 +259,9 @@ test "any three calls on a voice that's pausing or held give the plain mixer's o
   calls: List<Step> = [
     :pause(0, 0),
     :pause(0, 600),
+    :pause_all(100),
     :resume(0, 300),
+    :resume_all(200),
     :stop(0, 0),
     :stop(0, 500),
     :set_volume(0, 0, 0),
@@ -269,7 +271,7 @@ test "any three calls on a voice that's pausing or held give the plain mixer's o
 
   var pair = Pair { rng: random.new(1) }
   pair.run(:play(1100, 90, 30, false, 0))
-  pair.run(:pause(0, 400))
+  pair.run(if each(false, true) { :pause_all(400) } else { :pause(0, 400) })
   pair.run(:mix(each(30, 410)))
   for _ in 0..3 {
     pair.run(calls[each(0..calls.size)])

@@ -96,12 +96,23 @@ fn Game.change_voice(edit self) {
 
 fn Game.pause_or_resume(edit self) {
   (at, ms) = (@playing[@rng.below(@playing.size)], @any_ms())
-  if @rng.chance(0.5) {
-    @real.pause(@ids[at], ms * 1ms)
-    @plain.pause(at, ms * frames_per_ms)
-  } else {
-    @real.resume(@ids[at], ms * 1ms)
-    @plain.resume(at, ms * frames_per_ms)
+  match @rng.below(100) {
+    0 => {
+      @real.pause_all(ms * 1ms)
+      @plain.pause_all(ms * frames_per_ms)
+    }
+    1..=5 => {
+      @real.resume_all(ms * 1ms)
+      @plain.resume_all(ms * frames_per_ms)
+    }
+    6..=52 => {
+      @real.pause(@ids[at], ms * 1ms)
+      @plain.pause(at, ms * frames_per_ms)
+    }
+    else => {
+      @real.resume(@ids[at], ms * 1ms)
+      @plain.resume(at, ms * frames_per_ms)
+    }
   }
 }
 

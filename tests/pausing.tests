@@ -153,7 +153,7 @@ test "a held voice keeps its turn in the sum" {
   _ = speakers.play(Sound([-20_000; 1000]), pan: -1.0)
   speakers.pause(first)
   expect next_on_left(edit speakers, 300)[299] == 29_996 - 19_998
-  speakers.resume_all()
+  speakers.resume(first)
   expect next_on_left(edit speakers, 257)[256] == 32_767 - 19_998
 }
 

@@ -40,7 +40,8 @@ type PlainVoice {
   speed: Glide,
   looping: Bool,
   stopped: Bool = false,
-  paused: Bool = false,
+  paused_by_id: Bool = false,
+  paused_by_all: Bool = false,
   last_volume: F64,
   volume: Glide,
   pan: Glide,
@@ -50,6 +51,8 @@ fn PlainVoice.is_playing(self) -> Bool {
   if @stopped and @volume.now == 0 { return false }
   if @looping { @samples.size > 0 } else { @place < 65_536 * @samples.size }
 }
+
+fn PlainVoice.is_paused(self) -> Bool { @paused_by_id or @paused_by_all }
 
 fn PlainVoice.sample(self, at: Int) -> Int {
   if @looping or at < @samples.size { @samples[at % @samples.size] } else { 0 }
@@ -101,7 +104,7 @@ pub fn PlainMixer.play(
 pub fn PlainMixer.set_volume(edit self, voice: Size, volume: F64, frames: Int) {
   edit chosen = @voices[voice]
   chosen.last_volume = volume
-  if not chosen.stopped and not chosen.paused { chosen.volume.ask_for(fine(volume), frames) }
+  if not chosen.stopped and not chosen.is_paused() { chosen.volume.ask_for(fine(volume), frames) }
 }
 
 pub fn PlainMixer.set_pan(edit self, voice: Size, pan: F64, frames: Int) {
@@ -116,7 +119,9 @@ pub fn PlainMixer.set_pitch(edit self, voice: Size, pitch: F64, frames: Int) {
 fn PlainVoice.fade_out(edit self, frames: Int) {
   before = @volume
   @volume.aim(0, frames)
-  if (@stopped or @paused) and before.frames_to_go() <= @volume.frames_to_go() { @volume = before }
+  if (@stopped or @is_paused()) and before.frames_to_go() <= @volume.frames_to_go() {
+    @volume = before
+  }
 }
 
 pub fn PlainMixer.stop(edit self, voice: Size, frames: Int) {
@@ -125,16 +130,29 @@ pub fn PlainMixer.stop(edit self, voice: Size, frames: Int) {
 }
 
 pub fn PlainMixer.pause(edit self, voice: Size, frames: Int) {
-  if @voices[voice].paused { return }
-  @voices[voice].fade_out(frames)
-  @voices[voice].paused = true
+  if not @voices[voice].is_paused() { @voices[voice].fade_out(frames) }
+  @voices[voice].paused_by_id = true
+}
+
+pub fn PlainMixer.pause_all(edit self, frames: Int) {
+  for edit voice in @voices {
+    if not voice.is_paused() { voice.fade_out(frames) }
+    voice.paused_by_all = true
+  }
 }
 
 pub fn PlainMixer.resume(edit self, voice: Size, frames: Int) {
   edit chosen = @voices[voice]
-  if not chosen.paused { return }
-  chosen.paused = false
+  if not chosen.is_paused() { return }
+  (chosen.paused_by_id, chosen.paused_by_all) = (false, false)
   if not chosen.stopped { chosen.volume.aim(fine(chosen.last_volume), frames) }
+}
+
+pub fn PlainMixer.resume_all(edit self, frames: Int) {
+  for at in 0..@voices.size {
+    if not @voices[at].paused_by_id { @resume(at, frames) }
+    @voices[at].paused_by_all = false
+  }
 }
 
 pub fn PlainMixer.is_playing(self, voice: Size) -> Bool { @voices[voice].is_playing() }
@@ -158,7 +176,7 @@ pub fn PlainMixer.mix(edit self, frames: Int) -> List<i16> {
       q = 32_766 - p
       left = limited(left + times(sample, times(volume, q + times(p, q))))
       right = limited(right + times(sample, times(volume, p + times(p, q))))
-      is_held = voice.paused and voice.volume.now == 0
+      is_held = voice.is_paused() and voice.volume.now == 0
       if not is_held { voice.place += voice.speed.now / 65_536 }
       voice.speed.step()
       voice.volume.step()
