@@ -49,7 +49,7 @@ test "a sound that's resumed before it's held glides back up, and loses no time"
   expect [out[128], out[256], out[384]] == [256, 768, 1536]
 }
 
-test "a paused voice's new volume waits for the resume, and a repeated call does nothing" {
+test "a paused voice's new volume waits for the resume, and a second resume does nothing" {
   var speakers = Mixer()
   voice = speakers.play(flat(), pan: -1.0)
   speakers.pause(voice, over: 1s)
@@ -57,7 +57,7 @@ test "a paused voice's new volume waits for the resume, and a repeated call does
   speakers.pause(voice)
   speakers.set_volume(voice, 0.5, over: each(0s, 1h))
   out += next_on_left(edit speakers, 88_000)
-  expect [out[0], out[24_000], out[48_000], out[99_999]] == [19_998, 9998, 0, 0]
+  expect [out[0], out[24_000], out[48_000], out[99_999]] == [19_998, 0, 0, 0]
 
   speakers.resume(voice, over: 1s)
   out += next_on_left(edit speakers, 12_000)
@@ -184,4 +184,15 @@ test "resuming by id undoes both kinds of pause" {
   _ = next_on_left(edit speakers, 700)
   speakers.resume_all()
   expect next_on_left(edit speakers, 257)[256] == 19_998
+}
+
+test "of two pauses, by id or of all, the quicker is followed" {
+  var speakers = Mixer()
+  voice = speakers.play(flat(), pan: -1.0)
+  for over in each([10s, 0s], [0s, 10s]) {
+    if each(true, false) { speakers.pause(voice, over) } else { speakers.pause_all(over) }
+  }
+
+  out = next_on_left(edit speakers, 200_000)
+  expect [out[128], out[256], out[48_000]] == [9999, 0, 0] and speakers.is_playing(voice)
 }
