@@ -332,9 +332,10 @@ pub proof fn speed_only_glides(voice: PlainVoice, level: Int, frames: Int, elaps
   model.arrives_when_due(changed.playback.speed, elapsed)
 }
 
-// A voice is held once its pause's time (or 256 frames) is up, and at once if it was silent.
+// Whatever came before a pause, the voice is held once its time (or 256 frames) is up, and at once
+// if it was silent.
 pub proof fn pause_is_on_time(voice: PlainVoice, frames: Int, by_id: Bool, elapsed: Int) {
-  require voice.is_valid(), not voice.paused, elapsed >= 0
+  require voice.is_valid(), elapsed >= 0
   claim if elapsed >= max(frames, 256) or voice.volume.value == 0 {
     voice.with_pause(frames, by_id).after(elapsed).is_held()
   }
