@@ -50,7 +50,7 @@ fn main() {
 - A voice that's stopped while it's silent ends at once, however long its fade. That includes a loop or a fade-in that hasn't been mixed yet, and a held voice.
 - A paused sound moves on as it fades, and ends if its recording runs out. One that's at volume 0 is held at once. A held voice keeps its turn in the sum, and its position and pitch can still be changed, and keep gliding.
 - On a paused voice, even before it's held, `set_volume` only chooses the volume that it'll resume to, and its time is ignored.
-- Pausing a paused voice leaves its fade alone, and resuming one that isn't paused does nothing. `pause_all` doesn't affect a sound that's played afterwards.
+- Of two pauses, by id or of all, a voice follows whichever fade reaches silence sooner. Resuming one that isn't paused does nothing. `pause_all` doesn't affect a sound that's played afterwards.
 - `resume_all` leaves paused any voice that you paused by its id, whether before or after `pause_all`. `resume` wakes any paused voice, and undoes both kinds of pause.
 - **A pause doesn't save a stopped voice.** One that's both paused and stopped, in either order, follows whichever fade reaches silence sooner, and ends there, even if it's resumed.
 - A voice's *speed* is its pitch times the recording's rate, divided by the mixer's. It goes to the nearest 65,536th, and is held between 1/256 and 256. Each frame plays the value at the voice's *place* in its recording, which then moves on by the speed.
@@ -96,7 +96,7 @@ In these rules, a glide's *time* is the one that you gave, rounded down to whole
 - **A sound keeps its attack.** One that's played once with no fade-in has each of its frames added at the given volume, position and pitch, from the first, until it's changed. At pitch 1 and the mixer's rate, those are its own samples.
 - **A sound never skips, stalls or drifts, unless it's held.** Until it ends or is held, its place moves by exactly the sum of its frames' speeds, less whole turns of a loop. No frame's speed is below 1/256, and no call moves its place.
 - **A speed only changes by gliding,** and goes on gliding while the voice is held. After `set_pitch`, a frame takes it at most a 256th of the way (rounded up), unless the call left an earlier glide to go on. It never turns back or overshoots.
-- **A paused sound is held within the pause's time,** and at once if its volume is 0, unless it ends or is resumed first. Repeating a pause or a resume leaves the fade alone, even with a shorter time. However long a sound is held, it adds nothing to the sum, and doesn't end unless it's stopped.
+- **A paused sound is held within the pause's time,** and at once if its volume is 0, unless it ends or is resumed first. That goes for a second pause too, which never puts off the first. Repeating a resume does nothing. However long a sound is held, it adds nothing to the sum, and doesn't end unless it's stopped.
 - **A sound that you pause by its id stays paused** until you resume it by its id, or it ends. `resume` undoes both kinds of pause.
 - **A held sound resumes from exactly where it was held,** fraction included. That's where its fade ended, and not where you paused it. It glides to the volume that it was last played at or set to, within the resume's time, so a slow fade that the pause interrupted doesn't carry on. A sound that was also stopped, before or after the pause, doesn't come back.
 - **Volume and position never jump.** Once `play` has returned, no call changes the level that a voice has reached, a glide never turns back or overshoots, and a frame moves a voice's gain for either speaker by at most 1.2% of full scale. That's about gains: a recording may have jumps of its own, as at its start or its end.

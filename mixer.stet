@@ -221,8 +221,8 @@ pub fn Mixer.stop_all(edit self, over: Duration = 0s) {
 }
 
 // Fades the voice out from its current volume, and then holds it at its place until it's resumed by
-// its id. A voice that's paused already keeps its fade. To a stopped voice, it's like a second
-// stop.
+// its id. Pausing it again can hurry the fade, but can't put it off. To a stopped voice, it's like
+// a second stop.
 pub fn Mixer.pause(edit self, id: VoiceId, over: Duration = 0s) {
   claim @model() == (old self).model_with(id, was => was.with_pause(@frames_for(over), by_id: true))
   claim never panics

@@ -203,7 +203,7 @@ pub spec fn PlainVoice.with_stop(self, frames: Int) -> PlainVoice {
 }
 
 pub spec fn PlainVoice.with_pause(self, frames: Int, by_id: Bool) -> PlainVoice {
-  volume = if @paused { @volume } else { @fade_out(frames) }
+  volume = @fade_out(frames)
   PlainVoice { ..self, paused: true, paused_by_id: @paused_by_id or by_id, volume }
 }
 

@@ -351,7 +351,7 @@ pub proof fn pause_is_never_put_off(voice: PlainVoice, level: Int, frames: Int, 
   claim is_held_no_later(voice.with_pan(level, frames), voice)
   claim is_held_no_later(voice.with_speed(level, frames), voice)
   claim is_held_no_later(voice.with_stop(frames), voice)
-  claim voice.with_pause(frames, by_id).volume == voice.volume
+  claim is_held_no_later(voice.with_pause(frames, by_id), voice)
 }
 
 pub spec fn is_held_no_later(changed: PlainVoice, voice: PlainVoice) -> Bool {

@@ -213,7 +213,7 @@ pub fn Voice.pause(edit self, now: Frame, frames: Int, by_id: Bool) {
   proved require @is_valid_at(now)
   claim @is_valid_at(now) and @model(now) == (old self).model(now).with_pause(frames, by_id)
 
-  if not @paused { @volume = @fade_out(now, frames) }
+  @volume = @fade_out(now, frames)
   (@paused, @paused_by_id) = (true, @paused_by_id or by_id)
   @plan()
 }

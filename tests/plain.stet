@@ -130,13 +130,13 @@ pub fn PlainMixer.stop(edit self, voice: Size, frames: Int) {
 }
 
 pub fn PlainMixer.pause(edit self, voice: Size, frames: Int) {
-  if not @voices[voice].is_paused() { @voices[voice].fade_out(frames) }
+  @voices[voice].fade_out(frames)
   @voices[voice].paused_by_id = true
 }
 
 pub fn PlainMixer.pause_all(edit self, frames: Int) {
   for edit voice in @voices {
-    if not voice.is_paused() { voice.fade_out(frames) }
+    voice.fade_out(frames)
     voice.paused_by_all = true
   }
 }
