@@ -1,7 +1,7 @@
 // What a game hears when it asks for the level that a sound is already heading for.
 
 import mixer { Mixer, Sound }
-import ./pitch { slope }
+import ./pitch { play_out, slope }
 import ./playing { flat, next_frames, next_on_left }
 
 const tick = 800  // The frames in a sixtieth of a second.
@@ -63,4 +63,31 @@ test "setting the same volume doesn't slow a fade-in or a resume" {
 
   speakers.set_volume(voice, each(1.0, 0.99999), over: 1s)
   expect next_on_left(edit speakers, 257)[256] == 19_998
+}
+
+test "a slow stop doesn't bring back a sound that's just been muted" {
+  var speakers = Mixer()
+  voice = speakers.play(flat(), pan: -1.0)
+  speakers.set_volume(voice, 0.0)
+  if each(false, true) { speakers.stop_all(over: 2s) } else { speakers.stop(voice, over: 2s) }
+  expect play_out(edit speakers, voice, 256)[128] == 9999
+  expect next_on_left(edit speakers, 48_000).all(sample => sample == 0)
+}
+
+test "a slow pause doesn't bring back a sound that's just been muted" {
+  var speakers = Mixer()
+  voice = speakers.play(flat(), pan: -1.0)
+  speakers.set_volume(voice, 0.0)
+  if each(false, true) { speakers.pause_all(over: 2s) } else { speakers.pause(voice, over: 2s) }
+  out = next_on_left(edit speakers, 200_000)
+  expect [out[128], out[256], out[48_000]] == [9999, 0, 0] and speakers.is_playing(voice)
+}
+
+test "a stop replaces a slower fade to silence, and a fade to any other volume" {
+  var speakers = Mixer()
+  voice = speakers.play(flat(), pan: -1.0)
+  (volume, over) = each((0.0, 10s), (0.5, 0s))
+  speakers.set_volume(voice, volume, over)
+  speakers.stop(voice, over: 2s)
+  expect next_on_left(edit speakers, 48_001)[48_000] == 9998
 }
