@@ -456,6 +456,22 @@ pub proof fn same_level_is_never_later(voice: PlainVoice, level: Int, frames: In
   model.arrives_when_due(stride, elapsed)
 }
 
+// A voice that was fading to silence has ended, or is held, by the time that it would have got
+// there.
+pub proof fn silence_is_never_later(voice: PlainVoice, frames: Int, by_id: Bool, elapsed: Int) {
+  spec (stopped, paused) = (voice.with_stop(frames), voice.with_pause(frames, by_id))
+
+  require voice.is_valid(), elapsed >= 0, has_arrived(voice.volume, 0, elapsed)
+
+  claim not stopped.after(elapsed).is_playing()
+  claim paused.after(elapsed).is_held()
+
+  model.fade_counts_down(voice.volume, elapsed)
+  model.fades_out(stopped, elapsed, elapsed)
+  model.parts_move_apart(paused, elapsed)
+  model.fade_counts_down(paused.volume, elapsed)
+}
+
 // The glide is heading for this level, and is there in this many frames.
 pub spec fn has_arrived(glide: Glide, level: Int, elapsed: Int) -> Bool {
   glide.goal == 65_536 * level and glide.after(elapsed).value == glide.goal
