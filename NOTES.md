@@ -13,7 +13,7 @@
 7. A sound that I play once with no fade-in is heard at my volume from its first sample.
 8. A sound never skips, stalls or drifts: each frame moves it on by exactly its speed, and its speed only changes by gliding. The one exception is a *held* sound, which is one that I've paused and that has faded to silence. Its place doesn't move.
 9. A sound that I resume carries on from exactly where it was held, fraction included, however long that lasted.
-10. Setting the level that a sound is already heading for never makes it arrive later.
+10. Asking for the level that a sound is already heading for never makes it arrive later, whether I set it, stop it or pause it.
 11. A sound that I pause by its id stays paused until I resume it by its id, or it ends.
 
 ## Other rules

@@ -44,6 +44,7 @@ fn main() {
 
 - A change starts at the next frame that's mixed. Its time can be left out, and any time shorter than 256 frames (5.3 ms at 48 kHz) counts as 256.
 - If a volume, a position or a pitch is already gliding to the level that you ask for, after rounding, it follows whichever glide arrives sooner, or the one under way if they tie. So it's safe to repeat a call on every tick. A fade-in and a resume's glide count too. Asking for any other level replaces the glide.
+- If a voice is already fading to volume 0, a stop or a pause follows whichever fade reaches silence sooner, and the voice ends or is held there. A fade to any other volume is replaced. A resume always takes its own time, even to volume 0.
 - A glide is never late. A slow one arrives early, and more so if the change is small. At 48 kHz, a one-minute fade to silence takes 59.97 s from full volume and 56 s from 0.01, and a ten-minute one takes 596 s and 448 s.
 - A sound that plays once has its volume from its first frame, if its `fade_in` is left out, zero or negative. A change or a stop before the next block glides from that volume.
 - Any `fade_in` above zero glides up from silence, with 256 frames as the shortest time. A loop always does, since loops are often cut in mid-wave.
@@ -92,7 +93,7 @@ In these rules, a glide's *time* is the one that you gave, rounded down to whole
 - **The output is exactly the plain mixer's,** with the voices added oldest first. That covers every pitch and rate, pauses, the vector code, loops, and the restarting of the mixer's clock. `mix` moves each voice on by exactly the frames that it wrote, and keeps just those that are still playing. `is_playing` and `voice_count` agree with the plain mixer too.
 - **`play` starts the sound that you asked for,** at its first sample, with the given volume, position, speed and looping. A loop or a fade-in glides up to that volume from silence.
 - **A change arrives at the level that you asked for,** in a straight line and within its time, though a slow glide is early. But a stopped voice ignores `set_volume`, and a paused one keeps that volume for its resume.
-- **Setting the level that a sound is already heading for never makes it arrive later,** whether that's a volume, a position or a pitch.
+- **Asking for the level that a sound is already heading for never makes it arrive later,** whether you set its volume, position or pitch, stop it or pause it. One that was fading to silence has ended, or is held, by the time that it would have got there.
 - **A sound keeps its attack.** One that's played once with no fade-in has each of its frames added at the given volume, position and pitch, from the first, until it's changed. At pitch 1 and the mixer's rate, those are its own samples.
 - **A sound never skips, stalls or drifts, unless it's held.** Until it ends or is held, its place moves by exactly the sum of its frames' speeds, less whole turns of a loop. No frame's speed is below 1/256, and no call moves its place.
 - **A speed only changes by gliding,** and goes on gliding while the voice is held. After `set_pitch`, a frame takes it at most a 256th of the way (rounded up), unless the call left an earlier glide to go on. It never turns back or overshoots.

@@ -189,8 +189,8 @@ pub fn Mixer.set_pitch(edit self, id: VoiceId, pitch: Pitch, over: Duration = 0s
   @voices[at].set_speed(target, proof_only(@now), @frames_in(over))
 }
 
-// Fades the voice out from its current volume, and then ends it. Stopping it again can bring the
-// end forward, but can't put it off. A paused voice ends no later than it would have been held.
+// Fades the voice out from its current volume, and then ends it. If it's fading to silence already,
+// for any reason, it follows the quicker fade.
 pub fn Mixer.stop(edit self, id: VoiceId, over: Duration = 0s) {
   claim @model() == (old self).model_with(id, was => was.with_stop(@frames_for(over)))
   claim never panics
@@ -221,8 +221,8 @@ pub fn Mixer.stop_all(edit self, over: Duration = 0s) {
 }
 
 // Fades the voice out from its current volume, and then holds it at its place until it's resumed by
-// its id. Pausing it again can hurry the fade, but can't put it off. To a stopped voice, it's like
-// a second stop.
+// its id. If it's fading to silence already, it follows the quicker fade. To a stopped voice, it's
+// like a second stop.
 pub fn Mixer.pause(edit self, id: VoiceId, over: Duration = 0s) {
   claim @model() == (old self).model_with(id, was => was.with_pause(@frames_for(over), by_id: true))
   claim never panics

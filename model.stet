@@ -190,20 +190,14 @@ pub spec fn PlainVoice.with_speed(self, level: Int, frames: Int) -> PlainVoice {
   PlainVoice { ..self, playback: Playback { ..@playback, speed } }
 }
 
-// If a stop or a pause is fading the voice out already, a new fade only counts if it ends sooner.
-pub spec fn PlainVoice.fade_out(self, frames: Int) -> Glide {
-  fade = @volume.aimed_at(0, frames)
-  if (@stopped or @paused) and @volume.frames_left() <= fade.frames_left() { @volume } else { fade }
-}
-
 pub spec fn PlainVoice.with_stop(self, frames: Int) -> PlainVoice {
   claim result.ends_within(max(frames, 256)) and result.serial == @serial
 
-  PlainVoice { ..self, stopped: true, volume: @fade_out(frames) }
+  PlainVoice { ..self, stopped: true, volume: @volume.heading_for(0, frames) }
 }
 
 pub spec fn PlainVoice.with_pause(self, frames: Int, by_id: Bool) -> PlainVoice {
-  volume = @fade_out(frames)
+  volume = @volume.heading_for(0, frames)
   PlainVoice { ..self, paused: true, paused_by_id: @paused_by_id or by_id, volume }
 }
 

@@ -204,7 +204,7 @@ pub fn Voice.stop(edit self, now: Frame, frames: Int) {
   claim @is_valid_at(now) and @model(now) == (old self).model(now).with_stop(frames)
   claim @stopped and @volume.frames_left(now) <= max(frames, 256)
 
-  @volume = @fade_out(now, frames)
+  @volume.head_for(0, now, frames)
   @stopped = true
   @plan()
 }
@@ -213,7 +213,7 @@ pub fn Voice.pause(edit self, now: Frame, frames: Int, by_id: Bool) {
   proved require @is_valid_at(now)
   claim @is_valid_at(now) and @model(now) == (old self).model(now).with_pause(frames, by_id)
 
-  @volume = @fade_out(now, frames)
+  @volume.head_for(0, now, frames)
   (@paused, @paused_by_id) = (true, @paused_by_id or by_id)
   @plan()
 }
@@ -226,18 +226,6 @@ pub fn Voice.resume(edit self, now: Frame, frames: Int, by_id: Bool) {
   (@paused, @paused_by_id) = (false, false)
   if not @stopped { @volume.glide_to(@chosen_volume, now, frames) }
   @plan()
-}
-
-// The fade for a stop or a pause. It never puts off the silence that an earlier one asked for.
-fn Voice.fade_out(self, now: Frame, frames: Int) -> Ramp {
-  proved require @is_valid_at(now)
-  claim result.is_valid_at(now) and result.model(now) == @model(now).fade_out(frames)
-
-  var fade = @volume
-  fade.glide_to(0, now, frames)
-  proof ramp.arrives_with_model(fade, now)
-
-  if (@stopped or @paused) and @volume.arrives_at <= fade.arrives_at { @volume } else { fade }
 }
 
 // Renumbers the frames, so that `now` becomes frame 0.

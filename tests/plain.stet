@@ -116,27 +116,19 @@ pub fn PlainMixer.set_pitch(edit self, voice: Size, pitch: F64, frames: Int) {
   @voices[voice].speed.ask_for(goal, frames)
 }
 
-fn PlainVoice.fade_out(edit self, frames: Int) {
-  before = @volume
-  @volume.aim(0, frames)
-  if (@stopped or @is_paused()) and before.frames_to_go() <= @volume.frames_to_go() {
-    @volume = before
-  }
-}
-
 pub fn PlainMixer.stop(edit self, voice: Size, frames: Int) {
-  @voices[voice].fade_out(frames)
+  @voices[voice].volume.ask_for(0, frames)
   @voices[voice].stopped = true
 }
 
 pub fn PlainMixer.pause(edit self, voice: Size, frames: Int) {
-  @voices[voice].fade_out(frames)
+  @voices[voice].volume.ask_for(0, frames)
   @voices[voice].paused_by_id = true
 }
 
 pub fn PlainMixer.pause_all(edit self, frames: Int) {
   for edit voice in @voices {
-    voice.fade_out(frames)
+    voice.volume.ask_for(0, frames)
     voice.paused_by_all = true
   }
 }

@@ -91,3 +91,12 @@ test "a stop replaces a slower fade to silence, and a fade to any other volume" 
   speakers.stop(voice, over: 2s)
   expect next_on_left(edit speakers, 48_001)[48_000] == 9998
 }
+
+test "a resume takes its own time, even to a volume of 0" {
+  var speakers = Mixer()
+  voice = speakers.play(flat(), pan: -1.0)
+  speakers.set_volume(voice, 0.0)
+  speakers.pause(voice)
+  speakers.resume(voice, over: 2s)
+  expect next_on_left(edit speakers, 48_001)[48_000] == 9998
+}
