@@ -1,8 +1,5 @@
 # Notes
 
-## Open questions
-- What should happen to a voice that's both paused and stopped? The ticket on pausing doesn't say, and its "replacing any fade under way" would let a pause put off a stop, against rule 5. For now the quicker fade wins, as under "Other rules". So a pause menu cuts short a long fade-out, and resuming doesn't bring the rest of it back.
-
 ## Rules that must always hold
 1. At any pitch, and with any pauses, I hear exactly what a plain mixer would give, working one sample at a time and adding the sounds in the order that I started them.
 2. Once I've played a sound, its volume and position never jump. Every change glides from its current level, even before its first block, or if I stop it early or interrupt a fade.
