@@ -317,6 +317,10 @@ pub fn Mixer.mix(edit self, edit out: [i16]) {
 // Takes one group of voices after another through all of `out`. There's usually only one.
 fn Mixer.mix_pass(edit self, edit out: [i16]) {
   require out.size <= 2 * longest_pass
+
+  // So once a voice has ended, it costs at most the rest of one pass, however long the block is.
+  proved require every playing in @voices { not playing.has_ended(@now) }
+
   claim every i in 0..out.size / 2 { frame_of(out, i) == heard((old self).model(), i) }
   claim @model() == advanced((old self).model(), out.size / 2)
 
