@@ -83,6 +83,8 @@ With `--pitches varied` every voice is pitched, and **five minutes of fifty pitc
 
 While a voice fades out for a pause, it costs as much as a pitched one. Once it's held, it costs about a quarter of that.
 
+One long block takes about as long as the same audio in short ones, since voices that have ended are dropped every 1,024 frames.
+
 The mixer works on 128 frames at a time, which stay in registers while the voices are added. A sound takes two bytes for each sample and about 300 more, a voice takes 96, and a mixer about 1 KB.
 
 ## What's proved

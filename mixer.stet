@@ -299,19 +299,15 @@ pub fn Mixer.mix(edit self, edit out: [i16]) {
 
   spec before = @model()
   for start in 0..out.size by 2 * longest_pass {
-    invariant @model() == advanced(before, min(start, out.size) / 2)
+    invariant still_playing(@model()) == still_playing(advanced(before, min(start, out.size) / 2))
     invariant every i in 0..min(start, out.size) / 2 { frame_of(out, i) == heard(before, i) }
 
-    spec (done, end) = (start / 2, min(start + 2 * longest_pass, out.size) / 2)
-    proof model.advances_add_up(before, done, end - done)
-    prove every i in done..end { heard(before, i) == heard(advanced(before, done), i - done) } by {
-      model.split_in_time(before, done, i, Stereo { left: 0, right: 0 })
-    }
-
+    proof model.same_after_a_sweep(before, start / 2, min(start + 2 * longest_pass, out.size) / 2)
+    @drop_ended()
     @mix_pass(edit out[start..min(start + 2 * longest_pass, out.size)])
   }
 
-  if @sweep_from is some(first) { @sweep(first) }
+  @drop_ended()
 }
 
 // Takes one group of voices after another through all of `out`. There's usually only one.
@@ -376,6 +372,12 @@ inline fn Mixer.note_end(edit self, at: Size) {
   require at <= @voices.size
 
   @sweep_from = earliest(@sweep_from, at)
+}
+
+inline fn Mixer.drop_ended(edit self) {
+  claim @model() == still_playing((old self).model()) and @sweep_from is none
+
+  if @sweep_from is some(first) { @sweep(first) }
 }
 
 // Removes the voices that have ended. It keeps the others in order, which decides the result when
