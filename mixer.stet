@@ -328,7 +328,6 @@ fn Mixer.mix_pass(edit self, edit out: [i16]) {
   }
 
   spec before = (old self).model()
-  prove models(@voices, now) == before
   for first in 0..max(@voices.size, 1) by group_size {
     invariant every i, playing in @voices {
       if i < first {

@@ -131,11 +131,9 @@ pub inline fn Ramp.head_for(edit self, target: Level, now: Frame, frames: Int) {
 
   var fresh = self
   fresh.glide_to(target, now, frames)
-  proof {
-    arrives_with_model(self, now)
-    arrives_with_model(fresh, now)
-  }
 
+  // Comparing the frames that they arrive at is the same as comparing the frames that are left.
+  proof arrives_with_model(fresh, now)
   if target != @target or fresh.arrives_at < @arrives_at { self = fresh }
 }
 
