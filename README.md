@@ -113,7 +113,8 @@ In these rules, a glide's *time* is the one that you gave, rounded down to whole
 The proofs are about the source, and not the machine code. They take model.stet's word for the panning curve, for the line between two samples and for how a product is rounded. `Sound` and `play` allocate, and aren't claimed never to panic, though their indexes and sums are proved safe, apart from the count of ids.
 
 ## What's only tested
-- That the optimized build gives the same output, with and without AVX-512. It's compared with a second plain mixer (tests/plain.stet) on five minutes of fifty voices, where the package is about 100 times as fast, and on crowds, short loops, small blocks, pitched voices and pauses. The SSE code has only been through that comparison by hand, before there was pitch, and the arm64 code hasn't been run.
+- That the optimized build gives the same output, with and without AVX-512. It's compared with a second plain mixer (tests/plain.stet) on five minutes of fifty voices, where the package is about 100 times as fast, and on crowds, short loops, small blocks, pitched voices and pauses. The SSE code has only been through that comparison by hand, and the arm64 code hasn't been run.
+- That one long block takes about as long as short ones, on three loads. What's proved is that a voice that has ended is dropped before the next 1,024 frames are begun.
 - That model.stet is the mixer that this page describes. The package is also compared with tests/plain.stet on generated calls, and with samples that were worked out by hand.
 - The values of arguments that are left out.
 - The shape and the power of the panning curve, at every position.
