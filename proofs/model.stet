@@ -10,7 +10,7 @@ pub proof fn steps_add_up(voice: PlainVoice, first: Int, second: Int) {
   if second > 0 { steps_add_up(voice, first, second - 1) }
 }
 
-pub proof fn advances_add_up(voices: [PlainVoice], first: Int, second: Int) {
+proof fn advances_add_up(voices: [PlainVoice], first: Int, second: Int) {
   require first >= 0, second >= 0
   claim advanced(advanced(voices, first), second) == advanced(voices, first + second)
 
