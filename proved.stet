@@ -1,6 +1,6 @@
-// Rules 2 to 11 of NOTES.md, as a listener would put them. Each function makes the real calls on
-// any mixer, and is only here to be proved. Each lemma is about the plain mixer, which the claims
-// in mixer.stet tie to the real one.
+// The rules of NOTES.md, as a listener would put them. Each function makes the real calls on any
+// mixer, and is only here to be proved. Each lemma is about the plain mixer, which the claims in
+// mixer.stet tie to the real one.
 
 import ./bus { frame_of }
 import ./mixer { Mixer, Pan, Pitch, Sound, VoiceId, Volume, pan_level, volume_level }
