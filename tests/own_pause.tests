@@ -1,7 +1,7 @@
 // Tries to wake a radio that was paused by its id, with any calls but resuming it by that id.
 
 import mixer { Mixer, Sound, VoiceId }
-import ./playing { next_frames }
+import ./helpers { next_frames }
 
 type Who = radio | other
 

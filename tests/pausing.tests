@@ -1,37 +1,27 @@
 // What a game hears when it pauses and resumes, in samples that were worked out by hand.
 
 import mixer { Mixer, Sound }
-import ./pitch { play_out, slope }
-import ./playing { flat, next_frames, next_on_left }
-
-fn left_in_blocks(edit speakers: Mixer, frames: Size, block: Size) -> List<i16> {
-  var out = List<i16>()
-  for done in 0..frames by block {
-    out += next_on_left(edit speakers, min(block, frames - done))
-  }
-
-  out
-}
+import ./helpers { flat, next_frames, next_on_left, play_out, rising }
 
 test "a paused sound fades out, is held and carries on from there, in blocks of any size" {
   var speakers = Mixer()
   block = each(1, 7, 128, 100_000)
-  voice = speakers.play(Sound(slope()), pan: -1.0)
-  var out = left_in_blocks(edit speakers, 100, block)
+  voice = speakers.play(rising(), pan: -1.0)
+  var out = next_on_left(edit speakers, 100, block)
   speakers.pause(voice)
-  out += left_in_blocks(edit speakers, 99_900, block)
+  out += next_on_left(edit speakers, 99_900, block)
   expect [out[100], out[228], out[355]] == [400, 456, 6] and out[356..].all(sample => sample == 0)
   expect speakers.is_playing(voice) and speakers.voice_count() == 1
 
   speakers.resume(voice)
-  out += left_in_blocks(edit speakers, 643, block)
+  out += next_on_left(edit speakers, 643, block)
   expect [out[100_000], out[100_128], out[100_256]] == [0, 968, 2448]
   _ = play_out(edit speakers, voice, 1)
 }
 
 test "a held sound keeps the fraction of its place" {
   var speakers = Mixer()
-  voice = speakers.play(Sound(slope()), pan: -1.0, pitch: 1.25)
+  voice = speakers.play(rising(), pan: -1.0, pitch: 1.25)
   _ = next_on_left(edit speakers, 1)
   speakers.pause(voice)
   _ = next_on_left(edit speakers, 999)
@@ -41,7 +31,7 @@ test "a held sound keeps the fraction of its place" {
 
 test "a sound that's resumed before it's held glides back up, and loses no time" {
   var speakers = Mixer()
-  voice = speakers.play(Sound(slope()), pan: -1.0)
+  voice = speakers.play(rising(), pan: -1.0)
   speakers.pause(voice)
   var out = next_on_left(edit speakers, 128)
   speakers.resume(voice)
@@ -68,7 +58,7 @@ test "a paused voice's new volume waits for the resume, and a second resume does
 
 test "a held voice's position and pitch keep gliding" {
   var speakers = Mixer()
-  voice = speakers.play(Sound(slope()), pan: -1.0)
+  voice = speakers.play(rising(), pan: -1.0)
   speakers.pause(voice)
   _ = next_on_left(edit speakers, 300)
   speakers.set_pan(voice, 1.0)
@@ -80,7 +70,7 @@ test "a held voice's position and pitch keep gliding" {
 
 test "a silent voice is held at once, and resumes to the volume that it was fading in to" {
   var speakers = Mixer()
-  voice = speakers.play(Sound(slope()), pan: -1.0, looping: true, fade_in: 10s)
+  voice = speakers.play(rising(), pan: -1.0, looping: true, fade_in: 10s)
   speakers.pause(voice)
   var out = next_on_left(edit speakers, 500)
   expect out.all(sample => sample == 0) and speakers.is_playing(voice)
@@ -91,7 +81,7 @@ test "a silent voice is held at once, and resumes to the volume that it was fadi
 
 test "a sound that runs out as it's pausing ends for good, and another mixer's id can't pause it" {
   var speakers = Mixer(), other = Mixer(tag: 1)
-  voice = speakers.play(Sound(slope()), pan: -1.0)
+  voice = speakers.play(rising(), pan: -1.0)
   if each(false, true) { speakers.pause(other.play(flat())) }
   _ = next_on_left(edit speakers, 900)
   speakers.pause(voice)
@@ -134,7 +124,7 @@ test "a voice that's paused and stopped ends with the quicker fade, even if it's
 
 test "pausing all holds each voice, but not one that's played afterwards" {
   var speakers = Mixer()
-  _ = speakers.play(Sound(slope()), pan: -1.0)
+  _ = speakers.play(rising(), pan: -1.0)
   _ = speakers.play(flat(), pan: 1.0)
   speakers.pause_all()
   var out = next_frames(edit speakers, 2000)

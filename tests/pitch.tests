@@ -1,18 +1,7 @@
 // What a game hears at other pitches and rates, in samples that were worked out by hand.
 
-import mixer { Mixer, Sound, VoiceId }
-import ./playing { flat, next_on_left }
-
-pub fn slope() -> List<i16> { List.filled_by(1000, i => i16(4 * i)) }
-
-// Returns the left speaker's next samples, the last of which has to be the voice's last.
-pub fn play_out(edit speakers: Mixer, voice: VoiceId, frames: Size) -> List<i16> {
-  most = next_on_left(edit speakers, frames - 1)
-  expect speakers.is_playing(voice)
-  last = next_on_left(edit speakers, 1)
-  expect not speakers.is_playing(voice) and next_on_left(edit speakers, 1) == [0]
-  most + last
-}
+import mixer { Mixer, Sound }
+import ./helpers { flat, next_on_left, play_out, rising }
 
 test "a low pitch plays the values between samples, and heads for 0 after the last" {
   var speakers = Mixer()
@@ -43,7 +32,7 @@ test "pitch doesn't stretch a stop" {
 
 test "a silent voice keeps moving at its speed, which another mixer's id doesn't change" {
   var speakers = Mixer(), other = Mixer(tag: 1)
-  voice = speakers.play(Sound(slope()), volume: 0.0, pan: -1.0, pitch: 1.5)
+  voice = speakers.play(rising(), volume: 0.0, pan: -1.0, pitch: 1.5)
   if each(false, true) { speakers.set_pitch(other.play(flat()), 4.0) }
   _ = next_on_left(edit speakers, 100)
   speakers.set_volume(voice, 1.0)
@@ -80,9 +69,9 @@ test "a second's recording lasts a second on any mixer, unless it has no rate" {
 
 test "a speed is held between 1/256 and 256" {
   var speakers = Mixer()
-  fast = speakers.play(Sound(slope(), 4_294_967_295), pan: -1.0, pitch: 8.0)
+  fast = speakers.play(rising(4_294_967_295), pan: -1.0, pitch: 8.0)
   expect play_out(edit speakers, fast, 4) == [0, 1024, 2048, 3072]
-  _ = speakers.play(Sound(slope(), 1), pan: -1.0, pitch: 0.125)
+  _ = speakers.play(rising(1), pan: -1.0, pitch: 0.125)
   out = next_on_left(edit speakers, 513)
   expect [out[256], out[512]] == [4, 8]
 }
@@ -90,18 +79,17 @@ test "a speed is held between 1/256 and 256" {
 test "a rate of 0 is refused" { expect mixer.SampleRate.of(0) is none }
 
 test "a change in pitch glides, even before the first block, and in blocks of any size" {
-  var speakers = Mixer(), out = List<i16>()
-  voice = speakers.play(Sound(slope()), pan: -1.0)
+  var speakers = Mixer()
+  voice = speakers.play(rising(), pan: -1.0)
   speakers.set_pitch(voice, 2.0)
-  block = each(1, 7, 128, 564)
-  for done in 0..564 by block { out += next_on_left(edit speakers, min(block, 564 - done)) }
+  out = next_on_left(edit speakers, 564, block: each(1, 7, 128, 564))
   expect [out[0], out[1], out[128], out[256], out[257]] == [0, 4, 639, 1534, 1542]
   _ = play_out(edit speakers, voice, 1)
 }
 
 test "an interrupted change in pitch turns around at the speed that it had reached" {
   var speakers = Mixer()
-  voice = speakers.play(Sound(slope()), pan: -1.0)
+  voice = speakers.play(rising(), pan: -1.0)
   speakers.set_pitch(voice, 2.0)
   var out = next_on_left(edit speakers, 128)
   speakers.set_pitch(voice, 0.5)
@@ -119,7 +107,7 @@ test "a stopped voice's pitch can be changed, which doesn't disturb its fade" {
 
 test "a silent voice's pitch keeps gliding, to a speed that counts its recording's rate" {
   var speakers = Mixer()
-  voice = speakers.play(Sound(slope(), 24_000), volume: 0.0, pan: -1.0, pitch: 2.0)
+  voice = speakers.play(rising(24_000), volume: 0.0, pan: -1.0, pitch: 2.0)
   speakers.set_pitch(voice, 4.0)
   _ = next_on_left(edit speakers, 300)
   speakers.set_volume(voice, 1.0)
@@ -130,7 +118,8 @@ test "the id of a voice that has ended changes no pitch" {
   var speakers = Mixer()
   ended = speakers.play(Sound([1]), pan: -1.0)
   _ = play_out(edit speakers, ended, 1)
-  _ = speakers.play(Sound(slope()), pan: -1.0)
+  _ = speakers.play(rising(), pan: -1.0)
   speakers.set_pitch(ended, 0.125)
-  expect not speakers.is_playing(ended) and next_on_left(edit speakers, 1000) == slope()
+  expect not speakers.is_playing(ended)
+  expect next_on_left(edit speakers, 1000) == List.filled_by(1000, i => i16(4 * i))
 }

@@ -1,26 +1,9 @@
 // What a game can hear, with no help from the plain mixer.
 
 import mixer { Mixer, Sound }
-
-// The output of a constant sound shows its gain.
-fn constant(sample: i16, frames: Size = 100) -> Sound { Sound(List.filled(frames, sample)) }
-
-pub fn next_frames(edit speakers: Mixer, frames: Size) -> List<(i16, i16)> {
-  var out = List.filled(2 * frames, i16(-1))
-  speakers.mix(edit out)
-  List.filled_by(frames, i => (out[2 * i], out[2 * i + 1]))
-}
+import ./helpers { constant, flat, next_frames, next_on_left }
 
 fn settled_frame(edit speakers: Mixer) -> (i16, i16) { next_frames(edit speakers, 257)[256] }
-
-// The left speaker's next samples, when the right one should be silent.
-pub fn next_on_left(edit speakers: Mixer, frames: Size) -> List<i16> {
-  out = next_frames(edit speakers, frames)
-  expect out.all(frame => frame.1 == 0)
-  out.map(frame => frame.0)
-}
-
-pub fn flat() -> Sound { constant(20_000, 144_000) }
 
 test "with nothing playing, the output is silence" {
   var speakers = Mixer()

@@ -1,8 +1,7 @@
 // What a game hears when it asks for the level that a sound is already heading for.
 
-import mixer { Mixer, Sound }
-import ./pitch { play_out, slope }
-import ./playing { flat, next_frames, next_on_left }
+import mixer { Mixer }
+import ./helpers { flat, next_frames, next_on_left, play_out, rising }
 
 const tick = 800  // The frames in a sixtieth of a second.
 
@@ -30,7 +29,7 @@ test "a pan that's asked for on every tick is on time" {
 
 test "a pitch that's asked for on every tick sounds as if it were asked for once" {
   var speakers = Mixer(), out = List<i16>()
-  voice = speakers.play(Sound(slope()), pan: -1.0, looping: true)
+  voice = speakers.play(rising(), pan: -1.0, looping: true)
   var once = copy speakers
   once.set_pitch(voice, 2.0, over: 1s)
   for _ in 0..=60 {

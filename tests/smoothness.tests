@@ -1,6 +1,7 @@
 // Listens for clicks, both at changes and where one block meets the next.
 
 import mixer { Mixer, Sound, VoiceId }
+import ./helpers { constant, next_frames }
 
 type Change = silence | full_volume | far_left | far_right | lower_pitch | stop | pause | resume
 
@@ -22,50 +23,49 @@ fn make(edit speakers: Mixer, voice: VoiceId, move: Move) {
 }
 
 // Plays a loop through the moves and then to its stop, asking for at most `block` frames at a time.
-fn record(samples: [i16], moves: [Move], block: Size) -> List<i16> {
-  var speakers = Mixer(), out = List<i16>()
+fn record(samples: [i16], moves: [Move], block: Size) -> List<(i16, i16)> {
+  var speakers = Mixer(), out = List<(i16, i16)>()
   voice = speakers.play(Sound(samples), looping: true)
   for move in moves {
-    mix_onto(edit speakers, edit out, move.frames_before, block)
+    out += next_frames(edit speakers, move.frames_before, block)
     make(edit speakers, voice, move)
   }
 
   speakers.stop(voice, over: 20ms)
-  mix_onto(edit speakers, edit out, 1100, block)
+  out += next_frames(edit speakers, 1100, block)
   out
-}
-
-fn mix_onto(edit speakers: Mixer, edit out: List<i16>, frames: Size, block: Size) {
-  for done in 0..frames by block {
-    start = out.size
-    out.grow_by(2 * min(block, frames - done), -1)
-    speakers.mix(edit out[start..])
-  }
 }
 
 // The sound is constant and as loud as can be, so all that changes is its gain. In a frame, a fade
 // can move that by 128 and a pan by 256, and rounding adds a few more.
+fn expect_no_jump(out: [(i16, i16)]) {
+  for i in 1..out.size {
+    expect (Int(out[i].0) - out[i - 1].0).abs() <= 390
+    expect (Int(out[i].1) - out[i - 1].1).abs() <= 390
+  }
+}
+
 test "no change moves a speaker by more than 1.2% in one frame" (moves: List<Move>) {
   out = record([i16.min_value(); 100], moves, 4096)
-  expect out[..2] == [0, 0] and out[out.size - 2..] == [0, 0]
-  for i in 2..out.size { expect (Int(out[i]) - out[i - 2]).abs() <= 390 }
+  expect out[0] == (0, 0) and out[out.size - 1] == (0, 0)
+  expect_no_jump(out)
 }
 
 test "a sound that starts at its volume only glides from there" (
   early: List<Move>,
   later: List<Move>,
 ) {
-  var speakers = Mixer(), out = List<i16>()
-  voice = speakers.play(Sound(List.filled(256 * later.size + 300, i16.min_value())))
+  var speakers = Mixer(), out = List<(i16, i16)>()
+  voice = speakers.play(constant(i16.min_value(), 256 * later.size + 300))
   for move in early { make(edit speakers, voice, move) }
   for move in later {
-    mix_onto(edit speakers, edit out, move.frames_before, 4096)
+    out += next_frames(edit speakers, move.frames_before)
     make(edit speakers, voice, move)
   }
 
-  mix_onto(edit speakers, edit out, 300, 4096)
-  expect out[..2] == [-24_573, -24_573]
-  for i in 2..out.size { expect (Int(out[i]) - out[i - 2]).abs() <= 390 }
+  out += next_frames(edit speakers, 300)
+  expect out[0] == (-24_573, -24_573)
+  expect_no_jump(out)
 }
 
 test "the size of the blocks doesn't change the audio" (moves: List<Move>, block: u8) {
