@@ -56,6 +56,38 @@ test "a paused voice's new volume waits for the resume, and a second resume does
   expect [out[124_000], out[148_000]] == [4999, 9999]
 }
 
+test "setting a pausing voice's volume to 0 doesn't hurry its pause" {
+  var speakers = Mixer()
+  voice = speakers.play(flat(), pan: -1.0)
+  speakers.pause(voice, over: 1s)
+  speakers.set_volume(voice, 0.0)
+  var out = next_on_left(edit speakers, 50_000)
+  speakers.resume(voice)
+  out += next_on_left(edit speakers, 257)
+  expect [out[24_000], out[48_000], out[50_256]] == [9998, 0, 0] and speakers.is_playing(voice)
+}
+
+test "resuming a voice that was never paused doesn't hurry its fade" {
+  var speakers = Mixer()
+  voice = speakers.play(flat(), pan: -1.0)
+  speakers.set_volume(voice, 0.5, over: 1s)
+  speakers.resume_all()
+  speakers.resume(voice)
+  out = next_on_left(edit speakers, 48_001)
+  expect [out[256], out[24_000], out[48_000]] == [19_944, 14_998, 9999]
+}
+
+test "a pause menu skips the rest of a slow fade-in" {
+  var speakers = Mixer()
+  _ = speakers.play(flat(), pan: -1.0, looping: true, fade_in: 10s)
+  var out = next_on_left(edit speakers, 48_000)
+  speakers.pause_all()
+  out += next_on_left(edit speakers, 1000)
+  speakers.resume_all()
+  out += next_on_left(edit speakers, 257)
+  expect [out[48_000], out[48_256], out[49_256]] == [2000, 0, 19_998]
+}
+
 test "a held voice's position and pitch keep gliding" {
   var speakers = Mixer()
   voice = speakers.play(rising(), pan: -1.0)

@@ -67,6 +67,13 @@ test "a second's recording lasts a second on any mixer, unless it has no rate" {
   _ = play_out(edit speakers, voice, frames)
 }
 
+test "ten seconds at one rate and at another end a few frames apart, since speeds are rounded" {
+  (rate, frames) = each((22_050, 479_994), (44_100, 480_002))
+  var speakers = Mixer()
+  voice = speakers.play(Sound(List.filled(10 * rate, i16(1)), u32(rate)), pan: -1.0)
+  _ = play_out(edit speakers, voice, frames)
+}
+
 test "a speed is held between 1/256 and 256" {
   var speakers = Mixer()
   fast = speakers.play(rising(4_294_967_295), pan: -1.0, pitch: 8.0)
@@ -95,6 +102,17 @@ test "an interrupted change in pitch turns around at the speed that it had reach
   speakers.set_pitch(voice, 0.5)
   out += next_on_left(edit speakers, 258)
   expect [out[128], out[129], out[384], out[385]] == [639, 645, 1665, 1667]
+}
+
+test "a sound whose pitch returns to 1 may stay between samples" {
+  var speakers = Mixer()
+  voice = speakers.play(Sound([20_000, 0, -20_000, 0]), pan: -1.0, looping: true)
+  var out = next_on_left(edit speakers, 1000)
+  speakers.set_pitch(voice, 0.5)
+  out += next_on_left(edit speakers, 1001)
+  speakers.set_pitch(voice, 1.0)
+  out += next_on_left(edit speakers, 1003)
+  expect out[996..1000] == [19_998, 0, -19_998, 0] and out[3000..] == [9999, 9999, -9999, -9999]
 }
 
 test "a stopped voice's pitch can be changed, which doesn't disturb its fade" {

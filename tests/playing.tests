@@ -1,7 +1,7 @@
 // What a game can hear, with no help from the plain mixer.
 
 import mixer { Mixer, Sound }
-import ./helpers { constant, flat, next_frames, next_on_left }
+import ./helpers { constant, flat, next_frames, next_on_left, play_out }
 
 fn settled_frame(edit speakers: Mixer) -> (i16, i16) { next_frames(edit speakers, 257)[256] }
 
@@ -24,6 +24,12 @@ test "a tick is at its volume from its first sample to its last" {
   voice = speakers.play(constant(20_000, 48), pan: -1.0)
   expect next_on_left(edit speakers, 50) == List.filled(48, i16(19_998)) + [0, 0]
   expect not speakers.is_playing(voice)
+}
+
+test "the loudest samples come out 4 smaller" {
+  var speakers = Mixer()
+  _ = speakers.play(Sound([32_767, -32_768]), pan: -1.0)
+  expect next_on_left(edit speakers, 3) == [32_763, -32_764, 0]
 }
 
 test "a fade-in that's zero or negative is no fade-in" {
@@ -217,6 +223,22 @@ test "a stopped voice can be hurried, but not revived or delayed" {
   expect next_frames(edit speakers, 501)[500].0 == 500
   speakers.stop_all()
   expect settled_frame(edit speakers) == (0, 0) and speakers.voice_count() == 0
+}
+
+test "a stopped voice's position can be changed, which doesn't disturb its fade" {
+  var speakers = Mixer()
+  voice = speakers.play(flat(), pan: -1.0)
+  speakers.stop(voice, over: 1s)
+  speakers.set_pan(voice, 1.0)
+  out = next_frames(edit speakers, 48_000)
+  expect [out[0], out[24_000]] == [(19_998, 0), (0, 9998)] and not speakers.is_playing(voice)
+}
+
+test "a very small fade is early" {
+  var speakers = Mixer()
+  voice = speakers.play(flat(), volume: 0.001, pan: -1.0)
+  speakers.stop(voice, over: 2s)
+  expect play_out(edit speakers, voice, 94_030)[0] == 20
 }
 
 test "the longest fade at the highest rate doesn't overflow" {
