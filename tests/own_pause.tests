@@ -2,54 +2,47 @@
 
 import mixer { Mixer, Sound, VoiceId }
 import ./helpers { next_frames }
+import ./moves { Call, Move, make }
 
-type Who = radio | other
+// A newcomer is a short sound that's played just before the call.
+type Who = radio | other | newcomer
+type Moves = List<Move<(Who, Call)>>
 
-type Call =
-  | pause_all
-  | resume_all
-  | resume_other
-  | pause(Who)
-  | set_volume(Who, mixer.Volume)
-  | set_pitch(Who, mixer.Pitch)
-  | play
-  | mix(frames: u8)
+// The radio has to go on playing, and be alone on the left, and only a resume by its id may wake
+// it.
+fn is_allowed(who: Who, call: Call) -> Bool {
+  call is not :set_pan(_) and not (who is :radio and call is :stop | :resume)
+}
 
-// `over` is in tenths of a millisecond.
-data Move { call: Call, over: u8 }
-
-// `ids` has one for each `Who`. Returns the frames that were mixed.
-fn make(edit speakers: Mixer, ids: [VoiceId; 2], moves: [Move]) -> List<(i16, i16)> {
+// Returns the frames that were mixed.
+fn run(edit speakers: Mixer, radio: VoiceId, other: VoiceId, moves: Moves) -> List<(i16, i16)> {
   var out = List<(i16, i16)>()
   for move in moves {
-    over = Int(move.over) * 100us
-    match move.call {
-      :pause_all => speakers.pause_all(over)
-      :resume_all => speakers.resume_all(over)
-      :resume_other => speakers.resume(ids[Int(Who.other)], over)
-      :pause(who) => speakers.pause(ids[Int(who)], over)
-      :set_volume(who, volume) => speakers.set_volume(ids[Int(who)], volume, over)
-      :set_pitch(who, pitch) => speakers.set_pitch(ids[Int(who)], pitch, over)
-      :play => _ = speakers.play(Sound([1000]), pan: 1.0)
-      :mix(frames) => out += next_frames(edit speakers, frames)
+    out += next_frames(edit speakers, move.frames_before)
+    (who, call) = move.choice
+    voice = match who {
+      :radio => radio
+      :other => other
+      :newcomer => speakers.play(Sound([1000]), pan: 1.0)
     }
+
+    if is_allowed(who, call) { make(edit speakers, voice, call, move.over) }
   }
 
   out
 }
 
-// Only the radio is on the left.
 test "a voice that's paused by its id stays held, whatever else is called" (
-  before: List<Move>,
-  after: List<Move>,
+  before: Moves,
+  after: Moves,
 ) {
   var speakers = Mixer()
   radio = speakers.play(Sound([20_000]), pan: -1.0, looping: true)
-  ids = [radio, speakers.play(Sound([1000]), pan: 1.0, looping: true)]
-  _ = make(edit speakers, ids, before)
+  other = speakers.play(Sound([1000]), pan: 1.0, looping: true)
+  _ = run(edit speakers, radio, other, before)
   speakers.pause(radio)
   _ = next_frames(edit speakers, 1300)  // No fade here is longer.
 
-  out = make(edit speakers, ids, after) + next_frames(edit speakers, 300)
+  out = run(edit speakers, radio, other, after) + next_frames(edit speakers, 300)
   expect out.all(frame => frame.0 == 0) and speakers.is_playing(radio)
 }
