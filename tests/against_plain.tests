@@ -2,6 +2,7 @@
 
 import mixer { Mixer, Sound, VoiceId }
 import random
+import ./pair { Pair }
 import ./plain { PlainMixer }
 
 type Percent = Int where 0 <= it <= 100
@@ -29,13 +30,8 @@ type Step =
   | resume_all(over: Frames)
   | mix(Frames)
 
-// At this rate, a millisecond is one frame.
-type Pair {
-  real: Mixer = Mixer(1000),
-  plain: PlainMixer = PlainMixer(1000),
-  ids: List<VoiceId> = [],
-  rng: random.Rng,
-}
+// In these games, a millisecond is one frame.
+type Game { pair: Pair = Pair(frames_per_ms: 1), rng: random.Rng }
 
 fn volume_of(percent: Percent) -> F64 { F64(percent) / 100.0 }
 
@@ -43,11 +39,11 @@ fn pan_of(percent: Percent) -> F64 { F64(percent) / 50.0 - 1.0 }
 
 fn pitch_of(thousandths: Pitch) -> F64 { F64(thousandths) / 1000.0 }
 
-fn Pair.picked(self, pick: u8) -> Size? {
-  if @ids.is_empty() { none } else { @ids.size - 1 - Int(pick) % @ids.size }
+fn Game.picked(self, pick: u8) -> Size? {
+  if @pair.ids.is_empty() { none } else { @pair.ids.size - 1 - Int(pick) % @pair.ids.size }
 }
 
-fn Pair.play(
+fn Game.play(
   edit self,
   length: Size,
   volume: F64,
@@ -59,11 +55,10 @@ fn Pair.play(
 ) {
   var samples = List<i16>()
   for _ in 0..length { samples.push(i16.wrap(@rng.next())) }
-  @ids.push(@real.play(Sound(samples, rate), volume, pan, looping, fade * 1ms, pitch))
-  @plain.play(samples, volume, pan, looping, if fade > 0 { fade } else { none }, pitch, rate)
+  @pair.play(samples, volume, pan, looping, fade, pitch, rate)
 }
 
-fn Pair.run(edit self, step: Step) {
+fn Game.run(edit self, step: Step) {
   match step {
     :play(length, volume, pan, looping, fade) => {
       @play(length, volume_of(volume), pan_of(pan), looping, fade)
@@ -75,59 +70,40 @@ fn Pair.run(edit self, step: Step) {
       @play(length, 0.2, -0.4, looping, 0, pitch_of(pitch), rate)
     }
     :set_volume(pick, volume, over) => if @picked(pick) is some(at) {
-      @real.set_volume(@ids[at], volume_of(volume), over * 1ms)
-      @plain.set_volume(at, volume_of(volume), over)
+      @pair.set_volume(at, volume_of(volume), over)
     }
     :set_pan(pick, pan, over) => if @picked(pick) is some(at) {
-      @real.set_pan(@ids[at], pan_of(pan), over * 1ms)
-      @plain.set_pan(at, pan_of(pan), over)
+      @pair.set_pan(at, pan_of(pan), over)
     }
     :set_pitch(pick, pitch, over) => if @picked(pick) is some(at) {
-      @real.set_pitch(@ids[at], pitch_of(pitch), over * 1ms)
-      @plain.set_pitch(at, pitch_of(pitch), over)
+      @pair.set_pitch(at, pitch_of(pitch), over)
     }
-    :stop(pick, over) => if @picked(pick) is some(at) {
-      @real.stop(@ids[at], over * 1ms)
-      @plain.stop(at, over)
-    }
-    :stop_all(over) => {
-      @real.stop_all(over * 1ms)
-      for at in 0..@ids.size { @plain.stop(at, over) }
-    }
-    :pause(pick, over) => if @picked(pick) is some(at) {
-      @real.pause(@ids[at], over * 1ms)
-      @plain.pause(at, over)
-    }
-    :resume(pick, over) => if @picked(pick) is some(at) {
-      @real.resume(@ids[at], over * 1ms)
-      @plain.resume(at, over)
-    }
-    :pause_all(over) => {
-      @real.pause_all(over * 1ms)
-      @plain.pause_all(over)
-    }
-    :resume_all(over) => {
-      @real.resume_all(over * 1ms)
-      @plain.resume_all(over)
-    }
+    :stop(pick, over) => if @picked(pick) is some(at) { @pair.stop(at, over) }
+    :stop_all(over) => @pair.stop_all(over)
+    :pause(pick, over) => if @picked(pick) is some(at) { @pair.pause(at, over) }
+    :resume(pick, over) => if @picked(pick) is some(at) { @pair.resume(at, over) }
+    :pause_all(over) => @pair.pause_all(over)
+    :resume_all(over) => @pair.resume_all(over)
     :mix(frames) => {
       var out = List.filled(2 * frames, i16(-1))
-      @real.mix(edit out)
-      expect out == @plain.mix(frames)
+      @pair.real.mix(edit out)
+      expect out == @pair.plain.mix(frames)
     }
   }
 
-  expect @real.voice_count() == @plain.voice_count()
-  for at, id in @ids { expect @real.is_playing(id) == @plain.is_playing(at) }
+  expect @pair.real.voice_count() == @pair.plain.voice_count()
+  for at, id in @pair.ids {
+    expect @pair.real.is_playing(id) == @pair.plain.is_playing(at)
+  }
 }
 
 test "any calls give the plain mixer's output" (steps: List<Step>, tag: Int) {
-  var pair = Pair { real: Mixer(1000, tag), rng: random.new(1) }
-  for step in steps { pair.run(step) }
-  pair.run(:mix(300))
+  var game = Game { pair: Pair(frames_per_ms: 1, tag: tag), rng: random.new(1) }
+  for step in steps { game.run(step) }
+  game.run(:mix(300))
 }
 
-fn Pair.random_change(edit self) -> Step {
+fn Game.random_change(edit self) -> Step {
   pick = u8(@rng.below(50))
   percent = @rng.below(101)
   over = @rng.below(1101)
@@ -141,49 +117,49 @@ fn Pair.random_change(edit self) -> Step {
 
 // Generated lists of steps seldom have many voices at once, and these are loud enough to saturate.
 test "fifty busy voices give the plain mixer's output" {
-  var pair = Pair { rng: random.new(each(1, 2, 3)) }
+  var game = Game { rng: random.new(each(1, 2, 3)) }
   for _ in 0..30 {
-    while pair.real.voice_count() < 50 {
-      pair.run(
+    while game.pair.real.voice_count() < 50 {
+      game.run(
         :play(
-          pair.rng.below(1101),
-          pair.rng.below(101),
-          pair.rng.below(101),
-          pair.rng.chance(0.5),
+          game.rng.below(1101),
+          game.rng.below(101),
+          game.rng.below(101),
+          game.rng.chance(0.5),
           0,
         )
       )
     }
 
-    for _ in 0..10 { pair.run(pair.random_change()) }
-    pair.run(:mix(pair.rng.below(200)))
+    for _ in 0..10 { game.run(game.random_change()) }
+    game.run(:mix(game.rng.below(200)))
   }
 
-  pair.run(:mix(1100))
+  game.run(:mix(1100))
 }
 
 // The mixer restarts its clock every 32,768 frames or so.
 test "glides, loops and stops carry on while the mixer's clock restarts" {
-  var pair = Pair { rng: random.new(1) }
-  pair.run(:play(777, 50, 20, true, 0))
-  for _ in 0..29 { pair.run(:mix(1100)) }
-  pair.run(:play(1100, 30, 90, false, 1100))
-  pair.run(:play(each(0, 5, 800), 60, 50, false, 0))
-  pair.run(:play(3, 20, 50, true, 0))
-  pair.run(:set_pan(3, 100, 1050))
-  pair.run(:mix(each(300, 740)))
-  pair.run(:stop(0, 900))
-  for _ in 0..3 { pair.run(:mix(500)) }
+  var game = Game { rng: random.new(1) }
+  game.run(:play(777, 50, 20, true, 0))
+  for _ in 0..29 { game.run(:mix(1100)) }
+  game.run(:play(1100, 30, 90, false, 1100))
+  game.run(:play(each(0, 5, 800), 60, 50, false, 0))
+  game.run(:play(3, 20, 50, true, 0))
+  game.run(:set_pan(3, 100, 1050))
+  game.run(:mix(each(300, 740)))
+  game.run(:stop(0, 900))
+  for _ in 0..3 { game.run(:mix(500)) }
 }
 
 test "sounds that end at or near the edge of a block give the plain mixer's output" {
-  var pair = Pair { rng: random.new(1) }
+  var game = Game { rng: random.new(1) }
   block = each(31, 32, 33, 128, 129)
   for length in [1, 31, 32, 33, 127, 128, 129, 256, 257] {
-    for looping in [false, true] { pair.run(:play(length, 20, 30, looping, 0)) }
+    for looping in [false, true] { game.run(:play(length, 20, 30, looping, 0)) }
   }
 
-  for _ in 0..400 by block { pair.run(:mix(block)) }
+  for _ in 0..400 by block { game.run(:mix(block)) }
 }
 
 // The mixer guesses where a voice is from its id, and voices that are 512 apart share a guess.
@@ -209,50 +185,50 @@ test "an id reaches its own voice among more than a thousand" {
 
 // The mixer adds voices in groups of 64, for at most 1,024 frames at a time.
 test "more voices than a group give the plain mixer's output" {
-  var pair = Pair { rng: random.new(1) }
+  var game = Game { rng: random.new(1) }
   for _ in 0..each(64, 65, 130) {
-    pair.run(
-      :play(pair.rng.below(1101), pair.rng.below(40), pair.rng.below(101), pair.rng.chance(0.7), 0)
+    game.run(
+      :play(game.rng.below(1101), game.rng.below(40), game.rng.below(101), game.rng.chance(0.7), 0)
     )
   }
 
-  for frames in [20, 1100, 150] { pair.run(:mix(frames)) }
+  for frames in [20, 1100, 150] { game.run(:mix(frames)) }
 }
 
 test "pitched sounds that end at or near the edge of a block give the plain mixer's output" {
-  var pair = Pair { rng: random.new(1) }
+  var game = Game { rng: random.new(1) }
   (block, pitch) = (each(1, 32, 33, 128, 129), each(125, 500, 999, 2000, 8000))
   for length in [1, 2, 16, 17, 63, 64, 65, 128, 129, 255, 256, 257, 258, 1024, 1025] {
-    for looping in [false, true] { pair.run(:play_pitched(length, 10, looping, 0, pitch)) }
+    for looping in [false, true] { game.run(:play_pitched(length, 10, looping, 0, pitch)) }
   }
 
-  for _ in 0..400 by block { pair.run(:mix(block)) }
+  for _ in 0..400 by block { game.run(:mix(block)) }
 }
 
 // It's back on a whole sample after the first of these glides, and between two after the second.
 test "a voice goes from pitch 1 and back to it, while the mixer's clock restarts" {
-  var pair = Pair { rng: random.new(1) }
-  pair.run(:play(777, 50, 20, true, 0))
-  for _ in 0..29 { pair.run(:mix(1100)) }
-  pair.run(:set_pitch(0, each(2000, 1234), 0))
-  pair.run(:mix(each(300, 740)))
-  pair.run(:set_pitch(0, 1000, 0))
-  pair.run(:play_at_rate(1100, false, 900, 441))
-  for _ in 0..10 { pair.run(:mix(100)) }
+  var game = Game { rng: random.new(1) }
+  game.run(:play(777, 50, 20, true, 0))
+  for _ in 0..29 { game.run(:mix(1100)) }
+  game.run(:set_pitch(0, each(2000, 1234), 0))
+  game.run(:mix(each(300, 740)))
+  game.run(:set_pitch(0, 1000, 0))
+  game.run(:play_at_rate(1100, false, 900, 441))
+  for _ in 0..10 { game.run(:mix(100)) }
 }
 
 test "a glide between the limits of speed gives the plain mixer's output" {
-  var pair = Pair { rng: random.new(1) }
+  var game = Game { rng: random.new(1) }
   rate: Rate = each(10, 1000, 50_000)
   length = each(1, 3, 1100)
   for looping in [false, true] {
-    pair.run(:play_at_rate(length, looping, 125, rate))
-    pair.run(:set_pitch(0, 8000, 0))
+    game.run(:play_at_rate(length, looping, 125, rate))
+    game.run(:set_pitch(0, 8000, 0))
   }
 
-  pair.run(:mix(300))
-  pair.run(:set_pitch(0, 125, 333))
-  pair.run(:mix(400))
+  game.run(:mix(300))
+  game.run(:set_pitch(0, 125, 333))
+  game.run(:mix(400))
 }
 
 test "any three calls on a voice that's pausing or held give the plain mixer's output" {
@@ -269,56 +245,56 @@ test "any three calls on a voice that's pausing or held give the plain mixer's o
     :set_pitch(0, 1300, 350),
   ]
 
-  var pair = Pair { rng: random.new(1) }
-  pair.run(:play(1100, 90, 30, false, 0))
-  pair.run(if each(false, true) { :pause_all(400) } else { :pause(0, 400) })
-  pair.run(:mix(each(30, 410)))
+  var game = Game { rng: random.new(1) }
+  game.run(:play(1100, 90, 30, false, 0))
+  game.run(if each(false, true) { :pause_all(400) } else { :pause(0, 400) })
+  game.run(:mix(each(30, 410)))
   for _ in 0..3 {
-    pair.run(calls[each(0..calls.size)])
-    pair.run(:mix(40))
+    game.run(calls[each(0..calls.size)])
+    game.run(:mix(40))
   }
 
-  pair.run(:mix(300))
-  pair.run(:resume(0, 0))
-  pair.run(:mix(300))
+  game.run(:mix(300))
+  game.run(:resume(0, 0))
+  game.run(:mix(300))
 }
 
 test "a voice is paused, held and resumed while the mixer's clock restarts" {
-  var pair = Pair { rng: random.new(1) }
-  pair.run(:play_pitched(each(3, 777), 50, true, 0, each(1000, 1234)))
-  for _ in 0..29 { pair.run(:mix(1100)) }
-  pair.run(:pause(0, each(0, 1100)))
-  pair.run(:set_pan(0, 0, 1100))
-  pair.run(:mix(each(700, 1100)))
-  pair.run(:resume(0, 500))
-  pair.run(:mix(700))
+  var game = Game { rng: random.new(1) }
+  game.run(:play_pitched(each(3, 777), 50, true, 0, each(1000, 1234)))
+  for _ in 0..29 { game.run(:mix(1100)) }
+  game.run(:pause(0, each(0, 1100)))
+  game.run(:set_pan(0, 0, 1100))
+  game.run(:mix(each(700, 1100)))
+  game.run(:resume(0, 500))
+  game.run(:mix(700))
 }
 
 test "a busy crowd that's paused and resumed gives the plain mixer's output" {
-  var pair = Pair { rng: random.new(each(1, 2, 3)) }
+  var game = Game { rng: random.new(each(1, 2, 3)) }
   for round in 0..12 {
-    while pair.real.voice_count() < 70 {
-      pair.run(:play(pair.rng.below(1101), pair.rng.below(60), 40, pair.rng.chance(0.7), 0))
+    while game.pair.real.voice_count() < 70 {
+      game.run(:play(game.rng.below(1101), game.rng.below(60), 40, game.rng.chance(0.7), 0))
     }
 
-    over = pair.rng.below(500)
-    pair.run(if round % 3 == 2 { :resume_all(over) } else { :pause_all(over) })
-    for _ in 0..20 { pair.run(pair.random_change()) }
-    pair.run(:mix(pair.rng.below(500)))
+    over = game.rng.below(500)
+    game.run(if round % 3 == 2 { :resume_all(over) } else { :pause_all(over) })
+    for _ in 0..20 { game.run(game.random_change()) }
+    game.run(:mix(game.rng.below(500)))
   }
 }
 
 // After 100 frames, a glide of 400 ties with a new one of 300.
 test "asking twice for one level gives the plain mixer's output" {
-  var pair = Pair { rng: random.new(1) }
-  pair.run(:play(777, 80, 30, true, 400))
+  var game = Game { rng: random.new(1) }
+  game.run(:play(777, 80, 30, true, 400))
   percent = each(0, 80)
   for over in [each(0, 400), each(0, 299, 300, 301, 1100)] {
-    pair.run(:set_volume(0, percent, over))
-    pair.run(:set_pan(0, percent, over))
-    pair.run(:set_pitch(0, 1000 + percent, over))
-    pair.run(:mix(100))
+    game.run(:set_volume(0, percent, over))
+    game.run(:set_pan(0, percent, over))
+    game.run(:set_pitch(0, 1000 + percent, over))
+    game.run(:mix(100))
   }
 
-  pair.run(:mix(1100))
+  game.run(:mix(1100))
 }

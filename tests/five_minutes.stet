@@ -2,9 +2,9 @@
 // loads. The other tests run vector code a lane at a time, and the proofs are about the source, so
 // this is built as a program, to try the real instructions.
 
-import mixer { Mixer, Sound, VoiceId }
+import mixer
 import random
-import ./plain { PlainMixer }
+import ./pair { Pair }
 
 const frames_per_ms = 48
 const rates: List<mixer.SampleRate> = [100, 22_050, 44_100, 96_000, 3_000_000]
@@ -27,11 +27,8 @@ table Load | seconds: Int | voices: Size | longest_sound: Size | largest_block: 
 
 type Game {
   load: Load,
-  real: Mixer = Mixer(1000 * frames_per_ms),
-  plain: PlainMixer = PlainMixer(1000 * frames_per_ms),
-  ids: List<VoiceId> = [],
-  // These are indexes of `ids`, which is how the plain mixer names voices.
-  playing: List<Size> = [],
+  pair: Pair = Pair(frames_per_ms),
+  playing: List<Size> = [],  // Indexes of the pair's ids.
   rng: random.Rng = random.new(1),
 }
 
@@ -57,69 +54,35 @@ fn Game.start_voice(edit self) {
   for _ in 0..@rng.below(@load.longest_sound) { samples.push(i16.wrap(@rng.next())) }
   (volume, pan, looping, ms) = (@any_volume(), @any_pan(), @rng.chance(0.5), @any_ms())
   (pitch, rate) = (@any_pitch(), @any_rate())
-  @playing.push(@ids.size)
-  @ids.push(@real.play(Sound(samples, rate), volume, pan, looping, ms * 1ms, pitch))
-  @plain.play(
-    samples,
-    volume,
-    pan,
-    looping,
-    if ms > 0 { ms * frames_per_ms } else { none },
-    pitch,
-    rate,
-  )
+  @playing.push(@pair.ids.size)
+  @pair.play(samples, volume, pan, looping, ms, pitch, rate)
 }
 
 fn Game.change_voice(edit self) {
   at = @playing[@rng.below(@playing.size)]
   (volume, pan, ms) = (@any_volume(), @any_pan(), @any_ms())
   match @rng.below(if @load.pitched { 15 } else { 9 }) {
-    0 => {
-      @real.stop(@ids[at], ms * 1ms)
-      @plain.stop(at, ms * frames_per_ms)
-    }
-    1..=4 => {
-      @real.set_volume(@ids[at], volume, ms * 1ms)
-      @plain.set_volume(at, volume, ms * frames_per_ms)
-    }
-    9..=14 => {
-      pitch = @any_pitch()
-      @real.set_pitch(@ids[at], pitch, ms * 1ms)
-      @plain.set_pitch(at, pitch, ms * frames_per_ms)
-    }
-    else => {
-      @real.set_pan(@ids[at], pan, ms * 1ms)
-      @plain.set_pan(at, pan, ms * frames_per_ms)
-    }
+    0 => @pair.stop(at, ms)
+    1..=4 => @pair.set_volume(at, volume, ms)
+    9..=14 => @pair.set_pitch(at, @any_pitch(), ms)
+    else => @pair.set_pan(at, pan, ms)
   }
 }
 
 fn Game.pause_or_resume(edit self) {
   (at, ms) = (@playing[@rng.below(@playing.size)], @any_ms())
   match @rng.below(100) {
-    0 => {
-      @real.pause_all(ms * 1ms)
-      @plain.pause_all(ms * frames_per_ms)
-    }
-    1..=5 => {
-      @real.resume_all(ms * 1ms)
-      @plain.resume_all(ms * frames_per_ms)
-    }
-    6..=52 => {
-      @real.pause(@ids[at], ms * 1ms)
-      @plain.pause(at, ms * frames_per_ms)
-    }
-    else => {
-      @real.resume(@ids[at], ms * 1ms)
-      @plain.resume(at, ms * frames_per_ms)
-    }
+    0 => @pair.pause_all(ms)
+    1..=5 => @pair.resume_all(ms)
+    6..=52 => @pair.pause(at, ms)
+    else => @pair.resume(at, ms)
   }
 }
 
 fn agrees(load: Load) -> Bool {
   var game = Game { load }, done = 0, real_time = 0s, plain_time = 0s
   while done < load.seconds * 1000 * frames_per_ms {
-    game.playing.retain(at => game.plain.is_playing(at))
+    game.playing.retain(at => game.pair.plain.is_playing(at))
     while game.playing.size < load.voices { game.start_voice() }
     game.change_voice()
     if load.pauses { game.pause_or_resume() }
@@ -127,9 +90,9 @@ fn agrees(load: Load) -> Bool {
     frames = game.rng.below(load.largest_block)
     var out = List.filled(2 * frames, i16(-1))
     start = Clock.monotonic()
-    game.real.mix(edit out)
+    game.pair.real.mix(edit out)
     middle = Clock.monotonic()
-    expected = game.plain.mix(frames)
+    expected = game.pair.plain.mix(frames)
     real_time += middle - start
     plain_time += Clock.monotonic() - middle
 
