@@ -14,7 +14,7 @@
 ## Other rules
 - Changes of volume, position and pitch on the same voice are independent. A new one can only replace its own kind, and a stopped voice's position can still be changed.
 - A voice at volume 0 keeps moving through its sound at its speed, unless it's paused.
-- A glide of speed counts in 65,536ths of a 65,536th, and the amount that it moves in a frame is rounded up. A frame's speed is that count, rounded down to a 65,536th.
+- A glide of speed counts in 65,536ths of a 65,536th, and its *stride*, which is how far it moves in a frame, is rounded up. A frame's speed is that count, rounded down to a 65,536th.
 - An empty sound ends at once, even as a loop.
 - Full volume beside a speaker is a gain of 32,764 / 32,768, so the loudest samples come out 4 smaller.
 - There's no limit on the number of voices, and none is dropped to make room for another.

@@ -133,9 +133,9 @@ pub inline fn Bus.add_any(
     invariant @has_rest_of(old self, min(count, r * lanes))
     invariant @has_added(old self, samples, min(count, r * lanes), now, volume, pan)
 
-    levels = held_after(volumes.next_row(), r, volume_frames, volume.target)
-    positions = held_after(pans.next_row(), r, pan_frames, pan.target)
-    @add_panned_row(r, samples, held_after(levels, r, i16(count), 0), positions)
+    levels = target_after(volumes.next_row(), r, volume_frames, volume.target)
+    positions = target_after(pans.next_row(), r, pan_frames, pan.target)
+    @add_panned_row(r, samples, target_after(levels, r, i16(count), 0), positions)
   }
 }
 
@@ -160,18 +160,18 @@ pub spec fn Bus.has_rest_of(self, before: Bus<rows>, from: Size) -> Bool {
 }
 
 // Replaces the levels in row `r` with the target, apart from those in the bus's first frames.
-inline fn held_after(levels: Row, r: Size, frames: i16, target: Level) -> Row {
+inline fn target_after(levels: Row, r: Size, frames: i16, target: Level) -> Row {
   require r < 256
   claim every k in 0..lanes {
     result[k] == if r * lanes + k < frames { levels[k] } else { target }
   }
 
-  var held: Row = [0; lanes]
+  var replaced: Row = [0; lanes]
   for k in 0..lanes {
-    held[k] = if i16(r * lanes + k) < frames { levels[k] } else { target }
+    replaced[k] = if i16(r * lanes + k) < frames { levels[k] } else { target }
   }
 
-  held
+  replaced
 }
 
 inline fn Bus.add_panned_row(edit self, r: Size, samples: [i16], volumes: Row, pans: Row) {
@@ -274,7 +274,7 @@ inline fn Bus.write_whole(self, edit out: [i16]) {
 type Line {
   evens: WideRow,  // Each two of these are swapped, for the sake of `next_row`.
   odds: WideRow,
-  step: i32,
+  row_slope: i32,  // How far the line rises from one row to the next.
 }
 
 spec fn Line.lane(self, k: Size) -> i32 {
@@ -285,7 +285,7 @@ spec fn Line.lane(self, k: Size) -> i32 {
 
 // The next row begins at this frame of the ramp's line.
 spec fn Line.is_at(self, glide: Ramp, frame: Size) -> Bool {
-  @step == glide.slope * lanes
+  @row_slope == glide.slope * lanes
     and frame <= 1 << 20
     and every k in 0..lanes { @lane(k) == glide.line_at(frame + k) }
 }
@@ -299,13 +299,14 @@ inline fn Line.of(ramp: Ramp, now: Frame) -> Line {
   }
 
   for k in 0..lanes / 2 { evens[k] = odds[k ^ 1] -% ramp.slope }
-  Line { evens, odds, step: ramp.slope * lanes }
+  Line { evens, odds, row_slope: ramp.slope * lanes }
 }
 
 // Returns this row's levels, which are the high halves of its values, and moves on to the next row.
 inline fn Line.next_row(edit self) -> Row {
   claim every k in 0..lanes { result[k] == (old self).lane(k) >> 16 }
-  claim @step == old @step and every k in 0..lanes { @lane(k) == (old self).lane(k) +% @step }
+  claim @row_slope == old @row_slope
+    and every k in 0..lanes { @lane(k) == (old self).lane(k) +% @row_slope }
 
   // The odd frames' levels are in place already, and one masked shuffle of bytes brings in the
   // others. If the evens were in order, the compiler would use a shift and a blend instead.
@@ -319,8 +320,8 @@ inline fn Line.next_row(edit self) -> Row {
     levels[k] = i16.wrap(u16(bytes[2 * k]) | (u16(bytes[2 * k + 1]) << 8))
   }
 
-  for k in 0..lanes / 2 { @evens[k] = @evens[k] +% @step }
-  for k in 0..lanes / 2 { @odds[k] = @odds[k] +% @step }
+  for k in 0..lanes / 2 { @evens[k] = @evens[k] +% @row_slope }
+  for k in 0..lanes / 2 { @odds[k] = @odds[k] +% @row_slope }
   levels
 }
 

@@ -10,19 +10,19 @@ import ./voice { Voice, most_rows }
 const bus_frames = most_rows * lanes
 
 // `out` begins at frame `now`. The voices are added to it if `adding` is set, and otherwise replace
-// it. Returns the place of the first voice that may have ended.
+// it. Returns the index of the first voice that may have ended.
 pub fn mix_group(edit voices: [Voice], now: Frame, adding: Bool, edit out: [i16]) -> Size? {
   require now + out.size / 2 <= last_frame
   proved require every playing in voices { playing.is_valid_at(now) }
   claim have_moved_on(old voices, voices, now, now + out.size / 2, result)
-  claim holds_mix(out, out.size / 2, models(old voices, now), adding, old out)
+  claim contains_mix(out, out.size / 2, models(old voices, now), adding, old out)
   claim if result is some(at) { at < voices.size }
 
   frames = out.size / 2
   var first_ended: Size? = none
   for done in 0..frames by bus_frames {
     // The first `done` frames are finished, the rest are untouched, and the voices have kept up.
-    invariant holds_mix(out, min(done, frames), models(old voices, now), adding, old out)
+    invariant contains_mix(out, min(done, frames), models(old voices, now), adding, old out)
     invariant have_moved_on(old voices, voices, now, now + min(done, frames), first_ended)
     invariant every i in 2 * done..out.size { out[i] == (old out)[i] }
 
@@ -59,7 +59,7 @@ simd fn mix_bus<rows>(edit voices: [Voice], now: Frame, adding: Bool, edit out: 
   require rows <= most_rows, out.size <= 2 * rows * lanes, now + out.size / 2 <= last_frame
   proved require every playing in voices { playing.is_valid_at(now) }
   claim have_moved_on(old voices, voices, now, now + out.size / 2, result)
-  claim holds_mix(out, out.size / 2, models(old voices, now), adding, old out)
+  claim contains_mix(out, out.size / 2, models(old voices, now), adding, old out)
   claim if result is some(at) { at < voices.size }
 
   end = now + out.size / 2
@@ -103,7 +103,7 @@ pub spec fn have_moved_on(
 }
 
 // The first frames of `out` are the plain sum of the voices, on top of `before` if `adding` is set.
-pub spec fn holds_mix(
+pub spec fn contains_mix(
   out: [i16],
   frames: Size,
   voices: [PlainVoice],

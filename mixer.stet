@@ -1,5 +1,5 @@
 // Mixes a game's sound effects into 16-bit stereo. Changes of volume, position and pitch always
-// glide, so they never click, and a mix that's too loud holds at the limit.
+// glide, so they never click, and a mix that's too loud stays at the limit.
 
 pub module
 
@@ -49,7 +49,7 @@ pub type Mixer {
   next_serial: Int,
   now: Frame = 0,  // The next frame to be mixed.
 
-  // No voice before this place has ended. It's none if no voice has.
+  // No voice before this index has ended. It's none if no voice has.
   sweep_from: Size? = none,
 
   // Guesses at where voices are, by their serials' low bits. A wrong one only costs a search.
@@ -132,7 +132,7 @@ pub fn Mixer.play(
   (level, position, speed) =
     (volume_level(volume), pan_level(pan), speed_of(pitch, rate, @sample_rate))
   @voices.push(Voice(serial, sound, rate, level, position, speed, looping, @now, fade_frames))
-  @remember_place(at)
+  @remember_index(at)
   VoiceId { tag: @tag, serial }
 }
 
@@ -404,7 +404,7 @@ fn Mixer.sweep(edit self, first: Size) {
 
 fn guess_for(serial: Int) -> Size { serial & (guess_count - 1) }
 
-fn Mixer.remember_place(edit self, at: Size) {
+fn Mixer.remember_index(edit self, at: Size) {
   require at < @voices.size
 
   @guesses[guess_for(@voices[at].serial)] = u16.wrap(at)
@@ -417,7 +417,7 @@ inline fn Mixer.find_and_remember(edit self, id: VoiceId) -> Size? {
   if not @owns(id) { return none }
   if @guess(id) is some(at) { return at }
   at = try @search(id)
-  @remember_place(at)
+  @remember_index(at)
   at
 }
 

@@ -3,31 +3,32 @@
 
 part proofs/model
 
-// A level on its way to a goal. All three fields count in 65,536ths of a level. A volume or a
-// position has levels from 0 to 32,766, and a voice's speed has one for each 65,536th of a sample.
-pub spec data Glide { value: Int, goal: Int, speed: Int }
+// A level on its way to a goal. Its stride is how far it moves in a frame, and all three fields
+// count in 65,536ths of a level. A volume or a position has levels from 0 to 32,766, and a voice's
+// speed has one for each 65,536th of a sample.
+pub spec data Glide { value: Int, goal: Int, stride: Int }
 
 pub spec fn Glide.resting_at(level: Int) -> Glide {
-  Glide { value: 65_536 * level, goal: 65_536 * level, speed: 0 }
+  Glide { value: 65_536 * level, goal: 65_536 * level, stride: 0 }
 }
 
 pub spec fn Glide.is_valid(self) -> Bool {
   0 <= @value <= 65_536 * 32_766
     and 0 <= @goal <= 65_536 * 32_766
-    and 0 <= @speed <= 65_536 * 128
-    and (@speed > 0 or @value == @goal)
+    and 0 <= @stride <= 65_536 * 128
+    and (@stride > 0 or @value == @goal)
 }
 
 pub spec fn Glide.level(self) -> Int { @value.floor_div(65_536) }
 
 pub spec fn Glide.distance(self) -> Int { (@goal - @value).abs() }
 
-// Sets off from the current value, at the lowest speed that arrives within the frames, or 256.
+// Sets off from the current value, with the shortest stride that arrives within the frames, or 256.
 pub spec fn Glide.aimed_at(self, level: Int, frames: Int) -> Glide {
   claim result.frames_left() <= max(frames, 256)
 
   goal = 65_536 * level
-  Glide { value: @value, goal, speed: divided_up((goal - @value).abs(), max(frames, 256)) }
+  Glide { value: @value, goal, stride: divided_up((goal - @value).abs(), max(frames, 256)) }
 }
 
 // The same, unless this glide is for that level already, and gets there no later.
@@ -40,13 +41,13 @@ pub spec fn Glide.heading_for(self, level: Int, frames: Int) -> Glide {
 
 // The number of frames that are played before the first one at the goal.
 pub spec fn Glide.frames_left(self) -> Int {
-  if @speed <= 0 { 0 } else { divided_up(@distance(), @speed) }
+  if @stride <= 0 { 0 } else { divided_up(@distance(), @stride) }
 }
 
 // The same glide, one frame later.
 pub spec fn Glide.step(self) -> Glide {
-  if @distance() <= @speed { return Glide { value: @goal, goal: @goal, speed: 0 } }
-  Glide { ..self, value: if @value < @goal { @value + @speed } else { @value - @speed } }
+  if @distance() <= @stride { return Glide { value: @goal, goal: @goal, stride: 0 } }
+  Glide { ..self, value: if @value < @goal { @value + @stride } else { @value - @stride } }
 }
 
 pub spec fn Glide.after(self, frames: Int) -> Glide {
@@ -64,8 +65,8 @@ pub spec fn Playback.length(self) -> Int { 65_536 * @samples.size }
 pub spec fn Playback.is_valid(self) -> Bool {
   1 << 24 <= @speed.value <= 1 << 40
     and 1 << 24 <= @speed.goal <= 1 << 40
-    and 0 <= @speed.speed < 1 << 32
-    and (@speed.speed > 0 or @speed.value == @speed.goal)
+    and 0 <= @speed.stride < 1 << 32
+    and (@speed.stride > 0 or @speed.value == @speed.goal)
     and (0 <= @place < @length() or (@place == @length() and (not @looping or @place == 0)))
 }
 

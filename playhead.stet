@@ -68,10 +68,10 @@ pub fn Playhead.read_and_hold(
 }
 
 // The distance from this sample to the one that will be next, after some frames at a steady speed.
-inline fn Playhead.reach(self, frames: Size, stride: Speed) -> Int {
+inline fn Playhead.reach(self, frames: Size, speed: Speed) -> Int {
   require frames <= longest_read
 
-  ((@fraction + frames * stride) >> 16) + 1
+  ((@fraction + frames * speed) >> 16) + 1
 }
 
 // The samples have to be fetched one frame at a time, but the arithmetic is vector code.
@@ -79,29 +79,29 @@ simd fn Playhead.read_steady(
   edit self,
   samples: [i16],
   looping: ProofOnly<Bool>,
-  stride: Speed,
+  speed: Speed,
   edit values: [i16],
 ) {
-  require values.size <= longest_read, @sample + @reach(values.size, stride) < samples.size
-  proved require @speed.is_resting() and stride == @speed.target
+  require values.size <= longest_read, @sample + @reach(values.size, speed) < samples.size
+  proved require @speed.is_resting() and speed == @speed.target
   claim @has_read((old self).model(samples, looping), values)
 
   spec start = @model(samples, looping)
   ahead = samples[@sample..]
   var pairs = [u32(0); longest_read], moved = Int(@fraction)
   for i in 0..values.size {
-    invariant moved == @fraction + i * stride
+    invariant moved == @fraction + i * speed
     invariant start.after(i) == Playback { ..start, place: 65_536 * @sample + moved }
     invariant every j in 0..i {
-      pair_value(pairs[j], (@fraction + j * stride) % 65_536) == start.after(j).value()
+      pair_value(pairs[j], (@fraction + j * speed) % 65_536) == start.after(j).value()
     }
 
     pairs[i] = pair_at(ahead, moved >> 16)
-    moved += stride
+    moved += speed
   }
 
   for i in 0..values.size {
-    values[i] = between_pair(pairs[i], u16.wrap(u32(@fraction) + u32(i) * stride))
+    values[i] = between_pair(pairs[i], u16.wrap(u32(@fraction) + u32(i) * speed))
   }
 
   (@sample, @fraction) = (@sample + (moved >> 16), u16.wrap(moved))

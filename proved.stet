@@ -44,7 +44,7 @@ pub fn sound_keeps_its_attack(
   claim result
 
   rate = sound.sample_rate else speakers.sample_rate
-  stride = speed_of(pitch, rate, speakers.sample_rate)
+  speed = speed_of(pitch, rate, speakers.sample_rate)
   spec others = speakers.model()
   _ = speakers.play(sound, volume, pan, false, fade_in, pitch)
   spec (voices, started) = (speakers.model(), speakers.model()[others.size])
@@ -57,18 +57,18 @@ pub fn sound_keeps_its_attack(
   }
 
   prove every i in 0..frames {
-    if i * stride < 65_536 * sound.frames {
+    if i * speed < 65_536 * sound.frames {
       started.after(i).added_to(heard(others, i))
-        == heard(others, i).plus(value_at(sound.samples(), false, i * stride), level, position)
+        == heard(others, i).plus(value_at(sound.samples(), false, i * speed), level, position)
     }
   } by {
     model.plays_steadily(started, i)
   }
 
   spec is_heard = every i in 0..frames {
-    if i * stride < 65_536 * sound.frames {
+    if i * speed < 65_536 * sound.frames {
       frame_of(out, i)
-        == heard(others, i).plus(value_at(sound.samples(), false, i * stride), level, position)
+        == heard(others, i).plus(value_at(sound.samples(), false, i * speed), level, position)
     }
   }
 
@@ -133,7 +133,7 @@ pub fn stop_all_brings_silence(
 pub proof fn stop_is_never_put_off(
   voice: PlainVoice,
   level: Int,
-  stride: Int,
+  speed: Int,
   frames: Int,
   by_id: Bool,
   left: Int,
@@ -141,7 +141,7 @@ pub proof fn stop_is_never_put_off(
   require voice.is_valid(), voice.ends_within(left), 0 <= level <= 32_766
   claim voice.with_volume(level, frames).ends_within(left)
   claim voice.with_pan(level, frames).ends_within(left)
-  claim voice.with_speed(stride, frames).ends_within(left)
+  claim voice.with_speed(speed, frames).ends_within(left)
   claim voice.with_stop(frames).ends_within(left)
   claim voice.with_pause(frames, by_id).ends_within(left)
   claim voice.with_resume(frames, by_id).ends_within(left)
@@ -440,20 +440,20 @@ pub proof fn sound_resumes_to_its_volume(
 pub proof fn same_level_is_never_later(voice: PlainVoice, level: Int, frames: Int, elapsed: Int) {
   spec volume = voice.with_volume(level, frames).volume
   spec pan = voice.with_pan(level, frames).pan
-  spec stride = voice.with_speed(level, frames).playback.speed
+  spec speed = voice.with_speed(level, frames).playback.speed
 
   require voice.is_valid(), elapsed >= 0
 
   claim if has_arrived(voice.volume, level, elapsed) { has_arrived(volume, level, elapsed) }
   claim if has_arrived(voice.pan, level, elapsed) { has_arrived(pan, level, elapsed) }
-  claim if has_arrived(voice.playback.speed, level, elapsed) { has_arrived(stride, level, elapsed) }
+  claim if has_arrived(voice.playback.speed, level, elapsed) { has_arrived(speed, level, elapsed) }
 
   model.arrives_when_due(voice.volume, elapsed)
   model.arrives_when_due(volume, elapsed)
   model.arrives_when_due(voice.pan, elapsed)
   model.arrives_when_due(pan, elapsed)
   model.arrives_when_due(voice.playback.speed, elapsed)
-  model.arrives_when_due(stride, elapsed)
+  model.arrives_when_due(speed, elapsed)
 }
 
 // A voice that was fading to silence has ended, or is held, by the time that it would have got

@@ -28,10 +28,12 @@ pub type Frame = Int where 0 <= it <= last_frame
 pub const far_future = 1 << 32
 
 const widest_gap = full * fine_per_level
-const top_speed = widest_gap / shortest_glide
+const longest_stride = widest_gap / shortest_glide
 
 type Fine = Int where 0 <= it <= widest_gap
-type Slope = i32 where -top_speed <= it <= top_speed
+
+// A glide's stride is how far it moves in a frame. A slope is a stride with a direction.
+type Slope = i32 where -longest_stride <= it <= longest_stride
 
 // From the start of its glide until it arrives, a ramp's value is origin + slope * frame. That fits
 // in 32 bits, so the origin only needs its low 32 bits, though it may be far out of range.
@@ -68,16 +70,16 @@ pub fn Ramp.straight_until(self) -> u32 {
 // A ramp's line only means something from the start of its glide. From there on its value is in
 // range, and `arrives_at` is the first frame at which the line would reach or pass the target.
 pub spec fn Ramp.is_valid_at(self, now: Size) -> Bool {
-  (value, left, speed) = (Int(@value_at(now)), Int(@arrives_at) - now, Int(@slope).abs())
+  (value, left, stride) = (Int(@value_at(now)), Int(@arrives_at) - now, Int(@slope).abs())
   distance = if @slope < 0 { value - fine(@target) } else { fine(@target) - value }
   if @slope == 0 { return @arrives_at == 0 and @origin == fine(@target) }
-  left <= 0 or (0 <= value <= widest_gap and (left - 1) * speed < distance <= left * speed)
+  left <= 0 or (0 <= value <= widest_gap and (left - 1) * stride < distance <= left * stride)
 }
 
 // What the plain mixer has in place of this ramp, at some frame.
 pub spec fn Ramp.model(self, now: Size) -> Glide {
-  speed = if now < @arrives_at { Int(@slope).abs() } else { 0 }
-  Glide { value: @value_at(now), goal: fine(@target), speed }
+  stride = if now < @arrives_at { Int(@slope).abs() } else { 0 }
+  Glide { value: @value_at(now), goal: fine(@target), stride }
 }
 
 pub spec fn Ramp.level(self, frame: Size) -> Int {
@@ -109,9 +111,9 @@ pub inline fn Ramp.glide_to(edit self, target: Level, now: Frame, frames: Int) {
   }
 
   distance = u32(gap.abs())
-  speed = speed_for(distance, frames)
-  slope = if gap < 0 { -i32(speed) } else { i32(speed) }
-  arrives_at = u32(now) + (distance - 1) / speed + 1
+  stride = stride_for(distance, frames)
+  slope = if gap < 0 { -i32(stride) } else { i32(stride) }
+  arrives_at = u32(now) + (distance - 1) / stride + 1
   self = Ramp { origin: i32(current) -% slope *% i32(now), slope, arrives_at, target }
 
   prove @is_valid_at(now)
@@ -137,11 +139,11 @@ pub inline fn Ramp.head_for(edit self, target: Level, now: Frame, frames: Int) {
   if target != @target or fresh.arrives_at < @arrives_at { self = fresh }
 }
 
-// Rounding the speed up means that a glide may be a little early, but is never late. A glide with
-// more frames than the widest gap has the lowest speed, however many more.
-inline fn speed_for(distance: u32, frames: Int) -> u32 {
+// Rounding the stride up means that a glide may be a little early, but is never late. A glide with
+// more frames than the widest gap has the shortest stride, however many more.
+inline fn stride_for(distance: u32, frames: Int) -> u32 {
   require 0 < distance <= widest_gap
-  claim 0 < result <= top_speed
+  claim 0 < result <= longest_stride
   claim result == divided_up(distance, max(frames, 256))
 
   (distance - 1) / u32(frames.clamp(shortest_glide, widest_gap)) + 1

@@ -61,7 +61,7 @@ test "restarting the clock changes no value" (from: Level, to: Level, start: Sta
   }
 }
 
-// From frame 576 on, the new glide would have a smaller step.
+// From frame 576 on, the new glide would have a shorter stride.
 test "a glide to the same target is kept if the new one would tie with it" {
   var ramp = Ramp.resting_at(full)
   ramp.glide_to(0, 0, 1000)

@@ -51,7 +51,7 @@ fn fine(speed: Speed) -> Fine { Int(speed) * fine_per_level }
 
 // What the plain mixer has in place of this glide.
 pub spec fn SpeedGlide.model(self) -> Glide {
-  Glide { value: @value, goal: fine(@target), speed: @stride }
+  Glide { value: @value, goal: fine(@target), stride: @stride }
 }
 
 pub fn SpeedGlide.resting_at(speed: Speed) -> SpeedGlide {

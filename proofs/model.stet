@@ -140,7 +140,7 @@ pub proof fn playback_stays_valid(playback: Playback, frames: Int) {
 }
 
 pub proof fn rest_is_kept(glide: Glide, frames: Int) {
-  claim if glide.speed == 0 and glide.value == glide.goal { glide.after(frames) == glide }
+  claim if glide.stride == 0 and glide.value == glide.goal { glide.after(frames) == glide }
   decreases frames
 
   if frames > 0 { rest_is_kept(glide, frames - 1) }
@@ -149,11 +149,11 @@ pub proof fn rest_is_kept(glide: Glide, frames: Int) {
 pub proof fn arrives_when_due(glide: Glide, frames: Int) {
   spec later = glide.after(frames)
 
-  require glide.speed > 0 or (glide.speed == 0 and glide.value == glide.goal), frames >= 0
+  require glide.stride > 0 or (glide.stride == 0 and glide.value == glide.goal), frames >= 0
 
   claim later.goal == glide.goal
-    and later.distance() == max(glide.distance() - frames * glide.speed, 0)
-  claim later.speed == glide.speed or (later.speed == 0 and later.distance() == 0)
+    and later.distance() == max(glide.distance() - frames * glide.stride, 0)
+  claim later.stride == glide.stride or (later.stride == 0 and later.distance() == 0)
   claim (later.value == glide.goal) == (frames >= glide.frames_left())
 
   decreases frames
@@ -205,7 +205,7 @@ pub proof fn plays_steadily(voice: PlainVoice, frames: Int) {
   spec place = voice.playback.place + frames * voice.playback.speed.level()
 
   require voice.is_valid(), not voice.paused, frames >= 0
-  require voice.volume.speed == 0, voice.pan.speed == 0, voice.playback.speed.speed == 0
+  require voice.volume.stride == 0, voice.pan.stride == 0, voice.playback.speed.stride == 0
 
   claim if place < voice.playback.length() {
     voice.after(frames) == PlainVoice { ..voice, playback: Playback { ..voice.playback, place } }

@@ -74,7 +74,7 @@ test "ten seconds at one rate and at another end a few frames apart, since speed
   _ = play_out(edit speakers, voice, frames)
 }
 
-test "a speed is held between 1/256 and 256" {
+test "a speed stays between 1/256 and 256" {
   var speakers = Mixer()
   fast = speakers.play(rising(4_294_967_295), pan: -1.0, pitch: 8.0)
   expect play_out(edit speakers, fast, 4) == [0, 1024, 2048, 3072]

@@ -3,7 +3,7 @@
 
 // A glide counts in 65,536ths of a level. Volumes and positions have levels from 0 to 32,766, and a
 // level of speed is a 65,536th of a sample.
-type Glide { now: Int, goal: Int, speed: Int }
+type Glide { now: Int, goal: Int, stride: Int }
 
 fn fine(fraction: F64) -> Int {
   65_536 * ((fraction * 32_766.0).round().to_int() else panic("a fraction is finite"))
@@ -11,7 +11,7 @@ fn fine(fraction: F64) -> Int {
 
 fn Glide.aim(edit self, goal: Int, frames: Int) {
   @goal = goal
-  @speed = (@goal - @now).abs().ceil_div(max(frames, 256))
+  @stride = (@goal - @now).abs().ceil_div(max(frames, 256))
 }
 
 // Of two glides to one goal, the sooner is followed, and the one under way if they tie.
@@ -22,11 +22,11 @@ fn Glide.ask_for(edit self, goal: Int, frames: Int) {
 }
 
 fn Glide.step(edit self) {
-  @now = if @now < @goal { min(@now + @speed, @goal) } else { max(@now - @speed, @goal) }
+  @now = if @now < @goal { min(@now + @stride, @goal) } else { max(@now - @stride, @goal) }
 }
 
 fn Glide.frames_to_go(self) -> Int {
-  if @now == @goal { 0 } else { (@goal - @now).abs().ceil_div(@speed) }
+  if @now == @goal { 0 } else { (@goal - @now).abs().ceil_div(@stride) }
 }
 
 fn times(value: Int, gain: Int) -> Int { (value * gain + 16_384).floor_div(32_768) }
@@ -68,7 +68,7 @@ fn speed_of(pitch: F64, sound_rate: u32, mixer_rate: u32) -> Int {
   (speed * 65_536.0).round().to_int() else panic("a pitch is finite")
 }
 
-// Voices are never removed, and each is named by its place in the list.
+// Voices are never removed, and each is named by its index in the list.
 pub type PlainMixer { rate: u32, voices: List<PlainVoice> }
 
 pub fn PlainMixer.new(rate: u32) -> PlainMixer { PlainMixer { rate, voices: [] } }
@@ -84,7 +84,7 @@ pub fn PlainMixer.play(
   sound_rate: u32? = none,
 ) {
   first = if not looping and fade_frames is none { fine(volume) } else { 0 }
-  var level = Glide { now: first, goal: first, speed: 0 }
+  var level = Glide { now: first, goal: first, stride: 0 }
   level.aim(fine(volume), fade_frames else 0)
   rate = sound_rate else @rate
   speed = 65_536 * speed_of(pitch, rate, @rate)
@@ -93,11 +93,11 @@ pub fn PlainMixer.play(
     samples,
     place: 0,
     rate,
-    speed: Glide { now: speed, goal: speed, speed: 0 },
+    speed: Glide { now: speed, goal: speed, stride: 0 },
     looping,
     last_volume: volume,
     volume: level,
-    pan: Glide { now: position, goal: position, speed: 0 },
+    pan: Glide { now: position, goal: position, stride: 0 },
   })
 }
 

@@ -83,7 +83,7 @@ test "an empty sound ends at once, even as a loop" {
   expect speakers.voice_count() == 0 and next_frames(edit speakers, 1) == [(0, 0)]
 }
 
-test "a mix that's too loud rises to the limit and holds there" {
+test "a mix that's too loud rises to the limit and stays there" {
   limit = each(i16.max_value(), i16.min_value())
   var speakers = Mixer()
   for _ in 0..100 { _ = speakers.play(constant(limit), looping: true) }
