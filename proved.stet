@@ -1,11 +1,27 @@
-// The rules of NOTES.md, as a listener would put them. Each function makes the real calls on any
-// mixer, and is only here to be proved. Each lemma is about the plain mixer, which the claims in
-// mixer.stet tie to the real one.
+// The rules of NOTES.md, in its order, as a listener would put them. Each function makes the real
+// calls on any mixer, and is only here to be proved. Each lemma is about the plain mixer, which the
+// claims in mixer.stet tie to the real one.
+//
+// 1. The plain mixer: the claims in mixer.stet, and `blocks_make_no_difference`.
+// 2. No jumps: `gains_never_jump`.
+// 3. No wrapping: `sum_never_wraps`.
+// 4. Stops: `stop_is_on_time`, `stop_all_brings_silence` and `stop_is_never_put_off`.
+// 5. Ids: the claims in mixer.stet that use `model_with`, `ended_id_does_nothing`,
+//    `ended_id_pauses_nothing` and `other_mixers_id_does_nothing`.
+// 6. Attack: `sound_keeps_its_attack`.
+// 7. No skips: `sound_never_drifts`, `calls_never_skip`, `speed_only_glides` and
+//    `sound_resumes_where_it_was_held`.
+// 8. Never later: `same_level_is_never_later` and `silence_is_never_later`.
+// 9. Pauses by id: `own_pause_is_kept` and `resume_by_id_undoes_both_pauses`.
+//
+// After those come README.md's other rules about pauses.
 
 import ./bus { frame_of }
 import ./mixer { Mixer, Pan, Pitch, Sound, VoiceId, Volume, pan_level, volume_level }
 import ./model { Glide, PlainVoice, Stereo, heard, limited, still_playing, value_at }
 import ./speed { speed_of }
+
+// ---- Rule 1: The plain mixer ----
 
 // Two blocks sound the same as one that's as long as both, and leave the same voices.
 pub fn blocks_make_no_difference(
@@ -28,56 +44,45 @@ pub fn blocks_make_no_difference(
   proof_only(whole == halves and at_once.model() == in_two.model())
 }
 
-// A sound that's played once with no fade-in has every frame added at the given volume and pitch,
-// from the first on, whatever else is playing. At pitch 1 and the mixer's rate, those are its
-// samples.
-pub fn sound_keeps_its_attack(
-  edit speakers: Mixer,
-  sound: Sound,
-  volume: Volume,
-  pan: Pan,
-  fade_in: Duration,
-  pitch: Pitch,
-  edit out: [i16],
-) -> ProofOnly<Bool> {
-  require out.size % 2 == 0, fade_in <= 0s
-  claim result
+// ---- Rule 2: No jumps ----
 
-  rate = sound.sample_rate else speakers.sample_rate
-  speed = speed_of(pitch, rate, speakers.sample_rate)
-  spec others = speakers.model()
-  _ = speakers.play(sound, volume, pan, false, fade_in, pitch)
-  spec (voices, started) = (speakers.model(), speakers.model()[others.size])
-  speakers.mix(edit out)
+// A frame moves a speaker's gain by at most 390 of 32,768, or 1.2%, and a call doesn't move it.
+pub proof fn gains_never_jump(voice: PlainVoice, level: Int, frames: Int, by_id: Bool) {
+  require voice.is_valid()
+  claim (voice.step().gains().left - voice.gains().left).abs() <= 390
+  claim (voice.step().gains().right - voice.gains().right).abs() <= 390
+  claim voice.with_volume(level, frames).gains() == voice.gains()
+  claim voice.with_pan(level, frames).gains() == voice.gains()
+  claim voice.with_speed(level, frames).gains() == voice.gains()
+  claim voice.with_stop(frames).gains() == voice.gains()
+  claim voice.with_pause(frames, by_id).gains() == voice.gains()
+  claim voice.with_resume(frames, by_id).gains() == voice.gains()
 
-  // The new voice's levels stay at rest as it plays, and it's added last, on top of the others.
-  spec (frames, level, position) = (out.size / 2, volume_level(volume), pan_level(pan))
-  prove every i in 0..frames {
-    heard(voices, i) == started.after(i).added_to(heard(others, i))
-  }
-
-  prove every i in 0..frames {
-    if i * speed < 65_536 * sound.frames {
-      started.after(i).added_to(heard(others, i))
-        == heard(others, i).plus(value_at(sound.samples(), false, i * speed), level, position)
-    }
-  } by {
-    model.plays_steadily(started, i)
-  }
-
-  spec is_heard = every i in 0..frames {
-    if i * speed < 65_536 * sound.frames {
-      frame_of(out, i)
-        == heard(others, i).plus(value_at(sound.samples(), false, i * speed), level, position)
-    }
-  }
-
-  spec is_as_recorded = every i in 0..min(frames, sound.frames) {
-    frame_of(out, i) == heard(others, i).plus(sound.samples()[i], level, position)
-  }
-
-  proof_only(is_heard and (pitch != 1.0 or rate != speakers.sample_rate or is_as_recorded))
+  (volume, pan, next) = (voice.volume.level(), voice.pan.level(), voice.step())
+  model.gain_is_smooth(volume, pan, next.volume.level(), next.pan.level())
+  model.gain_is_smooth(volume, 32_766 - pan, next.volume.level(), 32_766 - next.pan.level())
 }
+
+// ---- Rule 3: No wrapping ----
+
+// However loud the sum is, a voice can only push it the way that its own sample goes.
+pub proof fn sum_never_wraps(voice: PlainVoice, sum: Stereo) {
+  require voice.is_valid(),
+    voice.is_playing(),
+    sum.left == limited(sum.left),
+    sum.right == limited(sum.right)
+  claim if voice.playback.value() >= 0 {
+    sum.left <= voice.added_to(sum).left <= 32_767
+      and sum.right <= voice.added_to(sum).right <= 32_767
+  }
+
+  claim if voice.playback.value() <= 0 {
+    sum.left >= voice.added_to(sum).left >= -32_768
+      and sum.right >= voice.added_to(sum).right >= -32_768
+  }
+}
+
+// ---- Rule 4: Stops ----
 
 // A stopped sound has ended once its fade's time has been mixed.
 pub fn stop_is_on_time(
@@ -148,6 +153,8 @@ pub proof fn stop_is_never_put_off(
   claim voice.step().ends_within(max(left - 1, 0))
   claim if left == 0 { not voice.is_playing() }
 }
+
+// ---- Rule 5: Ids ----
 
 // Calls with the id of a voice that has ended change none that's playing, and don't bring it back.
 pub fn ended_id_does_nothing(
@@ -232,39 +239,60 @@ pub fn other_mixers_id_does_nothing(
   proof_only(is_untouched and not is_reported and own != stray)
 }
 
-// A frame moves a speaker's gain by at most 390 of 32,768, or 1.2%, and a call doesn't move it.
-pub proof fn gains_never_jump(voice: PlainVoice, level: Int, frames: Int, by_id: Bool) {
-  require voice.is_valid()
-  claim (voice.step().gains().left - voice.gains().left).abs() <= 390
-  claim (voice.step().gains().right - voice.gains().right).abs() <= 390
-  claim voice.with_volume(level, frames).gains() == voice.gains()
-  claim voice.with_pan(level, frames).gains() == voice.gains()
-  claim voice.with_speed(level, frames).gains() == voice.gains()
-  claim voice.with_stop(frames).gains() == voice.gains()
-  claim voice.with_pause(frames, by_id).gains() == voice.gains()
-  claim voice.with_resume(frames, by_id).gains() == voice.gains()
+// ---- Rule 6: Attack ----
 
-  (volume, pan, next) = (voice.volume.level(), voice.pan.level(), voice.step())
-  model.gain_is_smooth(volume, pan, next.volume.level(), next.pan.level())
-  model.gain_is_smooth(volume, 32_766 - pan, next.volume.level(), 32_766 - next.pan.level())
-}
+// A sound that's played once with no fade-in has every frame added at the given volume and pitch,
+// from the first on, whatever else is playing. At pitch 1 and the mixer's rate, those are its
+// samples.
+pub fn sound_keeps_its_attack(
+  edit speakers: Mixer,
+  sound: Sound,
+  volume: Volume,
+  pan: Pan,
+  fade_in: Duration,
+  pitch: Pitch,
+  edit out: [i16],
+) -> ProofOnly<Bool> {
+  require out.size % 2 == 0, fade_in <= 0s
+  claim result
 
-// However loud the sum is, a voice can only push it the way that its own sample goes.
-pub proof fn sum_never_wraps(voice: PlainVoice, sum: Stereo) {
-  require voice.is_valid(),
-    voice.is_playing(),
-    sum.left == limited(sum.left),
-    sum.right == limited(sum.right)
-  claim if voice.playback.value() >= 0 {
-    sum.left <= voice.added_to(sum).left <= 32_767
-      and sum.right <= voice.added_to(sum).right <= 32_767
+  rate = sound.sample_rate else speakers.sample_rate
+  speed = speed_of(pitch, rate, speakers.sample_rate)
+  spec others = speakers.model()
+  _ = speakers.play(sound, volume, pan, false, fade_in, pitch)
+  spec (voices, started) = (speakers.model(), speakers.model()[others.size])
+  speakers.mix(edit out)
+
+  // The new voice's levels stay at rest as it plays, and it's added last, on top of the others.
+  spec (frames, level, position) = (out.size / 2, volume_level(volume), pan_level(pan))
+  prove every i in 0..frames {
+    heard(voices, i) == started.after(i).added_to(heard(others, i))
   }
 
-  claim if voice.playback.value() <= 0 {
-    sum.left >= voice.added_to(sum).left >= -32_768
-      and sum.right >= voice.added_to(sum).right >= -32_768
+  prove every i in 0..frames {
+    if i * speed < 65_536 * sound.frames {
+      started.after(i).added_to(heard(others, i))
+        == heard(others, i).plus(value_at(sound.samples(), false, i * speed), level, position)
+    }
+  } by {
+    model.plays_steadily(started, i)
   }
+
+  spec is_heard = every i in 0..frames {
+    if i * speed < 65_536 * sound.frames {
+      frame_of(out, i)
+        == heard(others, i).plus(value_at(sound.samples(), false, i * speed), level, position)
+    }
+  }
+
+  spec is_as_recorded = every i in 0..min(frames, sound.frames) {
+    frame_of(out, i) == heard(others, i).plus(sound.samples()[i], level, position)
+  }
+
+  proof_only(is_heard and (pitch != 1.0 or rate != speakers.sample_rate or is_as_recorded))
 }
+
+// ---- Rule 7: No skips ----
 
 // However long a voice plays, it has moved by the sum of its frames' speeds until it's held, less
 // any whole turns of a loop. None of those speeds is below 1/256 or above 256.
@@ -332,61 +360,6 @@ pub proof fn speed_only_glides(voice: PlainVoice, level: Int, frames: Int, elaps
   model.arrives_when_due(changed.playback.speed, elapsed)
 }
 
-// Whatever came before a pause, the voice is held once its time (or 256 frames) is up, and at once
-// if it was silent.
-pub proof fn pause_is_on_time(voice: PlainVoice, frames: Int, by_id: Bool, elapsed: Int) {
-  require voice.is_valid(), elapsed >= 0
-  claim if elapsed >= max(frames, 256) or voice.volume.value == 0 {
-    voice.with_pause(frames, by_id).after(elapsed).is_held()
-  }
-
-  model.parts_move_apart(voice.with_pause(frames, by_id), elapsed)
-  model.fade_counts_down(voice.with_pause(frames, by_id).volume, elapsed)
-}
-
-// Nothing but a resume undoes a pause, or puts off its silence.
-pub proof fn pause_is_never_put_off(voice: PlainVoice, level: Int, frames: Int, by_id: Bool) {
-  require voice.is_valid(), voice.paused
-  claim is_held_no_later(voice.with_volume(level, frames), voice)
-  claim is_held_no_later(voice.with_pan(level, frames), voice)
-  claim is_held_no_later(voice.with_speed(level, frames), voice)
-  claim is_held_no_later(voice.with_stop(frames), voice)
-  claim is_held_no_later(voice.with_pause(frames, by_id), voice)
-}
-
-pub spec fn is_held_no_later(changed: PlainVoice, voice: PlainVoice) -> Bool {
-  changed.paused
-    and changed.volume.goal == 0
-    and changed.volume.frames_left() <= voice.volume.frames_left()
-}
-
-// A voice that's paused by its id, before or after pausing all, stays so until it's resumed by its
-// id.
-pub proof fn own_pause_is_kept(voice: PlainVoice, level: Int, frames: Int, by_id: Bool) {
-  claim has_own_pause(voice.with_pause(frames, by_id: true))
-  claim if has_own_pause(voice) {
-    has_own_pause(voice.with_volume(level, frames))
-      and has_own_pause(voice.with_pan(level, frames))
-      and has_own_pause(voice.with_speed(level, frames))
-      and has_own_pause(voice.with_stop(frames))
-      and has_own_pause(voice.with_pause(frames, by_id))
-      and voice.with_resume(frames, by_id: false) == voice
-      and has_own_pause(voice.step())
-  }
-}
-
-pub spec fn has_own_pause(voice: PlainVoice) -> Bool { voice.paused and voice.paused_by_id }
-
-// Resuming by id wakes any voice, and leaves no pause behind to outlast the next pause menu.
-pub proof fn resume_by_id_undoes_both_pauses(voice: PlainVoice, times: [Int; 3]) {
-  spec resumed = voice.with_resume(times[0], by_id: true)
-
-  require voice.is_valid()
-
-  claim not resumed.paused
-  claim not resumed.with_pause(times[1], by_id: false).with_resume(times[2], by_id: false).paused
-}
-
 // However long a voice is held, it adds nothing and doesn't end. Once it's resumed, its first frame
 // plays the very place that it was held at, and moves it on as usual.
 pub proof fn sound_resumes_where_it_was_held(
@@ -412,29 +385,7 @@ pub proof fn sound_resumes_where_it_was_held(
   model.fade_counts_down(voice.volume, waited)
 }
 
-// A pause never loses a voice's volume. Within its time (or 256 frames), the resume gets to the one
-// that the voice was at or heading for, or to one that was set in between.
-pub proof fn sound_resumes_to_its_volume(
-  voice: PlainVoice,
-  fade_out: Int,
-  pauses_by_id: Bool,
-  waited: Int,
-  level: Int,
-  fade_in: Int,
-  by_id: Bool,
-) {
-  spec later = voice.with_pause(fade_out, pauses_by_id).after(waited)
-
-  require voice.is_valid(), not voice.paused, not voice.stopped, waited >= 0
-  require by_id or not pauses_by_id
-
-  claim later.with_resume(fade_in, by_id).volume.goal == voice.volume.goal
-  claim later.with_resume(fade_in, by_id).volume.frames_left() <= max(fade_in, 256)
-  claim later.with_volume(level, 0).with_resume(fade_in, by_id).volume
-    == later.volume.aimed_at(level, fade_in)
-
-  model.parts_move_apart(voice.with_pause(fade_out, pauses_by_id), waited)
-}
+// ---- Rule 8: Never later ----
 
 // Setting the volume, position or speed that a voice is heading for never makes it arrive later.
 pub proof fn same_level_is_never_later(voice: PlainVoice, level: Int, frames: Int, elapsed: Int) {
@@ -475,4 +426,87 @@ pub proof fn silence_is_never_later(voice: PlainVoice, frames: Int, by_id: Bool,
 // The glide is heading for this level, and is there in this many frames.
 pub spec fn has_arrived(glide: Glide, level: Int, elapsed: Int) -> Bool {
   glide.goal == 65_536 * level and glide.after(elapsed).value == glide.goal
+}
+
+// ---- Rule 9: Pauses by id ----
+
+// A voice that's paused by its id, before or after pausing all, stays so until it's resumed by its
+// id.
+pub proof fn own_pause_is_kept(voice: PlainVoice, level: Int, frames: Int, by_id: Bool) {
+  claim has_own_pause(voice.with_pause(frames, by_id: true))
+  claim if has_own_pause(voice) {
+    has_own_pause(voice.with_volume(level, frames))
+      and has_own_pause(voice.with_pan(level, frames))
+      and has_own_pause(voice.with_speed(level, frames))
+      and has_own_pause(voice.with_stop(frames))
+      and has_own_pause(voice.with_pause(frames, by_id))
+      and voice.with_resume(frames, by_id: false) == voice
+      and has_own_pause(voice.step())
+  }
+}
+
+pub spec fn has_own_pause(voice: PlainVoice) -> Bool { voice.paused and voice.paused_by_id }
+
+// Resuming by id wakes any voice, and leaves no pause behind to outlast the next pause menu.
+pub proof fn resume_by_id_undoes_both_pauses(voice: PlainVoice, times: [Int; 3]) {
+  spec resumed = voice.with_resume(times[0], by_id: true)
+
+  require voice.is_valid()
+
+  claim not resumed.paused
+  claim not resumed.with_pause(times[1], by_id: false).with_resume(times[2], by_id: false).paused
+}
+
+// ---- README.md's other rules about pauses ----
+
+// Whatever came before a pause, the voice is held once its time (or 256 frames) is up, and at once
+// if it was silent.
+pub proof fn pause_is_on_time(voice: PlainVoice, frames: Int, by_id: Bool, elapsed: Int) {
+  require voice.is_valid(), elapsed >= 0
+  claim if elapsed >= max(frames, 256) or voice.volume.value == 0 {
+    voice.with_pause(frames, by_id).after(elapsed).is_held()
+  }
+
+  model.parts_move_apart(voice.with_pause(frames, by_id), elapsed)
+  model.fade_counts_down(voice.with_pause(frames, by_id).volume, elapsed)
+}
+
+// Nothing but a resume undoes a pause, or puts off its silence.
+pub proof fn pause_is_never_put_off(voice: PlainVoice, level: Int, frames: Int, by_id: Bool) {
+  require voice.is_valid(), voice.paused
+  claim is_held_no_later(voice.with_volume(level, frames), voice)
+  claim is_held_no_later(voice.with_pan(level, frames), voice)
+  claim is_held_no_later(voice.with_speed(level, frames), voice)
+  claim is_held_no_later(voice.with_stop(frames), voice)
+  claim is_held_no_later(voice.with_pause(frames, by_id), voice)
+}
+
+pub spec fn is_held_no_later(changed: PlainVoice, voice: PlainVoice) -> Bool {
+  changed.paused
+    and changed.volume.goal == 0
+    and changed.volume.frames_left() <= voice.volume.frames_left()
+}
+
+// A pause never loses a voice's volume. Within its time (or 256 frames), the resume gets to the one
+// that the voice was at or heading for, or to one that was set in between.
+pub proof fn sound_resumes_to_its_volume(
+  voice: PlainVoice,
+  fade_out: Int,
+  pauses_by_id: Bool,
+  waited: Int,
+  level: Int,
+  fade_in: Int,
+  by_id: Bool,
+) {
+  spec later = voice.with_pause(fade_out, pauses_by_id).after(waited)
+
+  require voice.is_valid(), not voice.paused, not voice.stopped, waited >= 0
+  require by_id or not pauses_by_id
+
+  claim later.with_resume(fade_in, by_id).volume.goal == voice.volume.goal
+  claim later.with_resume(fade_in, by_id).volume.frames_left() <= max(fade_in, 256)
+  claim later.with_volume(level, 0).with_resume(fade_in, by_id).volume
+    == later.volume.aimed_at(level, fade_in)
+
+  model.parts_move_apart(voice.with_pause(fade_out, pauses_by_id), waited)
 }
