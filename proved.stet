@@ -6,8 +6,8 @@
 // 2. No jumps: `gains_never_jump`.
 // 3. No wrapping: `sum_never_wraps`.
 // 4. Stops: `stop_is_on_time`, `stop_all_brings_silence` and `stop_is_never_put_off`.
-// 5. Ids: the claims in mixer.stet that use `model_with`, `ended_id_does_nothing`,
-//    `ended_id_pauses_nothing` and `other_mixers_id_does_nothing`.
+// 5. Ids: the claims in mixer.stet that use `model_with`, `ended_id_does_nothing` and
+//    `other_mixers_id_does_nothing`.
 // 6. Attack: `sound_keeps_its_attack`.
 // 7. No skips: `sound_never_drifts`, `calls_never_skip`, `speed_only_glides` and
 //    `sound_resumes_where_it_was_held`.
@@ -156,42 +156,33 @@ pub proof fn stop_is_never_put_off(
 
 // ---- Rule 5: Ids ----
 
-// Calls with the id of a voice that has ended change none that's playing, and don't bring it back.
+// Every call that takes an id and may change something.
+pub type CallById = set_volume(Volume) | set_pan(Pan) | set_pitch(Pitch) | stop | pause | resume
+
+fn make(edit speakers: Mixer, id: VoiceId, call: CallById, over: Duration) {
+  match call {
+    :set_volume(volume) => speakers.set_volume(id, volume, over)
+    :set_pan(pan) => speakers.set_pan(id, pan, over)
+    :set_pitch(pitch) => speakers.set_pitch(id, pitch, over)
+    :stop => speakers.stop(id, over)
+    :pause => speakers.pause(id, over)
+    :resume => speakers.resume(id, over)
+  }
+}
+
+// A call with the id of a voice that has ended changes none that's playing, and doesn't bring it
+// back. So the same goes for the next call.
 pub fn ended_id_does_nothing(
   edit speakers: Mixer,
   id: VoiceId,
-  volume: Volume,
-  pan: Pan,
-  pitch: Pitch,
+  call: CallById,
   over: Duration,
 ) -> ProofOnly<Bool> {
   claim result
 
   if speakers.is_playing(id) { return proof_only(true) }
   spec before = speakers.model()
-  speakers.set_volume(id, volume, over)
-  speakers.set_pan(id, pan, over)
-  speakers.set_pitch(id, pitch, over)
-  speakers.stop(id, over)
-
-  proof model.same_are_playing(before, speakers.model())
-  proof_only(
-    still_playing(speakers.model()) == still_playing(before) and not speakers.is_playing(id)
-  )
-}
-
-// The same goes for a pause or a resume.
-pub fn ended_id_pauses_nothing(
-  edit speakers: Mixer,
-  id: VoiceId,
-  resumes: Bool,
-  over: Duration,
-) -> ProofOnly<Bool> {
-  claim result
-
-  if speakers.is_playing(id) { return proof_only(true) }
-  spec before = speakers.model()
-  if resumes { speakers.resume(id, over) } else { speakers.pause(id, over) }
+  make(edit speakers, id, call, over)
 
   proof model.same_are_playing(before, speakers.model())
   proof_only(
@@ -204,6 +195,7 @@ pub fn ended_id_pauses_nothing(
 pub fn other_mixers_id_does_nothing(
   edit speakers: Mixer,
   edit other: Mixer,
+  call: CallById,
   sound: Sound,
   looping: Bool,
   volumes: [Volume; 2],
@@ -216,23 +208,8 @@ pub fn other_mixers_id_does_nothing(
 
   stray = other.play(sound, volumes[0], pans[0], looping, times[0], pitches[0])
   spec before = speakers
-  speakers.set_volume(stray, volumes[1], times[1])
-  spec after_volume = speakers
-  speakers.set_pan(stray, pans[1], times[1])
-  spec after_pan = speakers
-  speakers.set_pitch(stray, pitches[1], times[1])
-  spec after_pitch = speakers
-  speakers.pause(stray, times[1])
-  spec after_pause = speakers
-  speakers.resume(stray, times[1])
-  spec after_resume = speakers
-  speakers.stop(stray, times[1])
-  spec is_untouched = identical(after_volume, before)
-    and identical(after_pan, before)
-    and identical(after_pitch, before)
-    and identical(after_pause, before)
-    and identical(after_resume, before)
-    and identical(speakers, before)
+  make(edit speakers, stray, call, times[1])
+  spec is_untouched = identical(speakers, before)
   is_reported = speakers.is_playing(stray)
   own = speakers.play(sound, volumes[1], pans[1], looping, times[1], pitches[1])
 
