@@ -3,7 +3,7 @@
 // claims in mixer.stet tie to the real one.
 //
 // 1. The plain mixer: the claims in mixer.stet, and `blocks_make_no_difference`.
-// 2. No jumps: `gains_never_jump`.
+// 2. No jumps: `calls_keep_levels`, `levels_only_glide` and `gains_never_jump`.
 // 3. No wrapping: `sum_never_wraps`.
 // 4. Stops: `stop_is_on_time`, `stop_all_brings_silence` and `stop_is_never_put_off`.
 // 5. Ids: the claims in mixer.stet that use `model_with`, `ended_id_does_nothing` and
@@ -14,7 +14,7 @@
 // 8. Never later: `same_level_is_never_later` and `silence_is_never_later`.
 // 9. Pauses by id: `own_pause_is_kept` and `resume_by_id_undoes_both_pauses`.
 //
-// After those come README.md's other rules about pauses.
+// After those come README.md's other rules about glides, and then about pauses.
 
 import ./bus { frame_of }
 import ./mixer { Mixer, Pan, Pitch, Sound, VoiceId, Volume, pan_level, volume_level }
@@ -45,6 +45,34 @@ pub fn blocks_make_no_difference(
 }
 
 // ---- Rule 2: No jumps ----
+
+// No call changes the volume or the position that a voice has reached, even if it's silent.
+pub proof fn calls_keep_levels(voice: PlainVoice, level: Int, frames: Int, by_id: Bool) {
+  claim has_same_levels(voice.with_volume(level, frames), voice)
+  claim has_same_levels(voice.with_pan(level, frames), voice)
+  claim has_same_levels(voice.with_speed(level, frames), voice)
+  claim has_same_levels(voice.with_stop(frames), voice)
+  claim has_same_levels(voice.with_pause(frames, by_id), voice)
+  claim has_same_levels(voice.with_resume(frames, by_id), voice)
+}
+
+pub spec fn has_same_levels(changed: PlainVoice, voice: PlainVoice) -> Bool {
+  changed.volume.value == voice.volume.value and changed.pan.value == voice.pan.value
+}
+
+// In a frame, a volume or a position moves by at most 128 levels, and never turns back or
+// overshoots.
+pub proof fn levels_only_glide(voice: PlainVoice) {
+  require voice.is_valid()
+  claim is_smooth_step(voice.volume, voice.step().volume)
+  claim is_smooth_step(voice.pan, voice.step().pan)
+}
+
+pub spec fn is_smooth_step(before: Glide, after: Glide) -> Bool {
+  after.goal == before.goal
+    and (before.value <= after.value <= after.goal or after.goal <= after.value <= before.value)
+    and (after.value - before.value).abs() <= 128 * 65_536
+}
 
 // A frame moves a speaker's gain by at most 390 of 32,768, or 1.2%, and a call doesn't move it.
 pub proof fn gains_never_jump(voice: PlainVoice, level: Int, frames: Int, by_id: Bool) {
@@ -432,6 +460,45 @@ pub proof fn resume_by_id_undoes_both_pauses(voice: PlainVoice, times: [Int; 3])
 
   claim not resumed.paused
   claim not resumed.with_pause(times[1], by_id: false).with_resume(times[2], by_id: false).paused
+}
+
+// ---- README.md's other rules about glides ----
+
+// A new volume or position has arrived once its time (or 256 frames) is up. `speed_only_glides`
+// says the same of a pitch.
+pub proof fn change_is_on_time(voice: PlainVoice, level: Int, frames: Int, elapsed: Int) {
+  spec (volume, pan) = (voice.with_volume(level, frames).volume, voice.with_pan(level, frames).pan)
+
+  require voice.is_valid(), elapsed >= max(frames, 256)
+
+  claim voice.stopped or voice.paused or has_arrived(volume, level, elapsed)
+  claim has_arrived(pan, level, elapsed)
+
+  model.arrives_when_due(volume, elapsed)
+  model.arrives_when_due(pan, elapsed)
+}
+
+// A loop or a fade-in starts from silence, and any other sound at its volume. Each is at that
+// volume once its time (or 256 frames) is up.
+pub proof fn fade_in_is_on_time(
+  serial: Int,
+  samples: [i16],
+  rate: model.Rate,
+  level: Int,
+  pan: Int,
+  speed: Int,
+  looping: Bool,
+  frames: Int?,
+  elapsed: Int,
+) {
+  spec volume = PlainVoice.started(serial, samples, rate, level, pan, speed, looping, frames).volume
+
+  require elapsed >= max(frames else 0, 256)
+
+  claim volume.value == if looping or frames is not none { 0 } else { 65_536 * level }
+  claim has_arrived(volume, level, elapsed)
+
+  model.arrives_when_due(volume, elapsed)
 }
 
 // ---- README.md's other rules about pauses ----
