@@ -8,7 +8,7 @@ must only panic explicitly
 import ./bus { frame_of }
 import ./group { earliest, mix_group, models }
 import ./model { PlainVoice, Stereo, advanced, heard, still_playing }
-import ./ramp { Frame, Level, Ramp, full, last_frame }
+import ./ramp { Frame, Level, full, last_frame }
 import ./speed { speed_of }
 import ./voice { Voice }
 
@@ -59,14 +59,20 @@ pub type Mixer {
   claim every j in 0..@voices.size {
     every i in 0..j { @voices[i].serial < @voices[j].serial }
   }
+
+  // Each call's proof relies on these, about the voices and about `sweep_from`.
   claim every playing in @voices { playing.serial < @next_serial and playing.is_valid_at(@now) }
   claim if @sweep_from is some(at) { at <= @voices.size }
   claim every i in 0..(@sweep_from else @voices.size) { not @voices[i].has_ended(@now) }
+
+  // No id comes round again, and a mixer keeps its rate and its tag.
   claim every method {
     @next_serial >= old @next_serial and @sample_rate == old @sample_rate and @tag == old @tag
   }
 
-// The plain mixer's voices, oldest first. The claims say what each call does to these.
+// The plain mixer's voices, oldest first. Each call claims what it does to these, and proved.stet
+// has the rules that follow. Any other claim in this module is about something that the plain mixer
+// doesn't have: panics, allocation, finishing, the choice of ids, or the mixer's own bookkeeping.
 internal spec fn Mixer.model(self) -> [PlainVoice] {
   claim every plain in result { plain.is_valid() }
 
@@ -98,10 +104,6 @@ pub fn Mixer.play(
   fade_in: Duration = 0s,
   pitch: Pitch = 1.0,
 ) -> VoiceId {
-  claim @now == old @now
-  claim result.tag == @tag
-  claim result.serial == old @next_serial and @next_serial == result.serial + 1
-  claim @voices.size == old @voices.size + 1 and identical(@voices[..@voices.size - 1], old @voices)
   claim @model()
     == (old self).model() + [
       PlainVoice.started(
@@ -115,11 +117,11 @@ pub fn Mixer.play(
         if fade_in > 0s { @frames_for(fade_in) } else { none },
       ),
     ]
-  claim @voices.last() is some(started)
-    and started.serial == result.serial
-    and started.volume.value_at(@now)
-      == (if looping or fade_in > 0s { 0 } else { 65_536 * volume_level(volume) })
-    and @is_on_time(started.volume, fade_in)
+
+  // The plain mixer doesn't choose ids, so this is what says that one is never reused.
+  claim result.tag == @tag
+    and result.serial == old @next_serial
+    and @next_serial == result.serial + 1
 
   serial = @next_serial
   @next_serial += 1
@@ -143,13 +145,6 @@ pub fn Mixer.set_volume(edit self, id: VoiceId, volume: Volume, over: Duration =
   claim @model()
     == (old self).model_with(id, was => was.with_volume(volume_level(volume), @frames_for(over)))
   claim never panics
-  claim @now == old @now
-  claim levels_are_kept(old @voices, @voices, @now) and others_are_kept(old @voices, @voices, id)
-  claim every playing in @voices {
-    if id.tag == @tag and playing.serial == id.serial and not (playing.stopped or playing.paused) {
-      playing.volume.target == volume_level(volume) and @is_on_time(playing.volume, over)
-    }
-  }
 
   at = @find_and_remember(id) else return
   @voices[at].set_volume(volume_level(volume), @now, @frames_in(over))
@@ -161,13 +156,6 @@ pub fn Mixer.set_pan(edit self, id: VoiceId, pan: Pan, over: Duration = 0s) {
   claim @model()
     == (old self).model_with(id, was => was.with_pan(pan_level(pan), @frames_for(over)))
   claim never panics
-  claim @now == old @now
-  claim levels_are_kept(old @voices, @voices, @now) and others_are_kept(old @voices, @voices, id)
-  claim every playing in @voices {
-    if id.tag == @tag and playing.serial == id.serial {
-      playing.pan.target == pan_level(pan) and @is_on_time(playing.pan, over)
-    }
-  }
 
   at = @find_and_remember(id) else return
   @voices[at].set_pan(pan_level(pan), @now, @frames_in(over))
@@ -181,8 +169,6 @@ pub fn Mixer.set_pitch(edit self, id: VoiceId, pitch: Pitch, over: Duration = 0s
     was => was.with_speed(speed_of(pitch, was.sound_rate, @sample_rate), @frames_for(over)),
   )
   claim never panics
-  claim @now == old @now
-  claim levels_are_kept(old @voices, @voices, @now) and others_are_kept(old @voices, @voices, id)
 
   at = @find_and_remember(id) else return
   target = speed_of(pitch, @voices[at].sound_rate, @sample_rate)
@@ -194,13 +180,6 @@ pub fn Mixer.set_pitch(edit self, id: VoiceId, pitch: Pitch, over: Duration = 0s
 pub fn Mixer.stop(edit self, id: VoiceId, over: Duration = 0s) {
   claim @model() == (old self).model_with(id, was => was.with_stop(@frames_for(over)))
   claim never panics
-  claim @now == old @now
-  claim levels_are_kept(old @voices, @voices, @now) and others_are_kept(old @voices, @voices, id)
-  claim every playing in @voices {
-    if id.tag == @tag and playing.serial == id.serial {
-      playing.stopped and @is_on_time(playing.volume, over)
-    }
-  }
 
   at = @find_and_remember(id) else return
   @note_end(at)
@@ -211,9 +190,6 @@ pub fn Mixer.stop(edit self, id: VoiceId, over: Duration = 0s) {
 pub fn Mixer.stop_all(edit self, over: Duration = 0s) {
   claim @model() == (old self).model().map(was => was.with_stop(@frames_for(over)))
   claim never panics
-  claim @now == old @now
-  claim levels_are_kept(old @voices, @voices, @now)
-  claim every playing in @voices { playing.stopped and @is_on_time(playing.volume, over) }
 
   frames = @frames_in(over)
   @note_end(0)
@@ -226,8 +202,6 @@ pub fn Mixer.stop_all(edit self, over: Duration = 0s) {
 pub fn Mixer.pause(edit self, id: VoiceId, over: Duration = 0s) {
   claim @model() == (old self).model_with(id, was => was.with_pause(@frames_for(over), by_id: true))
   claim never panics
-  claim @now == old @now
-  claim levels_are_kept(old @voices, @voices, @now) and others_are_kept(old @voices, @voices, id)
 
   at = @find_and_remember(id) else return
   @voices[at].pause(@now, @frames_in(over), by_id: true)
@@ -239,8 +213,6 @@ pub fn Mixer.resume(edit self, id: VoiceId, over: Duration = 0s) {
   claim @model()
     == (old self).model_with(id, was => was.with_resume(@frames_for(over), by_id: true))
   claim never panics
-  claim @now == old @now
-  claim levels_are_kept(old @voices, @voices, @now) and others_are_kept(old @voices, @voices, id)
 
   at = @find_and_remember(id) else return
   @voices[at].resume(@now, @frames_in(over), by_id: true)
@@ -251,8 +223,6 @@ pub fn Mixer.resume(edit self, id: VoiceId, over: Duration = 0s) {
 pub fn Mixer.pause_all(edit self, over: Duration = 0s) {
   claim @model() == (old self).model().map(was => was.with_pause(@frames_for(over), by_id: false))
   claim never panics
-  claim @now == old @now
-  claim levels_are_kept(old @voices, @voices, @now)
 
   frames = @frames_in(over)
   for edit playing in @voices { playing.pause(@now, frames, by_id: false) }
@@ -262,8 +232,6 @@ pub fn Mixer.pause_all(edit self, over: Duration = 0s) {
 pub fn Mixer.resume_all(edit self, over: Duration = 0s) {
   claim @model() == (old self).model().map(was => was.with_resume(@frames_for(over), by_id: false))
   claim never panics
-  claim @now == old @now
-  claim levels_are_kept(old @voices, @voices, @now)
 
   frames = @frames_in(over)
   for edit playing in @voices { playing.resume(@now, frames, by_id: false) }
@@ -273,9 +241,6 @@ pub fn Mixer.resume_all(edit self, over: Duration = 0s) {
 pub fn Mixer.is_playing(self, id: VoiceId) -> Bool {
   claim result
     == (id.tag == @tag and @model().any(plain => plain.serial == id.serial and plain.is_playing()))
-  claim result
-    == (id.tag == @tag
-      and @voices.any(playing => playing.serial == id.serial and not playing.has_ended(@now)))
 
   @owns(id) and (@guess(id) else @search(id)) is some(at) and not @voices[at].has_ended(@now)
 }
@@ -475,23 +440,4 @@ fn nearest_level(fraction: F64) -> Level {
 
   halves = (fraction * F64(2 * full)).to_int(0, 2 * full) else panic("the fraction is from 0 to 1")
   i16((halves + 1) / 2)
-}
-
-// The ramp gets to its target within this time from now, or within 256 frames.
-spec fn Mixer.is_on_time(self, glide: Ramp, time: Duration) -> Bool {
-  glide.frames_left(@now) <= max(@frames_for(time), 256)
-}
-
-// Every voice's next frame has the volume and position that it was going to have.
-spec fn levels_are_kept(before: [Voice], after: [Voice], now: Frame) -> Bool {
-  after.size == before.size and every i, was in before {
-    after[i].volume.value_at(now) == was.volume.value_at(now)
-      and after[i].pan.value_at(now) == was.pan.value_at(now)
-  }
-}
-
-// No voice has changed at all, apart from the one with this id.
-spec fn others_are_kept(before: [Voice], after: [Voice], id: VoiceId) -> Bool {
-  after.size == before.size
-    and every i, was in before { was.serial == id.serial or identical(after[i], was) }
 }
