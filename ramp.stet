@@ -24,9 +24,6 @@ pub const last_frame = 32_768
 
 pub type Frame = Int where 0 <= it <= last_frame
 
-// Every ramp has arrived by this frame, so claims needn't look further.
-pub const far_future = 1 << 32
-
 const widest_gap = full * fine_per_level
 const longest_stride = widest_gap / shortest_glide
 
@@ -97,11 +94,6 @@ pub spec fn Ramp.is_straight(self, now: Frame, count: Size) -> Bool {
 pub inline fn Ramp.glide_to(edit self, target: Level, now: Frame, frames: Int) {
   proved require @is_valid_at(now)
   claim @is_valid_at(now) and @model(now) == (old self).model(now).aimed_at(target, frames)
-  claim @value_at(now) == (old self).value_at(now) and @target == target
-  claim @frames_left(now) <= max(frames, 256)
-  claim every frame in now..far_future {
-    is_smooth_step(@value_at(frame), @value_at(frame + 1), fine(target))
-  }
 
   current = Fine(@value_at(now))
   gap = fine(target) - current
@@ -115,21 +107,12 @@ pub inline fn Ramp.glide_to(edit self, target: Level, now: Frame, frames: Int) {
   slope = if gap < 0 { -i32(stride) } else { i32(stride) }
   arrives_at = u32(now) + (distance - 1) / stride + 1
   self = Ramp { origin: i32(current) -% slope *% i32(now), slope, arrives_at, target }
-
-  prove @is_valid_at(now)
-  prove every frame in now..far_future {
-    is_smooth_step(@value_at(frame), @value_at(frame + 1), fine(target))
-  } by {
-    follows_model(self, now, frame)
-  }
 }
 
 // Glides to a target, unless the ramp is on its way there already, and will arrive no later.
 pub inline fn Ramp.head_for(edit self, target: Level, now: Frame, frames: Int) {
   proved require @is_valid_at(now)
   claim @is_valid_at(now) and @model(now) == (old self).model(now).heading_for(target, frames)
-  claim @value_at(now) == (old self).value_at(now) and @target == target
-  claim @frames_left(now) <= max(frames, 256)
 
   var fresh = self
   fresh.glide_to(target, now, frames)
@@ -155,26 +138,14 @@ pub fn Ramp.settle(edit self, now: Frame) {
     @is_valid_at(now) and @model(now) == (old self).model(now)
   }
 
-  claim @target == old @target
-  claim every frame in now..=far_future { @value_at(frame) == (old self).value_at(frame) }
-  claim @frames_left(now) == (old self).frames_left(now)
-
   if now >= @arrives_at { self = Ramp.resting_at(@target) }
 }
 
 // Renumbers the frames, so that `now` becomes frame 0.
 pub fn Ramp.restart_clock(edit self, now: Frame) {
   claim if (old self).is_valid_at(now) { @is_valid_at(0) and @model(0) == (old self).model(now) }
-  claim @target == old @target
-  claim every frame in now..=far_future { @value_at(frame - now) == (old self).value_at(frame) }
-  claim @frames_left(0) == (old self).frames_left(now)
 
   @settle(now)
   @origin = @value_at(now)
   @arrives_at = u32(@frames_left(now))
-}
-
-// It neither turns back nor overshoots, and moves by at most 128 levels.
-spec fn is_smooth_step(before: Int, after: Int, goal: Int) -> Bool {
-  (before <= after <= goal or goal <= after <= before) and (after - before).abs() <= 128 * 65_536
 }

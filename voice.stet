@@ -8,7 +8,7 @@ import ./bus { Bus, lanes }
 import ./gain { speaker_gains }
 import ./model { PlainVoice, Playback, Stereo, limited }
 import ./playhead { Playhead }
-import ./ramp { Frame, Level, Ramp, far_future, last_frame }
+import ./ramp { Frame, Level, Ramp, last_frame }
 import ./speed { SampleRate, Speed, SpeedGlide, normal_speed }
 
 // The most rows that a bus may have. Four timed best, as eight leave few registers for the ramps.
@@ -69,7 +69,8 @@ pub type Voice {
   claim @volume.target == if @stopped or @paused { 0 } else { @chosen_volume }
   claim if @paused_by_id { @paused }
 
-  // Nothing takes back a stop, or puts off the end of its fade.
+  // Nothing takes back a stop, or puts off the end of its fade. The plain mixer says so of today's
+  // methods, and this covers any that's added.
   claim every method {
     if old @stopped { @stopped and @volume.arrives_at <= old @volume.arrives_at }
   }
@@ -138,8 +139,6 @@ pub fn Voice.new(
     looping,
     fade_frames,
   )
-  claim result.volume.target == volume
-  claim if looping or fade_frames is not none { result.volume.value_at(now) == 0 }
 
   // A loop is often cut in mid-wave, so it would click if it didn't fade in.
   fades_in = looping or fade_frames is not none
@@ -202,7 +201,6 @@ pub fn Voice.set_speed(edit self, speed: Speed, now: ProofOnly<Frame>, frames: I
 pub fn Voice.stop(edit self, now: Frame, frames: Int) {
   proved require @is_valid_at(now)
   claim @is_valid_at(now) and @model(now) == (old self).model(now).with_stop(frames)
-  claim @stopped and @volume.frames_left(now) <= max(frames, 256)
 
   @volume.head_for(0, now, frames)
   @stopped = true
@@ -232,7 +230,6 @@ pub fn Voice.resume(edit self, now: Frame, frames: Int, by_id: Bool) {
 pub fn Voice.restart_clock(edit self, now: Frame) {
   proved require @is_valid_at(now)
   claim @is_valid_at(0) and @model(0) == (old self).model(now)
-  claim @has_ended(0) == (old self).has_ended(now)
 
   @offset = min(@cursor(now), @frames())  // A voice that has ended stays at its end.
   @volume.restart_clock(now)
@@ -278,13 +275,6 @@ pub inline fn Voice.add_to<rows>(edit self, edit out: Bus<rows>, now: Frame, end
   }
 
   claim if @has_ended(end) and not (old self).has_ended(now) { result }
-  claim every frame in end..=far_future {
-    @volume.value_at(frame) == (old self).volume.value_at(frame)
-      and @pan.value_at(frame) == (old self).pan.value_at(frame)
-  }
-
-  claim @volume.frames_left(end) == (old self).volume.frames_left(end)
-  claim if @stopped and end >= (old self).volume.arrives_at { @has_ended(end) }
 
   cursor = @cursor(now)
   if cursor < @frames() - rows * lanes and end < @straight_until {
@@ -330,13 +320,6 @@ inline fn Voice.add_resampled<rows>(
   }
 
   claim if @has_ended(end) and not (old self).has_ended(now) { result }
-  claim every frame in end..=far_future {
-    @volume.value_at(frame) == (old self).volume.value_at(frame)
-      and @pan.value_at(frame) == (old self).pan.value_at(frame)
-  }
-
-  claim @volume.frames_left(end) == (old self).volume.frames_left(end)
-  claim if @stopped and end >= (old self).volume.arrives_at { @has_ended(end) }
 
   proof levels_follow_model(self, now, end - now)
   var values = [i16(0); rows * lanes]

@@ -4,21 +4,20 @@ part of ramp
 
 // Reading a ramp at a later frame is the same as taking the plain glide's steps.
 pub proof fn follows_model(ramp: Ramp, now: Size, later: Size) {
-  require ramp.is_valid_at(now), now <= later <= far_future
+  require ramp.is_valid_at(now), now <= later
   claim ramp.is_valid_at(later) and ramp.model(later) == ramp.model(now).after(later - now)
   decreases later
 
   if later > now {
     follows_model(ramp, now, later - 1)
-    takes_a_step(ramp, later - 1)
+    takes_a_step(ramp, later - 1, later)
   }
 }
 
-proof fn takes_a_step(ramp: Ramp, now: Size) {
-  require ramp.is_valid_at(now), now < far_future
-  claim if now + 1 < ramp.arrives_at { ramp.value_at(now + 1) == ramp.value_at(now) + ramp.slope }
-  claim ramp.is_valid_at(now + 1) and ramp.model(now + 1) == ramp.model(now).step()
-  claim is_smooth_step(ramp.value_at(now), ramp.value_at(now + 1), fine(ramp.target))
+proof fn takes_a_step(ramp: Ramp, now: Size, next: Size) {
+  require ramp.is_valid_at(now), next == now + 1
+  claim if next < ramp.arrives_at { ramp.value_at(next) == ramp.value_at(now) + ramp.slope }
+  claim ramp.is_valid_at(next) and ramp.model(next) == ramp.model(now).step()
 }
 
 // The vector code takes the high half of the line for the level, until the ramp arrives.
