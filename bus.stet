@@ -10,6 +10,9 @@ import ./ramp { Frame, Level, Ramp, full, levels_are_high_halves }
 // The frames in a row, which is one AVX-512 vector, two of AVX2's or four of arm64's.
 pub const lanes = 32
 
+// The most rows that a bus may have. Four timed best, as eight leave few registers for the ramps.
+pub const most_rows = 4
+
 type Row = [i16; lanes]
 type WideRow = [i32; lanes / 2]
 

@@ -2,10 +2,10 @@
 
 must only panic explicitly
 
-import ./bus { Bus, frame_of, lanes }
+import ./bus { Bus, frame_of, lanes, most_rows }
 import ./model { PlainVoice, Stereo, advanced, mixed, split_in_time, steps_add_up }
 import ./ramp { Frame, last_frame }
-import ./voice { Voice, most_rows }
+import ./voice { Voice }
 
 const bus_frames = most_rows * lanes
 

@@ -9,11 +9,12 @@ import ./bus { frame_of }
 import ./group { earliest, mix_group, models }
 import ./model { PlainVoice, Stereo, advanced, heard, still_playing }
 import ./ramp { Frame, Level, full, last_frame }
+import ./sound
 import ./speed { speed_of }
 import ./voice { Voice }
 
 // A mono recording, made by `Sound(samples, sample_rate)`. Many voices can play it at once.
-pub type Sound = voice.Sound
+pub type Sound = sound.Sound
 
 // A factor for a sound's samples, from silent at 0 to as recorded at 1.
 pub type Volume = F64 where 0.0 <= it <= 1.0

@@ -1,48 +1,16 @@
-// A recorded sound, and one playing of it.
+// One playing of a sound.
 
 must only panic explicitly
 
 part proofs/voice
 
-import ./bus { Bus, lanes }
+import ./bus { Bus, lanes, most_rows }
 import ./gain { speaker_gains }
 import ./model { PlainVoice, Playback, Stereo, limited }
 import ./playhead { Playhead }
 import ./ramp { Frame, Level, Ramp, last_frame }
+import ./sound { Sound, is_padded, padding }
 import ./speed { SampleRate, Speed, SpeedGlide, normal_speed }
-
-// The most rows that a bus may have. Four timed best, as eight leave few registers for the ramps.
-pub const most_rows = 4
-
-// A recording is followed by this much of its own start, so a bus can be filled from any sample on.
-const padding = most_rows * lanes
-
-// A mono recording. Copies share their samples, so they're cheap.
-pub type Sound {
-  padded: Frozen<List<i16>>,
-  pub readonly frames: Size,
-  pub readonly sample_rate: SampleRate?,
-}
-  claim @padded.size == @frames + padding and is_padded(@padded.value)
-
-spec fn is_padded(padded: [i16]) -> Bool {
-  opaque
-
-  padded.size >= padding
-    and every i in 0..padding { padded[padded.size - padding + i] == padded[i] }
-}
-
-pub spec fn Sound.samples(self) -> [i16] { @padded.value[..@frames] }
-
-// A sound that's given no sample rate has that of whichever mixer plays it.
-pub fn Sound.new(samples: [i16], sample_rate: SampleRate? = none) -> Sound {
-  claim result.samples() == samples and result.sample_rate == sample_rate
-
-  var padded = List.filled(samples.size + padding, i16(0))
-  padded[..samples.size].copy_from(samples)
-  for i in 0..padding { padded[samples.size + i] = padded[i] }
-  Sound { padded: Frozen.of(padded), frames: samples.size, sample_rate }
-}
 
 pub type Voice {
   pub readonly serial: Int,
@@ -119,7 +87,7 @@ type Offset = Int where -last_frame <= it <= 1 << 56
 
 pub fn Voice.new(
   serial: Int,
-  take sound: Sound,
+  sound: Sound,
   sound_rate: SampleRate,
   volume: Level,
   pan: Level,
@@ -144,7 +112,7 @@ pub fn Voice.new(
   fades_in = looping or fade_frames is not none
   var voice = Voice {
     serial,
-    padded: take sound.padded,
+    padded: sound.padded,
     sound_rate,
     offset: -now,
     speed: SpeedGlide.resting_at(speed),

@@ -47,16 +47,6 @@ proof fn next_remainder(n: Int, size: Int) {
   claim (n + 1) % size == if n % size + 1 < size { n % size + 1 } else { 0 }
 }
 
-// The padding repeats the recording, even one that's shorter than it.
-proof fn padding_repeats(padded: [i16], at: Int) {
-  require is_padded(padded), padded.size > padding, 0 <= at < padded.size
-  claim padded[at] == padded[at % (padded.size - padding)]
-  decreases at
-
-  size = padded.size - padding
-  if at >= size { padding_repeats(padded, at - size) }
-}
-
 // A voice that has faded out is still mixed, but at volume 0, which adds nothing.
 proof fn adds_as_model(voice: Voice, now: Frame, i: Frame, sum: Stereo) {
   require voice.is_valid_at(now), not voice.needs_playhead(), i < padding
@@ -75,7 +65,7 @@ proof fn adds_as_model(voice: Voice, now: Frame, i: Frame, sum: Stereo) {
   levels_follow_model(voice, now, i)
   follows_model(voice, now, i)
   if voice.cursor(now) < voice.frames() {
-    padding_repeats(voice.padded.value, voice.cursor(now) + i)
+    sound.padding_repeats(voice.padded.value, voice.cursor(now) + i)
   }
 }
 
