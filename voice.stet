@@ -12,6 +12,12 @@ import ./ramp { Frame, Level, Ramp, last_frame }
 import ./sound { Sound, is_padded, padding }
 import ./speed { SampleRate, Speed, SpeedGlide, normal_speed }
 
+// A paused voice plays on until it has faded out, and is then held at its place. A pause by id
+// outranks a pause of all, since resuming all doesn't undo it.
+type PauseState = not_paused | with_all | by_id
+
+fn PauseState.is_paused(self) -> Bool { self is not :not_paused }
+
 pub type Voice {
   pub readonly serial: Int,
   padded: Frozen<List<i16>>,
@@ -20,12 +26,11 @@ pub type Voice {
   fraction: u16 = 0,  // The 65,536ths of the way to the next sample.
   speed: SpeedGlide,
   looping: Bool,
-  pub readonly stopped: Bool = false,  // A stopped voice plays on until it has faded out.
-  pub readonly paused: Bool = false,  // So does a paused one, which is then held at its place.
-  paused_by_id: Bool = false,  // If so, resuming all leaves it paused.
+  stopped: Bool = false,  // A stopped voice plays on until it has faded out.
+  pause_state: PauseState = :not_paused,
   chosen_volume: Level,  // What it was last played at or set to, and so what it resumes to.
-  pub readonly volume: Ramp,
-  pub readonly pan: Ramp,
+  volume: Ramp,
+  pan: Ramp,
 
   // `plan` works these out from the ramps. The gains are only kept while both are at rest. A
   // pitched or paused voice is never straight, so the others' usual path needn't test for those.
@@ -34,8 +39,7 @@ pub type Voice {
   right_gain: i16 = 0,
 }
   claim @padded.size >= padding and is_padded(@padded.value)
-  claim @volume.target == if @stopped or @paused { 0 } else { @chosen_volume }
-  claim if @paused_by_id { @paused }
+  claim @volume.target == if @stopped or @pause_state.is_paused() { 0 } else { @chosen_volume }
 
   // Nothing takes back a stop, or puts off the end of its fade. The plain mixer says so of today's
   // methods, and this covers any that's added.
@@ -75,8 +79,8 @@ pub spec fn Voice.model(self, now: Frame) -> PlainVoice {
       speed: @speed.model(),
     },
     stopped: @stopped,
-    paused: @paused,
-    paused_by_id: @paused_by_id,
+    paused: @pause_state.is_paused(),
+    paused_by_id: @pause_state is :by_id,
     chosen_volume: @chosen_volume,
     volume: @volume.model(now),
     pan: @pan.model(now),
@@ -130,7 +134,7 @@ pub fn Voice.new(
 fn Voice.frames(self) -> Int { @padded.size - padding }
 
 // The sample that a frame plays, unless the recording has run out by then.
-pub fn Voice.cursor(self, now: Frame) -> Int { now + @offset }
+fn Voice.cursor(self, now: Frame) -> Int { now + @offset }
 
 // A loop goes back to its start as soon as it gets to its end, so it only ends here if it's empty.
 pub fn Voice.has_ended(self, now: Frame) -> Bool {
@@ -145,7 +149,7 @@ pub fn Voice.set_volume(edit self, volume: Level, now: Frame, frames: Int) {
 
   if @stopped { return }
   @chosen_volume = volume
-  if @paused { return }
+  if @pause_state.is_paused() { return }
   @volume.head_for(volume, now, frames)
   @plan()
 }
@@ -180,7 +184,7 @@ pub fn Voice.pause(edit self, now: Frame, frames: Int, by_id: Bool) {
   claim @is_valid_at(now) and @model(now) == (old self).model(now).with_pause(frames, by_id)
 
   @volume.head_for(0, now, frames)
-  (@paused, @paused_by_id) = (true, @paused_by_id or by_id)
+  @pause_state = if by_id or @pause_state is :by_id { :by_id } else { :with_all }
   @plan()
 }
 
@@ -188,8 +192,8 @@ pub fn Voice.resume(edit self, now: Frame, frames: Int, by_id: Bool) {
   proved require @is_valid_at(now)
   claim @is_valid_at(now) and @model(now) == (old self).model(now).with_resume(frames, by_id)
 
-  if not @paused or (@paused_by_id and not by_id) { return }
-  (@paused, @paused_by_id) = (false, false)
+  if not @pause_state.is_paused() or (@pause_state is :by_id and not by_id) { return }
+  @pause_state = :not_paused
   if not @stopped { @volume.glide_to(@chosen_volume, now, frames) }
   @plan()
 }
@@ -213,11 +217,11 @@ fn Voice.is_pitched(self) -> Bool {
 }
 
 // The clock can only give a voice's place if that moves by one sample in every frame.
-fn Voice.needs_playhead(self) -> Bool { @is_pitched() or @paused }
+fn Voice.needs_playhead(self) -> Bool { @is_pitched() or @pause_state.is_paused() }
 
 // How many of the next frames come before the voice is held.
 fn Voice.moving_frames(self, now: Frame, frames: Size) -> Size {
-  if @paused { min(@volume.frames_left(now), frames) } else { frames }
+  if @pause_state.is_paused() { min(@volume.frames_left(now), frames) } else { frames }
 }
 
 inline fn Voice.plan(edit self) {
@@ -324,7 +328,7 @@ inline fn Voice.resample(edit self, edit values: [i16], now: Frame, end: Frame) 
   // The plain mixer's place stays in the recording, so this one does.
   proof model.playback_stays_valid(start, moved)
   var head = Playhead { sample: min(@cursor(now), @frames()), fraction: @fraction, speed: @speed }
-  if @paused {
+  if @pause_state.is_paused() {
     moving = @moving_frames(now, values.size)
     head.read_and_hold(@padded.value[..@frames()], @looping, moving, edit values)
   } else {

@@ -108,7 +108,7 @@ proof fn plays_its_samples<rows>(voice: Voice, out: Bus<rows>, now: Frame, end: 
 proof fn adds_value(voice: Voice, now: Frame, i: Frame, value: Int, sum: Stereo) {
   require voice.is_valid_at(now)
   require value == voice.model(now).playback.after(i).value()
-    or (voice.paused and i >= voice.volume.frames_left(now))
+    or (voice.pause_state.is_paused() and i >= voice.volume.frames_left(now))
   require sum.left == limited(sum.left), sum.right == limited(sum.right)
   claim voice.model(now).after(i).added_to(sum)
     == sum.plus(value, voice.volume.level(now + i), voice.pan.level(now + i))
