@@ -241,27 +241,71 @@ inline fn Voice.plan(edit self) {
 pub inline fn Voice.add_to<rows>(edit self, edit out: Bus<rows>, now: Frame, end: Frame) -> Bool {
   require rows <= most_rows, now <= end <= now + rows * lanes
   proved require @is_valid_at(now)
-  claim @is_valid_at(end) and @model(end) == (old self).model(now).after(end - now)
-  claim every i in 0..end - now {
-    out.frame(i) == (old self).model(now).after(i).added_to((old out).frame(i))
+  claim @has_played(old self, out, old out, now, end, result)
+
+  if @cursor(now) < @frames() - rows * lanes and end < @straight_until {
+    @add_straight(edit out, now, proof_only(end))
+    false
+  } else if @needs_playhead() {
+    @add_by_playhead(edit out, now, end)
+  } else {
+    @add_near_an_end(edit out, now, end)
   }
+}
 
-  claim if @has_ended(end) and not (old self).has_ended(now) { result }
+// What each way of adding a voice has to do. From `now` to `end`, it has added what the plain voice
+// adds and has moved on as that does. If it ended on the way, it has said so.
+pub spec fn Voice.has_played<rows>(
+  self,
+  was: Voice,
+  out: Bus<rows>,
+  out_before: Bus<rows>,
+  now: Frame,
+  end: Frame,
+  says_ended: Bool,
+) -> Bool {
+  now <= end <= now + rows * lanes
+    and @is_valid_at(end)
+    and @model(end) == was.model(now).after(end - now)
+    and (says_ended or was.has_ended(now) or not @has_ended(end))
+    and every i in 0..end - now {
+      out.frame(i) == was.model(now).after(i).added_to(out_before.frame(i))
+    }
+}
 
-  cursor = @cursor(now)
-  if cursor < @frames() - rows * lanes and end < @straight_until {
-    proof plays_its_samples(self, out, now, end)
-    @add_straight(edit out, @padded.value[cursor..], proof_only(end - now), now)
-    return false
-  }
+// The usual way, for a bus in which neither the recording nor a glide ends. The voice needs no
+// change, since it reads its place and its levels from the clock.
+inline fn Voice.add_straight<rows>(self, edit out: Bus<rows>, now: Frame, end: ProofOnly<Frame>) {
+  require rows <= most_rows, @cursor(now) < @frames() - rows * lanes
+  proved require @is_valid_at(now) and now <= end <= now + rows * lanes and end < @straight_until
+  claim @has_played(self, out, old out, now, end, false)
 
-  if @needs_playhead() { return @add_resampled(edit out, now, end) }
-
-  // The recording or a glide ends about here.
   proof plays_its_samples(self, out, now, end)
-  left = @frames() - cursor
+  samples = @padded.value[@cursor(now)..]
+  if @pan.slope != 0 {
+    out.add_moving(samples, proof_only(end - now), now, @volume, @pan)
+  } else if @volume.slope != 0 {
+    out.add_fading(samples, proof_only(end - now), now, @volume, @pan.target)
+  } else if @volume.target != 0 {
+    out.add_steady(samples, @left_gain, @right_gain)
+  }
+}
+
+// For a bus in which the recording or a glide may end.
+inline fn Voice.add_near_an_end<rows>(
+  edit self,
+  edit out: Bus<rows>,
+  now: Frame,
+  end: Frame,
+) -> Bool {
+  require rows <= most_rows, now <= end <= now + rows * lanes
+  proved require @is_valid_at(now) and not @needs_playhead()
+  claim @has_played(old self, out, old out, now, end, result)
+
+  proof plays_its_samples(self, out, now, end)
+  left = @frames() - @cursor(now)
   if left <= 0 { return true }
-  samples = @padded.value[cursor..]
+  samples = @padded.value[@cursor(now)..]
   if @looping and @is_resting() {
     out.add_steady(samples, @left_gain, @right_gain)
   } else {
@@ -270,15 +314,12 @@ pub inline fn Voice.add_to<rows>(edit self, edit out: Bus<rows>, now: Frame, end
   }
 
   if @looping and left <= end - now { @offset = @cursor(end) % @frames() - end }
-  @volume.settle(end)
-  @pan.settle(end)
-  @plan()
-  @has_ended(end)
+  @finish_bus(end)
 }
 
-// Works out a value for each frame of a pitched or paused voice, and then adds those as if they
-// were the recording.
-inline fn Voice.add_resampled<rows>(
+// For a pitched or paused voice. It works out a value for each frame, and then adds those as if
+// they were the recording.
+inline fn Voice.add_by_playhead<rows>(
   edit self,
   edit out: Bus<rows>,
   now: Frame,
@@ -286,16 +327,11 @@ inline fn Voice.add_resampled<rows>(
 ) -> Bool {
   require rows <= most_rows, now <= end <= now + rows * lanes
   proved require @is_valid_at(now)
-  claim @is_valid_at(end) and @model(end) == (old self).model(now).after(end - now)
-  claim every i in 0..end - now {
-    out.frame(i) == (old self).model(now).after(i).added_to((old out).frame(i))
-  }
-
-  claim if @has_ended(end) and not (old self).has_ended(now) { result }
+  claim @has_played(old self, out, old out, now, end, result)
 
   proof levels_follow_model(self, now, end - now)
   var values = [i16(0); rows * lanes]
-  @resample(edit values[..end - now], now, end)
+  @read_values(edit values[..end - now], now, end)
   prove every i in 0..end - now {
     (old self).model(now).after(i).added_to(out.frame(i))
       == out.frame(i).plus(values[i], @volume.level(now + i), @pan.level(now + i))
@@ -309,6 +345,11 @@ inline fn Voice.add_resampled<rows>(
     out.add_any(values, rows * lanes, now, @volume, @pan)
   }
 
+  @finish_bus(end)
+}
+
+// Levels any ramp that has arrived, and plans the next bus. Returns true if the voice has ended.
+inline fn Voice.finish_bus(edit self, end: Frame) -> Bool {
   @volume.settle(end)
   @pan.settle(end)
   @plan()
@@ -316,7 +357,7 @@ inline fn Voice.add_resampled<rows>(
 }
 
 // It leaves out the values of any frames in which the voice is held, since its volume is 0 then.
-inline fn Voice.resample(edit self, edit values: [i16], now: Frame, end: Frame) {
+inline fn Voice.read_values(edit self, edit values: [i16], now: Frame, end: Frame) {
   spec start = (old self).model(now).playback
   spec moved = (old self).moving_frames(now, values.size)
 
@@ -336,24 +377,4 @@ inline fn Voice.resample(edit self, edit values: [i16], now: Frame, end: Frame) 
   }
 
   (@offset, @fraction, @speed) = (head.sample - end, head.fraction, head.speed)
-}
-
-inline fn Voice.add_straight<rows>(
-  self,
-  edit out: Bus<rows>,
-  samples: [i16],
-  count: ProofOnly<Size>,
-  now: Frame,
-) {
-  require rows * lanes <= samples.size
-  proved require @is_valid_at(now) and count <= rows * lanes and now + count <= @straight_until
-  claim out.has_added(old out, samples, count, now, @volume, @pan)
-
-  if @pan.slope != 0 {
-    out.add_moving(samples, count, now, @volume, @pan)
-  } else if @volume.slope != 0 {
-    out.add_fading(samples, count, now, @volume, @pan.target)
-  } else if @volume.target != 0 {
-    out.add_steady(samples, @left_gain, @right_gain)
-  }
 }
