@@ -18,6 +18,11 @@ type PauseState = not_paused | with_all | by_id
 
 fn PauseState.is_paused(self) -> Bool { self is not :not_paused }
 
+// How a voice's samples are found. The clock can only give its place if that moves by one sample in
+// every frame, so a pitched or paused voice needs a playhead. Both ramps are on their lines for the
+// frames before `straight_until`.
+type Route = by_playhead | by_clock(straight_until: u32)
+
 pub type Voice {
   pub readonly serial: Int,
   padded: Frozen<List<i16>>,
@@ -32,9 +37,9 @@ pub type Voice {
   volume: Ramp,
   pan: Ramp,
 
-  // `plan` works these out from the ramps. The gains are only kept while both are at rest. A
-  // pitched or paused voice is never straight, so the others' usual path needn't test for those.
-  straight_until: u32 = 0,
+  // `plan` works these out, so that each bus needn't. The gains are only kept while both ramps are
+  // at rest.
+  route: Route = :by_playhead,
   left_gain: i16 = 0,
   right_gain: i16 = 0,
 }
@@ -59,8 +64,7 @@ pub spec fn Voice.is_valid_at(self, now: Frame) -> Bool {
 }
 
 spec fn Voice.is_planned(self) -> Bool {
-  @straight_until
-      == (if @needs_playhead() { 0 } else { min(@volume.straight_until(), @pan.straight_until()) })
+  @route == @choose_route()
     and (not @is_resting()
       or (@left_gain, @right_gain) == speaker_gains(@volume.target, @pan.target))
 }
@@ -216,8 +220,10 @@ fn Voice.is_pitched(self) -> Bool {
   not @speed.is_resting() or @speed.target != normal_speed or @fraction != 0
 }
 
-// The clock can only give a voice's place if that moves by one sample in every frame.
-fn Voice.needs_playhead(self) -> Bool { @is_pitched() or @pause_state.is_paused() }
+inline fn Voice.choose_route(self) -> Route {
+  if @is_pitched() or @pause_state.is_paused() { return :by_playhead }
+  :by_clock(min(@volume.straight_until(), @pan.straight_until()))
+}
 
 // How many of the next frames come before the voice is held.
 fn Voice.moving_frames(self, now: Frame, frames: Size) -> Size {
@@ -225,12 +231,7 @@ fn Voice.moving_frames(self, now: Frame, frames: Size) -> Size {
 }
 
 inline fn Voice.plan(edit self) {
-  @straight_until = if @needs_playhead() {
-    0
-  } else {
-    min(@volume.straight_until(), @pan.straight_until())
-  }
-
+  @route = @choose_route()
   if @is_resting() {
     (@left_gain, @right_gain) = speaker_gains(@volume.target, @pan.target)
   }
@@ -243,14 +244,24 @@ pub inline fn Voice.add_to<rows>(edit self, edit out: Bus<rows>, now: Frame, end
   proved require @is_valid_at(now)
   claim @has_played(old self, out, old out, now, end, result)
 
-  if @cursor(now) < @frames() - rows * lanes and end < @straight_until {
+  if @is_straight_to(end) and @has_more_than(rows * lanes, now) {
     @add_straight(edit out, now, proof_only(end))
     false
-  } else if @needs_playhead() {
+  } else if @route is :by_playhead {
     @add_by_playhead(edit out, now, end)
   } else {
     @add_near_an_end(edit out, now, end)
   }
+}
+
+inline fn Voice.is_straight_to(self, end: Frame) -> Bool {
+  @route is :by_clock(straight_until) and end < straight_until
+}
+
+// More than this many samples are left in the recording. Comparing with `frames()` instead would
+// cost the usual way of adding a voice one more instruction.
+inline fn Voice.has_more_than(self, samples: Size, now: Frame) -> Bool {
+  @cursor(now) + samples + padding < @padded.size
 }
 
 // What each way of adding a voice has to do. From `now` to `end`, it has added what the plain voice
@@ -276,8 +287,8 @@ pub spec fn Voice.has_played<rows>(
 // The usual way, for a bus in which neither the recording nor a glide ends. The voice needs no
 // change, since it reads its place and its levels from the clock.
 inline fn Voice.add_straight<rows>(self, edit out: Bus<rows>, now: Frame, end: ProofOnly<Frame>) {
-  require rows <= most_rows, @cursor(now) < @frames() - rows * lanes
-  proved require @is_valid_at(now) and now <= end <= now + rows * lanes and end < @straight_until
+  require rows <= most_rows, @has_more_than(rows * lanes, now)
+  proved require @is_valid_at(now) and now <= end <= now + rows * lanes and @is_straight_to(end)
   claim @has_played(self, out, old out, now, end, false)
 
   proof plays_its_samples(self, out, now, end)
@@ -299,7 +310,7 @@ inline fn Voice.add_near_an_end<rows>(
   end: Frame,
 ) -> Bool {
   require rows <= most_rows, now <= end <= now + rows * lanes
-  proved require @is_valid_at(now) and not @needs_playhead()
+  proved require @is_valid_at(now) and @route is :by_clock(_)
   claim @has_played(old self, out, old out, now, end, result)
 
   proof plays_its_samples(self, out, now, end)
@@ -329,7 +340,7 @@ inline fn Voice.add_by_playhead<rows>(
   proved require @is_valid_at(now)
   claim @has_played(old self, out, old out, now, end, result)
 
-  proof levels_follow_model(self, now, end - now)
+  proof levels_and_playback_follow_model(self, now, end - now)
   var values = [i16(0); rows * lanes]
   @read_values(edit values[..end - now], now, end)
   prove every i in 0..end - now {

@@ -9,7 +9,7 @@ spec fn Voice.place_after(self, now: Frame, frames: Size) -> Int {
 }
 
 // A voice's volume and position follow their ramps, and its playback moves until it's held.
-proof fn levels_follow_model(voice: Voice, now: Frame, frames: Frame) {
+proof fn levels_and_playback_follow_model(voice: Voice, now: Frame, frames: Frame) {
   spec moving = voice.moving_frames(now, frames)
 
   require voice.is_valid_at(now)
@@ -28,14 +28,15 @@ proof fn levels_follow_model(voice: Voice, now: Frame, frames: Frame) {
   model.parts_move_apart(voice.model(now), frames)
 }
 
-proof fn follows_model(voice: Voice, now: Frame, frames: Frame) {
+// At its normal speed, a playback moves by one whole sample in each frame, as the clock does.
+proof fn unpitched_playback_follows_clock(voice: Voice, now: Frame, frames: Frame) {
   require voice.is_valid_at(now), not voice.is_pitched()
   claim voice.model(now).playback.after(frames)
     == Playback { ..voice.model(now).playback, place: 65_536 * voice.place_after(now, frames) }
   decreases frames
 
   if frames > 0 {
-    follows_model(voice, now, frames - 1)
+    unpitched_playback_follows_clock(voice, now, frames - 1)
     if voice.frames() > 0 {
       next_remainder(voice.cursor(now) + frames - 1, voice.frames())
     }
@@ -49,7 +50,7 @@ proof fn next_remainder(n: Int, size: Int) {
 
 // A voice that has faded out is still mixed, but at volume 0, which adds nothing.
 proof fn adds_as_model(voice: Voice, now: Frame, i: Frame, sum: Stereo) {
-  require voice.is_valid_at(now), not voice.needs_playhead(), i < padding
+  require voice.is_valid_at(now), voice.route is :by_clock(_), i < padding
   require sum.left == limited(sum.left), sum.right == limited(sum.right)
   claim voice.model(now).after(i).added_to(sum)
     == if voice.cursor(now) + (if voice.looping { 0 } else { i }) < voice.frames() {
@@ -62,8 +63,8 @@ proof fn adds_as_model(voice: Voice, now: Frame, i: Frame, sum: Stereo) {
       sum
     }
 
-  levels_follow_model(voice, now, i)
-  follows_model(voice, now, i)
+  levels_and_playback_follow_model(voice, now, i)
+  unpitched_playback_follows_clock(voice, now, i)
   if voice.cursor(now) < voice.frames() {
     sound.padding_repeats(voice.padded.value, voice.cursor(now) + i)
   }
@@ -71,7 +72,7 @@ proof fn adds_as_model(voice: Voice, now: Frame, i: Frame, sum: Stereo) {
 
 // What the plain voice does over a bus, in terms of the padded recording and the ramps.
 proof fn plays_its_samples<rows>(voice: Voice, out: Bus<rows>, now: Frame, end: Frame) {
-  require voice.is_valid_at(now), not voice.needs_playhead()
+  require voice.is_valid_at(now), voice.route is :by_clock(_)
   require rows <= most_rows, now <= end <= now + rows * lanes
   claim voice.volume.is_valid_at(end) and voice.pan.is_valid_at(end)
   claim voice.model(now).after(end - now) == PlainVoice {
@@ -99,8 +100,8 @@ proof fn plays_its_samples<rows>(voice: Voice, out: Bus<rows>, now: Frame, end: 
     adds_as_model(voice, now, i, out.frame(i))
   }
 
-  levels_follow_model(voice, now, end - now)
-  follows_model(voice, now, end - now)
+  levels_and_playback_follow_model(voice, now, end - now)
+  unpitched_playback_follows_clock(voice, now, end - now)
 }
 
 // A pitched voice is still mixed after its end, but with values of 0, which add nothing either. A
@@ -113,5 +114,5 @@ proof fn adds_value(voice: Voice, now: Frame, i: Frame, value: Int, sum: Stereo)
   claim voice.model(now).after(i).added_to(sum)
     == sum.plus(value, voice.volume.level(now + i), voice.pan.level(now + i))
 
-  levels_follow_model(voice, now, i)
+  levels_and_playback_follow_model(voice, now, i)
 }
