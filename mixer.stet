@@ -8,19 +8,20 @@ must only panic explicitly
 import ./bus { frame_of }
 import ./group { earliest, mix_group, models }
 import ./model { PlainVoice, Stereo, advanced, heard, still_playing }
-import ./ramp { Frame, Level, full, last_frame }
+import ./ramp { Frame, last_frame }
 import ./sound
 import ./speed { speed_of }
+import ./units { frames_for, frames_in, pan_level, volume_level }
 import ./voice { Voice }
 
 // A mono recording, made by `Sound(samples, sample_rate)`. Many voices can play it at once.
 pub type Sound = sound.Sound
 
 // A factor for a sound's samples, from silent at 0 to as recorded at 1.
-pub type Volume = F64 where 0.0 <= it <= 1.0
+pub type Volume = units.Volume
 
 // A position, from the left speaker at -1 to the right one at 1.
-pub type Pan = F64 where -1.0 <= it <= 1.0
+pub type Pan = units.Pan
 
 // How fast a sound plays, from 0.125 to 8. At 2, it's an octave higher and half as long.
 pub type Pitch = speed.Pitch
@@ -115,7 +116,7 @@ pub fn Mixer.play(
         pan_level(pan),
         speed_of(pitch, sound.sample_rate else @sample_rate, @sample_rate),
         looping,
-        if fade_in > 0s { @frames_for(fade_in) } else { none },
+        if fade_in > 0s { frames_for(fade_in, @sample_rate) } else { none },
       ),
     ]
 
@@ -130,7 +131,7 @@ pub fn Mixer.play(
   if sound.frames == 0 { @note_end(at) }
 
   // A fade-in counts even if it's shorter than a frame.
-  fade_frames: Int? = if fade_in > 0s { @frames_in(fade_in) } else { none }
+  fade_frames: Int? = if fade_in > 0s { frames_in(fade_in, @sample_rate) } else { none }
   rate = sound.sample_rate else @sample_rate
   (level, position, speed) =
     (volume_level(volume), pan_level(pan), speed_of(pitch, rate, @sample_rate))
@@ -143,23 +144,27 @@ pub fn Mixer.play(
 // unless it's to the same volume and arrives no later. It does nothing to a voice that has been
 // stopped, and only chooses what a paused one will resume to.
 pub fn Mixer.set_volume(edit self, id: VoiceId, volume: Volume, over: Duration = 0s) {
-  claim @model()
-    == (old self).model_with(id, was => was.with_volume(volume_level(volume), @frames_for(over)))
+  claim @model() == (old self).model_with(
+    id,
+    was => was.with_volume(volume_level(volume), frames_for(over, @sample_rate)),
+  )
   claim never panics
 
   at = @find_and_remember(id) else return
-  @voices[at].set_volume(volume_level(volume), @now, @frames_in(over))
+  @voices[at].set_volume(volume_level(volume), @now, frames_in(over, @sample_rate))
 }
 
 // Glides from the voice's current position to a new one, unless it's already due there no later.
 // That doesn't disturb a fade.
 pub fn Mixer.set_pan(edit self, id: VoiceId, pan: Pan, over: Duration = 0s) {
-  claim @model()
-    == (old self).model_with(id, was => was.with_pan(pan_level(pan), @frames_for(over)))
+  claim @model() == (old self).model_with(
+    id,
+    was => was.with_pan(pan_level(pan), frames_for(over, @sample_rate)),
+  )
   claim never panics
 
   at = @find_and_remember(id) else return
-  @voices[at].set_pan(pan_level(pan), @now, @frames_in(over))
+  @voices[at].set_pan(pan_level(pan), @now, frames_in(over, @sample_rate))
 }
 
 // Glides from the voice's current pitch to a new one, unless it's already due there no later. That
@@ -167,32 +172,35 @@ pub fn Mixer.set_pan(edit self, id: VoiceId, pan: Pan, over: Duration = 0s) {
 pub fn Mixer.set_pitch(edit self, id: VoiceId, pitch: Pitch, over: Duration = 0s) {
   claim @model() == (old self).model_with(
     id,
-    was => was.with_speed(speed_of(pitch, was.sound_rate, @sample_rate), @frames_for(over)),
+    was => was.with_speed(
+      speed_of(pitch, was.sound_rate, @sample_rate),
+      frames_for(over, @sample_rate),
+    ),
   )
   claim never panics
 
   at = @find_and_remember(id) else return
   target = speed_of(pitch, @voices[at].sound_rate, @sample_rate)
-  @voices[at].set_speed(target, proof_only(@now), @frames_in(over))
+  @voices[at].set_speed(target, proof_only(@now), frames_in(over, @sample_rate))
 }
 
 // Fades the voice out from its current volume, and then ends it. If it's fading to silence already,
 // for any reason, it follows the quicker fade.
 pub fn Mixer.stop(edit self, id: VoiceId, over: Duration = 0s) {
-  claim @model() == (old self).model_with(id, was => was.with_stop(@frames_for(over)))
+  claim @model() == (old self).model_with(id, was => was.with_stop(frames_for(over, @sample_rate)))
   claim never panics
 
   at = @find_and_remember(id) else return
   @note_end(at)
-  @voices[at].stop(@now, @frames_in(over))
+  @voices[at].stop(@now, frames_in(over, @sample_rate))
 }
 
 // Stops every voice, as `stop` does.
 pub fn Mixer.stop_all(edit self, over: Duration = 0s) {
-  claim @model() == (old self).model().map(was => was.with_stop(@frames_for(over)))
+  claim @model() == (old self).model().map(was => was.with_stop(frames_for(over, @sample_rate)))
   claim never panics
 
-  frames = @frames_in(over)
+  frames = frames_in(over, @sample_rate)
   @note_end(0)
   for edit playing in @voices { playing.stop(@now, frames) }
 }
@@ -201,40 +209,45 @@ pub fn Mixer.stop_all(edit self, over: Duration = 0s) {
 // its id. If it's fading to silence already, it follows the quicker fade. To a stopped voice, it's
 // like a second stop.
 pub fn Mixer.pause(edit self, id: VoiceId, over: Duration = 0s) {
-  claim @model() == (old self).model_with(id, was => was.with_pause(@frames_for(over), by_id: true))
+  claim @model()
+    == (old self).model_with(id, was => was.with_pause(frames_for(over, @sample_rate), by_id: true))
   claim never panics
 
   at = @find_and_remember(id) else return
-  @voices[at].pause(@now, @frames_in(over), by_id: true)
+  @voices[at].pause(@now, frames_in(over, @sample_rate), by_id: true)
 }
 
 // Lets a voice move again, however it was paused, and glides to the volume that it was last played
 // at or set to. A stopped voice goes on fading out.
 pub fn Mixer.resume(edit self, id: VoiceId, over: Duration = 0s) {
-  claim @model()
-    == (old self).model_with(id, was => was.with_resume(@frames_for(over), by_id: true))
+  claim @model() == (old self).model_with(
+    id,
+    was => was.with_resume(frames_for(over, @sample_rate), by_id: true),
+  )
   claim never panics
 
   at = @find_and_remember(id) else return
-  @voices[at].resume(@now, @frames_in(over), by_id: true)
+  @voices[at].resume(@now, frames_in(over, @sample_rate), by_id: true)
 }
 
 // Pauses every voice, as `pause` does, but `resume_all` can undo this. A sound that's played
 // afterwards plays as usual.
 pub fn Mixer.pause_all(edit self, over: Duration = 0s) {
-  claim @model() == (old self).model().map(was => was.with_pause(@frames_for(over), by_id: false))
+  claim @model()
+    == (old self).model().map(was => was.with_pause(frames_for(over, @sample_rate), by_id: false))
   claim never panics
 
-  frames = @frames_in(over)
+  frames = frames_in(over, @sample_rate)
   for edit playing in @voices { playing.pause(@now, frames, by_id: false) }
 }
 
 // Resumes every paused voice, as `resume` does, apart from those that were paused by their ids.
 pub fn Mixer.resume_all(edit self, over: Duration = 0s) {
-  claim @model() == (old self).model().map(was => was.with_resume(@frames_for(over), by_id: false))
+  claim @model()
+    == (old self).model().map(was => was.with_resume(frames_for(over, @sample_rate), by_id: false))
   claim never panics
 
-  frames = @frames_in(over)
+  frames = frames_in(over, @sample_rate)
   for edit playing in @voices { playing.resume(@now, frames, by_id: false) }
 }
 
@@ -400,45 +413,4 @@ fn Mixer.search(self, id: VoiceId) -> Size? {
 
   at = @voices.partition_point(playing => playing.serial < id.serial)
   if @voices.get(at) is some(found) and found.serial == id.serial { at } else { none }
-}
-
-// The whole frames in a time.
-internal spec fn Mixer.frames_for(self, time: Duration) -> Int {
-  min(max(time.micros(), 0) * @sample_rate / 1_000_000, Int.max_value())
-}
-
-inline fn Mixer.frames_in(self, time: Duration) -> Int {
-  claim same as Mixer.frames_in_any
-  claim result == @frames_for(time)
-
-  // Up to half an hour, the product fits in 64 bits.
-  micros = time.micros()
-  if 0 <= micros < 1 << 31 { micros * @sample_rate / 1_000_000 } else { @frames_in_any(time) }
-}
-
-// A time with more frames than an Int can count is as good as forever.
-fn Mixer.frames_in_any(self, time: Duration) -> Int {
-  max(time.micros(), 0).mul_div(@sample_rate, 1_000_000, :floor) else Int.max_value()
-}
-
-internal fn volume_level(volume: Volume) -> Level {
-  claim (F64(result) - 32_766.0 * volume).abs() <= 0.500_01
-
-  nearest_level(volume)
-}
-
-internal fn pan_level(pan: Pan) -> Level {
-  claim (F64(result) - 16_383.0 * (pan + 1.0)).abs() <= 0.500_01
-
-  nearest_level((pan + 1.0) / 2.0)
-}
-
-// Doubling a float is exact, so this rounds just as `round` does, and is quicker.
-fn nearest_level(fraction: F64) -> Level {
-  proved require 0.0 <= fraction <= 1.0
-  claim never panics
-  claim (F64(result) - fraction * F64(full)).abs() <= 0.500001
-
-  halves = (fraction * F64(2 * full)).to_int(0, 2 * full) else panic("the fraction is from 0 to 1")
-  i16((halves + 1) / 2)
 }

@@ -17,9 +17,10 @@
 // After those come README.md's other rules about glides, and then about pauses.
 
 import ./bus { frame_of }
-import ./mixer { Mixer, Pan, Pitch, Sound, VoiceId, Volume, pan_level, volume_level }
+import ./mixer { Mixer, Pan, Pitch, Sound, VoiceId, Volume }
 import ./model { Glide, PlainVoice, Stereo, heard, limited, still_playing, value_at }
 import ./speed { speed_of }
+import ./units { frames_for, pan_level, volume_level }
 
 // ---- Rule 1: The plain mixer ----
 
@@ -123,7 +124,7 @@ pub fn stop_is_on_time(
   claim result
 
   speakers.stop(id, over)
-  spec (stopped, deadline) = (speakers.model(), max(speakers.frames_for(over), 256))
+  spec (stopped, deadline) = (speakers.model(), max(frames_for(over, speakers.sample_rate), 256))
   speakers.mix(edit out)
 
   spec frames = out.size / 2
@@ -152,7 +153,7 @@ pub fn stop_all_brings_silence(
   claim result
 
   speakers.stop_all(over)
-  spec (stopped, deadline) = (speakers.model(), max(speakers.frames_for(over), 256))
+  spec (stopped, deadline) = (speakers.model(), max(frames_for(over, speakers.sample_rate), 256))
   speakers.mix(edit out)
 
   prove every i in deadline..out.size / 2 { heard(stopped, i) == Stereo { left: 0, right: 0 } } by {

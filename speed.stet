@@ -4,6 +4,7 @@ must only panic explicitly
 
 import ./model { Glide }
 import ./ramp { fine_per_level, shortest_glide }
+import ./units { nearest }
 
 // A factor for how fast a sound plays. At 2, it's an octave higher and half as long.
 pub type Pitch = F64 where 0.125 <= it <= 8.0
@@ -26,13 +27,7 @@ pub fn speed_of(pitch: Pitch, sound_rate: SampleRate, mixer_rate: SampleRate) ->
   claim (F64(result) - exact.clamp(256.0, 16_777_216.0)).abs() <= 0.500_01
   claim if pitch == 1.0 and sound_rate == mixer_rate { result == 65_536 }
 
-  nearest_speed(pitch * F64(sound_rate) / F64(mixer_rate) * F64(normal_speed))
-}
-
-// Doubling a float is exact, so this rounds just as `round` does, and is quicker.
-fn nearest_speed(exact: F64) -> Speed {
-  halves = (2.0 * exact).to_int_clamped(2 * slowest, 2 * fastest)
-  u32((halves + 1) / 2)
+  u32(nearest(pitch * F64(sound_rate) / F64(mixer_rate) * F64(normal_speed), slowest, fastest))
 }
 
 type Fine = Int where slowest * fine_per_level <= it <= fastest * fine_per_level
