@@ -5,6 +5,8 @@ pub module
 
 must only panic explicitly
 
+part lookup, passes, sweep
+
 import ./bus { frame_of }
 import ./group { earliest, mix_group, models }
 import ./model { PlainVoice, Stereo, advanced, heard, still_playing }
@@ -36,13 +38,6 @@ pub type SampleRate = speed.SampleRate
 pub type VoiceId { internal readonly tag: Int, internal readonly serial: Int }
 
 VoiceId is Equal
-
-// A processor can only read ahead in so many recordings at once: 100 took twice as long for each
-// voice as 64. So more voices are mixed in groups, and each group goes on for several buses.
-const group_size = 64
-const longest_pass = 1024
-
-const guess_count = 512
 
 pub type Mixer {
   pub readonly sample_rate: SampleRate,
@@ -287,130 +282,4 @@ pub fn Mixer.mix(edit self, edit out: [i16]) {
   }
 
   @drop_ended()
-}
-
-// Takes one group of voices after another through all of `out`. There's usually only one.
-fn Mixer.mix_pass(edit self, edit out: [i16]) {
-  require out.size <= 2 * longest_pass
-
-  // So once a voice has ended, it costs at most the rest of one pass, however long the block is.
-  proved require every playing in @voices { not playing.has_ended(@now) }
-
-  claim every i in 0..out.size / 2 { frame_of(out, i) == heard((old self).model(), i) }
-  claim @model() == advanced((old self).model(), out.size / 2)
-
-  frames = out.size / 2
-  var now = @now, sweep_from = @sweep_from
-  if now + frames > last_frame {
-    for edit playing in @voices { playing.restart_clock(now) }
-    now = 0
-  }
-
-  spec before = (old self).model()
-  for first in 0..max(@voices.size, 1) by group_size {
-    invariant every i, playing in @voices {
-      if i < first {
-        playing.model(now + frames) == before[i].after(frames)
-      } else {
-        playing.model(now) == before[i]
-      }
-    }
-
-    // The sweep will start at or before the first voice that has ended.
-    invariant every i in 0..(sweep_from else @voices.size) {
-      i >= @voices.size or not @voices[i].has_ended(if i < first { now + frames } else { now })
-    }
-
-    invariant if first > 0 {
-      every i in 0..frames {
-        frame_of(out, i) == heard(before[..min(first, before.size)], i)
-      }
-    }
-
-    // Adding this group to the sum of the earlier ones is the same as adding them all in order.
-    spec end = min(first + group_size, @voices.size)
-    prove models(@voices[first..end], now) == before[first..end]
-    prove every i in 0..frames {
-      heard(before[..end], i) == model.mixed(before[first..end], i, heard(before[..first], i))
-    } by {
-      model.split_by_voices(before[..end], first, i, Stereo { left: 0, right: 0 })
-    }
-
-    edit members = @voices[first..min(first + group_size, @voices.size)]
-    if mix_group(edit members, now, first > 0, edit out) is some(at) {
-      sweep_from = earliest(sweep_from, first + at)
-    }
-  }
-
-  (@now, @sweep_from) = (now + frames, sweep_from)
-}
-
-// Has the next sweep look at this voice, which may be about to end.
-inline fn Mixer.note_end(edit self, at: Size) {
-  require at <= @voices.size
-
-  @sweep_from = earliest(@sweep_from, at)
-}
-
-inline fn Mixer.drop_ended(edit self) {
-  claim @model() == still_playing((old self).model()) and @sweep_from is none
-
-  if @sweep_from is some(first) { @sweep(first) }
-}
-
-// Removes the voices that have ended. It keeps the others in order, which decides the result when
-// the sum saturates.
-fn Mixer.sweep(edit self, first: Size) {
-  require first <= @voices.size
-  proved require @sweep_from == first
-  claim @model() == still_playing((old self).model())
-
-  var kept = first
-  for at in first..@voices.size {
-    invariant every j in at..@voices.size { identical(@voices[j], (old @voices)[j]) }
-    invariant every j in 0..kept { not @voices[j].has_ended(@now) }
-    invariant models(@voices[..kept], @now) == still_playing((old self).model()[..at])
-
-    if @voices[at].has_ended(@now) { continue }
-    @guesses[guess_for(@voices[at].serial)] = u16.wrap(kept)
-    @voices.swap(kept, at)
-    kept += 1
-  }
-
-  @voices.truncate(kept)
-  @sweep_from = none
-}
-
-fn guess_for(serial: Int) -> Size { serial & (guess_count - 1) }
-
-fn Mixer.remember_index(edit self, at: Size) {
-  require at < @voices.size
-
-  @guesses[guess_for(@voices[at].serial)] = u16.wrap(at)
-}
-
-// Every mixer counts its serials from 0, so an id's serial only means something here if this holds.
-fn Mixer.owns(self, id: VoiceId) -> Bool { id.tag == @tag }
-
-inline fn Mixer.find_and_remember(edit self, id: VoiceId) -> Size? {
-  if not @owns(id) { return none }
-  if @guess(id) is some(at) { return at }
-  at = try @search(id)
-  @remember_index(at)
-  at
-}
-
-inline fn Mixer.guess(self, id: VoiceId) -> Size? {
-  at = Int(@guesses[guess_for(id.serial)])
-  if @voices.get(at) is some(found) and found.serial == id.serial { at } else { none }
-}
-
-fn Mixer.search(self, id: VoiceId) -> Size? {
-  claim if result is some(at) { at < @voices.size and @voices[at].serial == id.serial }
-  claim if result is none {
-    every playing in @voices { playing.serial != id.serial }
-  }
-
-  at = @voices.partition_point(playing => playing.serial < id.serial)
-  if @voices.get(at) is some(found) and found.serial == id.serial { at } else { none }
 }
